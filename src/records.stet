@@ -1,0 +1,109 @@
+// What each request does to a code's record, and whom the gate admits. Nothing here knows how
+// records are stored.
+must not panic
+
+// A page stores the size of a code or a unit in one byte.
+pub const max_text_bytes = 255
+
+pub type Code = Text
+  where 1 <= it.size <= max_text_bytes and it.bytes.all(is_visible),
+    "has to be 1 to 255 bytes, with no spaces or control characters"
+
+pub type Unit = Text
+  where 1 <= it.size <= max_text_bytes
+      and it.bytes.all(byte => is_visible(byte) or byte == ' ')
+      and it.trim().size == it.size,
+    "has to be 1 to 255 bytes, with no control characters, and no space at either end"
+
+fn is_visible(byte: u8) -> Bool { byte > ' ' and byte != 0x7f }
+
+// A revoked code keeps its record, so that a repeated revocation can be told from a mistyped one.
+pub table Status | text: Str {
+  active         | "active"
+  locked_out     | "locked-out"
+  revoked        | "revoked"
+}
+
+pub data Record { unit: Unit, status: Status }
+
+pub type Change = grant(Unit) | revoke | lock_out | restore
+
+// Why a change is refused, or a code is turned away at the gate.
+pub table Refusal | text: Str {
+  unknown         | "unknown code"
+  locked_out      | "locked out"
+  revoked         | "revoked"
+  taken           | "in use for another unit"
+}
+
+// Returns the unit that the holder of this record may enter.
+pub fn admit(record: Record?) -> Unit fails Refusal {
+  claim succeeds == (record is some(found) and found.status == :active)
+  claim if succeeds { record is some(found) and result == found.unit }
+
+  found = record else fail Refusal.unknown
+  match found.status {
+    :active => found.unit
+    :locked_out => fail Refusal.locked_out
+    :revoked => fail Refusal.revoked
+  }
+}
+
+// Whether a tenant has this code, paid up or not.
+spec fn is_held(record: Record?) -> Bool { record is some(found) and found.status != :revoked }
+
+// Returns the record that a code has after the change.
+pub fn apply(change: Change, record: Record?) -> Record fails Refusal {
+  // Each change has its effect, and is refused only in these cases.
+  claim match change {
+    :grant(unit) => succeeds == (not is_held(record) or record == Record { unit, status: :active })
+    :revoke => succeeds == (record is not none)
+    :lock_out | :restore => succeeds == is_held(record)
+  }
+
+  claim if succeeds {
+    match change {
+      :grant(unit) => result == Record { unit, status: :active }
+      :revoke => result.status == :revoked
+      :lock_out => result.status == :locked_out
+      :restore => result.status == :active
+    }
+  }
+
+  // A tenant's code never comes to stand for another unit.
+  claim if succeeds and is_held(record) { record?.unit == result.unit }
+
+  // Nothing but a grant brings back a revoked code, or makes one up.
+  claim if succeeds and not is_held(record) and is_held(result) { change is :grant(_) }
+
+  // Nothing but a restore opens the gate to a code that's locked out.
+  claim if succeeds and record?.status == :locked_out and result.status == :active {
+    change is :restore
+  }
+
+  match change {
+    :grant(unit) => {
+      if record is some(held) and held.status != :revoked {
+        if held.unit != unit { fail Refusal.taken }
+        if held.status == :locked_out { fail Refusal.locked_out }
+      }
+
+      Record { unit, status: :active }
+    }
+    :revoke => Record { unit: record?.unit else fail Refusal.unknown, status: :revoked }
+    :lock_out => Record { unit: held_unit(record), status: :locked_out }
+    :restore => Record { unit: held_unit(record), status: :active }
+  }
+}
+
+fn held_unit(record: Record?) -> Unit fails Refusal {
+  found = record else fail Refusal.unknown
+  if found.status == :revoked { fail Refusal.revoked }
+  found.unit
+}
+
+// Someone who never saw the acknowledgment can safely make the same change again.
+pub proof fn repeating_is_harmless(change: Change, record: Record?) {
+  claim (apply(change, record) catch _ { none }) is not some(after)
+    or (apply(change, after) catch _ { none }) == after
+}

@@ -1,0 +1,29 @@
+fn unit_a1(status: Status) -> Record { Record { unit: "A1", status } }
+
+test "only an active code is admitted" {
+  expect admit(unit_a1(:active)) == "A1"
+  expect admit(unit_a1(:locked_out)) fails :locked_out
+  expect admit(unit_a1(:revoked)) fails :revoked
+  expect admit(none) fails :unknown
+}
+
+test "a grant neither takes a tenant's code nor lifts a lockout" {
+  expect apply(:grant("B2"), unit_a1(each(:active, :locked_out))) fails :taken
+  expect apply(:grant("A1"), unit_a1(:locked_out)) fails :locked_out
+}
+
+test "a revoked code comes back only by a grant" {
+  expect apply(each(:restore, :lock_out), unit_a1(:revoked)) fails :revoked
+  expect apply(:grant("B2"), unit_a1(:revoked)) == Record { unit: "B2", status: :active }
+}
+
+test "a change to an unknown code is refused" {
+  expect apply(each(:revoke, :lock_out, :restore), none) fails :unknown
+}
+
+test "codes are words, and units may have spaces inside" {
+  expect Code.of(each("0042", "#12*", "7".repeat(255))) is not none
+  expect Code.of(each("", "12 34", "12\n", "7".repeat(256))) is none
+  expect Unit.of(each("A1", "Süd 12", "u".repeat(255))) is not none
+  expect Unit.of(each("", " A1", "A1 ", "A\t1", "u".repeat(256))) is none
+}
