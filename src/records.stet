@@ -18,6 +18,7 @@ pub type Unit = Text
 fn is_visible(byte: u8) -> Bool { byte > ' ' and byte != 0x7f }
 
 // A revoked code keeps its record, so that a repeated revocation can be told from a mistyped one.
+// A page stores a status as its position here, so add new ones at the end.
 pub table Status | text: Str {
   active         | "active"
   locked_out     | "locked-out"

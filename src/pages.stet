@@ -1,0 +1,154 @@
+// The layout of the hash file's pages. Numbers are little-endian, and unused bytes are zero.
+//
+//   a bucket's page: checksum (4), bucket (8), next page or 0 (8), size of the entries (2), entries
+//   an entry:        size of the code (1), size of the unit (1), status (1), code, unit
+must not panic
+
+import bytes { Bytes }
+import crc
+import ./addressing { Bucket, max_buckets }
+import ./records { Code, Record, Status, Unit }
+
+pub const page_size = 4096
+pub const max_pages = max_buckets
+
+const checksum_size = 4
+const entries_at = 22
+const entry_head_size = 3
+
+// The room for entries in one page.
+pub const capacity = page_size - entries_at
+
+// The number of a page that holds entries. Page 0 is the file's header.
+pub type PageNumber = Int where 1 <= it < max_pages
+
+// What's on the disk isn't what this program wrote.
+pub data Damage { problem: Text }
+
+// One page of a bucket's chain. The entries stay encoded, so a lookup decodes only the one it
+// wants.
+pub type Page { pub bucket: Bucket, pub next: PageNumber?, entries: List<u8> }
+  where entries.size <= capacity
+
+pub Page is Bytes
+
+pub fn Page.empty(bucket: Bucket) -> Page { Page { bucket, next: none, entries: [] } }
+
+pub fn entry_size(code: Code, record: Record) -> Size {
+  entry_head_size + code.size + record.unit.size
+}
+
+pub fn Page.get(self, code: Code) -> Record? {
+  entry = try @find(code)
+  entry.record()
+}
+
+// Returns false if there's no room. The caller makes sure that the code isn't in the chain already.
+pub fn Page.add(edit self, code: Code, record: Record) -> Bool {
+  if @entries.size + entry_size(code, record) > capacity { return false }
+  head: [u8; 3] = [u8(code.size), u8(record.unit.size), u8(Int(record.status))]
+  @entries = concat([@entries, head, code, record.unit])
+  true
+}
+
+// Returns the record that was removed, if the code is in this page.
+pub fn Page.remove(edit self, code: Code) -> Record? {
+  entry = try @find(code)
+  record = entry.record()
+  @entries.remove_range(entry.start, entry.end)
+  record
+}
+
+pub fn Page.records(self) -> List<(Code, Record)> {
+  var found = List<(Code, Record)>(), at = 0
+  while at < @entries.size {
+    entry = entry_at(@entries, at)
+    code = Code.of(entry.code.utf8() else fail malformed()) else fail malformed()
+    found.push((code, entry.record()))
+    at = entry.end
+  }
+
+  found
+}
+
+// An entry as it lies in a page, from `start` up to `end`.
+type Entry { start: Size, end: Size, code: [u8], unit: [u8], status: u8 }
+
+fn Page.find(self, code: Code) -> Entry? {
+  claim if succeeds and result is some(entry) {
+    entry.code == code.bytes and entry.start <= entry.end <= @entries.size
+  }
+
+  var at = 0
+  while at < @entries.size {
+    entry = entry_at(@entries, at)
+    if entry.code == code.bytes { return entry }
+    at = entry.end
+  }
+
+  none
+}
+
+inline fn entry_at(entries: [u8], start: Size) -> Entry {
+  code_at = start + entry_head_size
+  if code_at > entries.size { fail malformed() }
+  unit_at = code_at + entries[start]
+  end = unit_at + entries[start + 1]
+  if end > entries.size { fail malformed() }
+  Entry {
+    start,
+    end,
+    code: entries[code_at..unit_at],
+    unit: entries[unit_at..end],
+    status: entries[start + 2],
+  }
+}
+
+fn Entry.record(self) -> Record {
+  Record {
+    unit: Unit.of(@unit.utf8() else fail malformed()) else fail malformed(),
+    status: Status.all.get(@status) else fail malformed(),
+  }
+}
+
+fn malformed() -> Damage { Damage { problem: "a page holds a malformed record" } }
+
+pub fn Page.encode(self, number: PageNumber) -> List<u8> {
+  claim result.size == page_size
+
+  var image = List.filled(page_size, u8(0))
+  image.store_le64(4, u64(@bucket))
+  image.store_le64(12, u64(@next else 0))
+  image.store_le16(20, u16(@entries.size))
+  image[entries_at..entries_at + @entries.size].copy_from(@entries)
+  seal(edit image, number)
+  image
+}
+
+// Returns none unless `image` is an intact page that was written as this one.
+pub fn Page.decode(image: [u8], number: PageNumber) -> Page? {
+  if not is_sealed(image, number) { return none }
+  next = try image.le_i64(12)
+  Page {
+    bucket: try Bucket.of(try image.le_i64(4)),
+    next: if next == 0 { none } else { try PageNumber.of(next) },
+    entries: try image.slice(entries_at, entries_at + try image.le16(20)),
+  }
+}
+
+// The page's number goes into its checksum, so a page that lands in the wrong place is noticed.
+fn checksum(image: [u8], number: Size) -> u32 {
+  require image.size == page_size
+
+  crc.crc32c(crc.crc32c(0, u64(number).le_bytes()), image[checksum_size..])
+}
+
+fn seal(edit image: [u8], number: Size) {
+  require image.size == page_size
+
+  image.store_le32(0, checksum(image, number))
+}
+
+fn is_sealed(image: [u8], number: Size) -> Bool {
+  image.size == page_size and image.load_le32(0) == checksum(image, number)
+}
