@@ -1,17 +1,21 @@
 // The layout of the hash file's pages. Numbers are little-endian, and unused bytes are zero.
 //
+//   the header:      checksum (4), signature (12), hash key (16), commits (8), buckets (8),
+//                    pages (8), size of all the entries (8)
 //   a bucket's page: checksum (4), bucket (8), next page or 0 (8), size of the entries (2), entries
 //   an entry:        size of the code (1), size of the unit (1), status (1), code, unit
 must not panic
 
+import arrays
 import bytes { Bytes }
 import crc
-import ./addressing { Bucket, max_buckets }
+import ./addressing { Bucket, BucketCount, max_buckets }
 import ./records { Code, Record, Status, Unit }
 
 pub const page_size = 4096
 pub const max_pages = max_buckets
 
+const signature = "gatecodes v1"
 const checksum_size = 4
 const entries_at = 22
 const entry_head_size = 3
@@ -21,6 +25,7 @@ pub const capacity = page_size - entries_at
 
 // The number of a page that holds entries. Page 0 is the file's header.
 pub type PageNumber = Int where 1 <= it < max_pages
+pub type PageCount = Int where 2 <= it <= max_pages
 
 // What's on the disk isn't what this program wrote.
 pub data Damage { problem: Text }
@@ -133,6 +138,43 @@ pub fn Page.decode(image: [u8], number: PageNumber) -> Page? {
     bucket: try Bucket.of(try image.le_i64(4)),
     next: if next == 0 { none } else { try PageNumber.of(next) },
     entries: try image.slice(entries_at, entries_at + try image.le16(20)),
+  }
+}
+
+pub data Header {
+  hash_key: [u8; 16],
+  commits: u64,  // With the key, this tells each state of a file from every other.
+  buckets: BucketCount,
+  pages: PageCount,
+  entry_bytes: Size,
+} where buckets < pages
+
+pub fn Header.encode(self) -> List<u8> {
+  claim result.size == page_size
+
+  var image = List.filled(page_size, u8(0))
+  image[4..16].copy_from(signature)
+  image[16..32].copy_from(@hash_key)
+  image.store_le64(32, @commits)
+  image.store_le64(40, u64(@buckets))
+  image.store_le64(48, u64(@pages))
+  image.store_le64(56, u64(@entry_bytes))
+  seal(edit image, 0)
+  image
+}
+
+// Returns none unless `image` is an intact header of this version.
+pub fn Header.decode(image: [u8]) -> Header? {
+  if not is_sealed(image, 0) or image[4..16] != signature.bytes { return none }
+  buckets = try BucketCount.of(try image.le_i64(40))
+  pages = try PageCount.of(try image.le_i64(48))
+  if buckets >= pages { return none }
+  Header {
+    hash_key: arrays.filled_by(i => image[16 + i]),
+    commits: try image.le64(32),
+    buckets,
+    pages,
+    entry_bytes: try Size.of(try image.le_i64(56)),
   }
 }
 

@@ -61,3 +61,10 @@ test "a malformed entry is damage, and not a missing code" {
   entries: List<u8> = each([1, 1], [1, 9, 0, '7', 'A'], [1, 1, 3, '7', 'A'], [1, 0, 0, '7'])
   expect Page { bucket: 0, next: none, entries }.get("7") fails Damage { .. }
 }
+
+test "a header reads back as it was written, unless a byte has changed" (header: Header, at: u16) {
+  var image = header.encode()
+  expect Header.decode(image) == header
+  image[at % page_size] ^= 1
+  expect Header.decode(image) is none
+}

@@ -1,0 +1,134 @@
+// The only module that touches the disk. It reads the hash file's pages, and changes any number of
+// them all at once or not at all.
+//
+// A transaction's pages stay in memory until `commit`, which
+//   1. saves them as the journal, which appears whole or not at all. This is the moment of commit;
+//   2. writes them into the hash file, and syncs it;
+//   3. removes the journal.
+// Whoever finds a journal does steps 2 and 3 again.
+import io
+import ./journal { Journal }
+import ./pages { Damage, Header, Page, PageNumber, page_size }
+
+// A view of the hash file that holds the folder's lock until it's dropped.
+pub type Pager {
+  folder: Path,
+  lock: io.Lock,
+  file: io.File,
+  committed: Header,
+  pub header: Header,
+  changed: Map<PageNumber, Page>,  // These are newer than the file's.
+}
+
+fn codes_path(folder: Path) -> Path { "{folder}/codes" }
+fn journal_path(folder: Path) -> Path { "{folder}/journal" }
+
+// Makes a hash file with one empty bucket. Fails with `exists` if the folder already has one.
+pub fn create(folder: Path, hash_key: [u8; 16]) {
+  io.make_folders(folder)
+  _lock = io.lock("{folder}/")
+  if io.exists(journal_path(folder)) { fail io.error(journal_path(folder), :exists) }
+  header = Header { hash_key, commits: 0, buckets: 1, pages: 2, entry_bytes: 0 }
+  io.save_new(codes_path(folder), header.encode() + Page.empty(0).encode(1))
+}
+
+// Waits until nobody else has the file open, and finishes any commit that was interrupted.
+pub fn open_to_change(folder: Path) -> Pager {
+  lock = io.lock("{folder}/")
+  file = io.open_to_write(codes_path(folder), create: false)
+  if committed_journal(folder, file) is some(interrupted) { replay(folder, file, interrupted) }
+  header = read_header(file) else fail unreadable_header()
+  Pager { folder, lock, file, committed: header, header, changed: Map() }
+}
+
+// Waits until nobody is changing the file. Other readers may have it open too.
+pub fn open_to_read(folder: Path) -> Pager {
+  if io.exists(journal_path(folder)) {
+    // The gate has to keep working on a disk that's full or read-only. If the recovery can't be
+    // done, the journal is still there, and its pages are read in place of the file's.
+    _ = open_to_change(folder) catch io.Error(e) { Log.line("couldn't finish a recovery: {e}") }
+  }
+
+  lock = io.lock("{folder}/", shared: true)
+  file = io.open(codes_path(folder))
+  if committed_journal(folder, file) is some(interrupted) {
+    Journal { after, changed, .. } = take interrupted
+    return Pager { folder, lock, file, committed: after, header: after, changed }
+  }
+
+  header = read_header(file) else fail unreadable_header()
+  Pager { folder, lock, file, committed: header, header, changed: Map() }
+}
+
+pub fn Pager.read(self, number: PageNumber) -> Page {
+  if number >= @header.pages {
+    fail Damage { problem: "page {number} is past the file's end" }
+  }
+
+  if @changed.get(number) is some(page) { return page }
+  image = @file.read_exact(number * page_size, page_size)
+    else fail Damage { problem: "page {number} has been cut off" }
+  Page.decode(image, number) else fail Damage { problem: "page {number} is unreadable" }
+}
+
+pub fn Pager.write(edit self, number: PageNumber, take page: Page) {
+  require number < @header.pages
+
+  @changed[number] = page
+}
+
+// Adds a page at the end of the file, and returns its number.
+pub fn Pager.push(edit self, take page: Page) -> PageNumber {
+  number = @header.pages
+  @header.pages += 1
+  @write(number, page)
+  number
+}
+
+// Drops the file's last page.
+pub fn Pager.pop(edit self) {
+  @header.pages -= 1
+  _ = @changed.swap_remove(@header.pages)
+}
+
+// Once this returns, the changes are durable. If it fails, they may have been made, but never in
+// part. Only for a Pager from `open_to_change`.
+pub fn Pager.commit(take self) {
+  if @changed.is_empty() { return }
+  after = Header { ..@header, commits: @committed.commits + 1 }
+  transaction = Journal { before: @committed, after, changed: take @changed }
+  io.save(journal_path(@folder), transaction.encode())
+  replay(@folder, @file, transaction)
+}
+
+fn read_header(file: io.File) -> Header? { Header.decode(try file.read_exact(0, page_size)) }
+
+fn unreadable_header() -> Damage { Damage { problem: "the header is unreadable" } }
+
+// Returns the transaction whose commit was interrupted, if there is one.
+fn committed_journal(folder: Path, file: io.File) -> Journal? {
+  saved = io.read(journal_path(folder)) catch io.Error { reason: :missing, .. } { return none }
+  interrupted = Journal.decode(saved)
+  if not interrupted.belongs_to(read_header(file)) {
+    fail Damage {
+      problem: "the journal belongs to another file, or to another version of this one",
+    }
+  }
+
+  // Its writer may have been killed before the journal's name was durable.
+  io.sync(folder)
+  interrupted
+}
+
+fn replay(folder: Path, file: io.File, transaction: Journal) {
+  // This drops freed pages, and also the new pages of an earlier try. If that one's sync failed,
+  // writing over its new blocks might not save them.
+  file.resize(min(transaction.before.pages, transaction.after.pages) * page_size)
+  for number, page in transaction.changed { file.write_at(number * page_size, page.encode(number)) }
+  file.write_at(0, transaction.after.encode())
+  file.sync()
+
+  // If a power cut brings the journal back, it's just replayed again. The next commit replaces it
+  // durably before it touches the hash file.
+  io.remove(journal_path(folder), durable: false)
+}
