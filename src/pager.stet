@@ -15,6 +15,7 @@ pub type Pager {
   folder: Path,
   lock: io.Lock,
   file: io.File,
+  can_change: Bool,
   committed: Header,
   pub header: Header,
   changed: Map<PageNumber, Page>,  // These are newer than the file's.
@@ -38,26 +39,33 @@ pub fn open_to_change(folder: Path) -> Pager {
   file = io.open_to_write(codes_path(folder), create: false)
   if committed_journal(folder, file) is some(interrupted) { replay(folder, file, interrupted) }
   header = read_header(file) else fail unreadable_header()
-  Pager { folder, lock, file, committed: header, header, changed: Map() }
+  Pager { folder, lock, file, can_change: true, committed: header, header, changed: Map() }
 }
 
 // Waits until nobody is changing the file. Other readers may have it open too.
 pub fn open_to_read(folder: Path) -> Pager {
-  if io.exists(journal_path(folder)) {
-    // The gate has to keep working on a disk that's full or read-only. If the recovery can't be
-    // done, the journal is still there, and its pages are read in place of the file's.
-    _ = open_to_change(folder) catch io.Error(e) { Log.line("couldn't finish a recovery: {e}") }
-  }
+  view = open_shared(folder)
+  if view.changed.is_empty() { return view }
+  _ = take view
 
+  // The gate has to keep working on a disk that's full or read-only. If the recovery can't be done,
+  // the journal is still there, and its pages are read in place of the file's.
+  recover(folder) catch io.Error(e) { Log.line("couldn't finish a recovery: {e}") }
+  open_shared(folder)
+}
+
+fn recover(folder: Path) { _recovered = open_to_change(folder) }
+
+fn open_shared(folder: Path) -> Pager {
   lock = io.lock("{folder}/", shared: true)
   file = io.open(codes_path(folder))
   if committed_journal(folder, file) is some(interrupted) {
     Journal { after, changed, .. } = take interrupted
-    return Pager { folder, lock, file, committed: after, header: after, changed }
+    return Pager { folder, lock, file, can_change: false, committed: after, header: after, changed }
   }
 
   header = read_header(file) else fail unreadable_header()
-  Pager { folder, lock, file, committed: header, header, changed: Map() }
+  Pager { folder, lock, file, can_change: false, committed: header, header, changed: Map() }
 }
 
 pub fn Pager.read(self, number: PageNumber) -> Page {
@@ -72,7 +80,7 @@ pub fn Pager.read(self, number: PageNumber) -> Page {
 }
 
 pub fn Pager.write(edit self, number: PageNumber, take page: Page) {
-  require number < @header.pages
+  require @can_change, number < @header.pages
 
   @changed[number] = page
 }
@@ -92,9 +100,9 @@ pub fn Pager.pop(edit self) {
 }
 
 // Once this returns, the changes are durable. If it fails, they may have been made, but never in
-// part. Only for a Pager from `open_to_change`.
+// part.
 pub fn Pager.commit(take self) {
-  if @changed.is_empty() { return }
+  if not @can_change or @changed.is_empty() { return }
   after = Header { ..@header, commits: @committed.commits + 1 }
   transaction = Journal { before: @committed, after, changed: take @changed }
   io.save(journal_path(@folder), transaction.encode())

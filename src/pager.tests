@@ -84,7 +84,7 @@ test "a power cut in a commit, and another in its recovery, leave all of it or n
   Disk.restart(each(0..6))
 
   Disk.power_loss_after = each(0..8)
-  _ = open_to_change("yard") catch _ {}
+  recover("yard") catch _ {}
   Disk.restart(each(0..4))
 
   expect saved_marks() == [5, 5] or (saved_marks() == [0] and not was_acknowledged)

@@ -1,0 +1,16 @@
+// Replies as lines of text.
+import ./yard { Reply }
+
+// A reply names the unit, so that a clerk notices a mistyped code. It never repeats the code, which
+// is a secret that shouldn't end up in a log.
+pub fn reply_text(reply: Reply) -> Text {
+  match reply {
+    :admitted(unit) => "admitted {unit}"
+    :denied(reason) => "denied: {reason.text}"
+    :changed(:grant(_), unit) => "granted {unit}"
+    :changed(:revoke, unit) => "revoked {unit}"
+    :changed(:lock_out, unit) => "locked out {unit}"
+    :changed(:restore, unit) => "restored {unit}"
+    :refused(reason) => "refused: {reason.text}"
+  }
+}

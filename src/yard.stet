@@ -1,0 +1,38 @@
+// The engine's interface: answers requests about the codes that are kept in a folder.
+import ./hash_file
+import ./pager { Pager }
+import ./records { Change, Code, Refusal, Unit }
+
+pub type Request = check(Code) | change(Code, Change)
+
+pub type Reply = admitted(Unit) | denied(Refusal) | changed(Change, Unit) | refused(Refusal)
+
+// Answers the requests in order, as one transaction. Once this returns, their changes are durable.
+// If it fails, either all of them have been made or none has.
+pub fn answer(folder: Path, requests: [Request]) -> List<Reply> {
+  only_checks = requests.all(request => request is :check(_))
+  var file = if only_checks { pager.open_to_read(folder) } else { pager.open_to_change(folder) }
+  var replies = List<Reply>()
+  for request in requests {
+    replies.push(match request {
+      :check(code) => check_code(file, code)
+      :change(code, change) => change_code(edit file, code, change)
+    })
+  }
+
+  file.commit()
+  replies
+}
+
+fn check_code(file: Pager, code: Code) -> Reply {
+  record = hash_file.get(file, code)
+  unit = records.admit(record) catch refusal { return :denied(refusal) }
+  :admitted(unit)
+}
+
+fn change_code(edit file: Pager, code: Code, change: Change) -> Reply {
+  before = hash_file.get(file, code)
+  after = records.apply(change, before) catch refusal { return :refused(refusal) }
+  if after != before { hash_file.put(edit file, code, after) }
+  :changed(change, after.unit)
+}
