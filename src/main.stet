@@ -19,6 +19,8 @@ type Command =
   | lockout(code: Code)            // suspend a code, as for unpaid rent
   | restore(code: Code)            // lift a lockout
   | check(code: Code)              // exit with 0 only if the gate should open
+  | list                           // print every code, with its status and unit
+  | verify                         // read the whole file, and report any damage
 
 Options is cli.Cli { folder as "FOLDER", command as "COMMAND" }
 
@@ -46,6 +48,21 @@ fn answer_one(folder: Path, request: Request) -> u8 {
   exit_code_for(reply)
 }
 
+fn list(folder: Path) -> u8 {
+  // All are read before any is printed, so that a stalled pipe can't hold the folder's lock.
+  found = yard.list(folder)
+  io.with_stdout(print => {
+    for (code, record) in found { print("{lines.record_text(code, record)}\n") }
+  })
+
+  exit_ok
+}
+
+fn verify(folder: Path) -> u8 {
+  io.write_stdout("{lines.summary_text(yard.verify(folder))}\n")
+  exit_ok
+}
+
 fn run(folder: Path, command: Command) -> u8 {
   match command {
     :init => init(folder)
@@ -54,6 +71,8 @@ fn run(folder: Path, command: Command) -> u8 {
     :lockout(code) => answer_one(folder, :change(code, :lock_out))
     :restore(code) => answer_one(folder, :change(code, :restore))
     :check(code) => answer_one(folder, :check(code))
+    :list => list(folder)
+    :verify => verify(folder)
   }
 }
 

@@ -40,6 +40,18 @@ test "a code is granted, locked out, restored, revoked and used again" with scen
   })
 }
 
+test "list and verify cover every record" with scenarios {
+  with_yard(() => {
+    expect run_command("yard list") == CommandResult {}
+    for command in ["grant 3 C3", "grant 1 A1", "grant 2 B2", "revoke 3", "lockout 1"] {
+      expect run_command("yard {command}").exit_code == 0
+    }
+
+    expect run_command("yard list") == says("1 locked-out A1\n2 active B2\n3 revoked C3")
+    expect run_command("yard verify") == says("ok: 3 records, 1 bucket, 0 overflow pages")
+  })
+}
+
 test "nothing typed as a code exits with 0 unless it's admitted" with scenarios {
   with_yard(() => {
     for typed in ["--help", "-h", "--version", "--", "", "1 2", "7".repeat(256)] {
@@ -70,7 +82,9 @@ test "a damaged file gives no answer" with scenarios {
     changed[4096 + 24] = 0  // The record's status now says that it's active.
     write_file("yard/codes", changed)
     expect run_command("yard check 1") == fails_with("damaged: page 1 is unreadable")
-    expect run_command("yard grant 2 B2") == fails_with("damaged: page 1 is unreadable")
+    for command in ["grant 2 B2", "list", "verify"] {
+      expect run_command("yard {command}") == fails_with("damaged: page 1 is unreadable")
+    }
 
     write_file("yard/codes", intact[..5000])
     expect run_command("yard check 1") == fails_with("damaged: page 1 has been cut off")

@@ -1,7 +1,7 @@
 // The engine's interface: answers requests about the codes that are kept in a folder.
 import ./hash_file
 import ./pager { Pager }
-import ./records { Change, Code, Refusal, Unit }
+import ./records { Change, Code, Record, Refusal, Unit }
 
 pub type Request = check(Code) | change(Code, Change)
 
@@ -35,4 +35,23 @@ fn change_code(edit file: Pager, code: Code, change: Change) -> Reply {
   after = records.apply(change, before) catch refusal { return :refused(refusal) }
   if after != before { hash_file.put(edit file, code, after) }
   :changed(change, after.unit)
+}
+
+// Returns every record, revoked ones too, in the order of their codes.
+pub fn list(folder: Path) -> List<(Code, Record)> {
+  var found = List<(Code, Record)>()
+  hash_file.scan(pager.open_to_read(folder), (code, record) => found.push((code, record)))
+  found.sort_by(((code, _)) => code[..])
+  found
+}
+
+pub data Summary { records: Int, buckets: Int, overflow_pages: Int }
+
+// Reads the whole file, and fails if any of it is damaged.
+pub fn verify(folder: Path) -> Summary {
+  file = pager.open_to_read(folder)
+  var count = 0
+  hash_file.scan(file, (_, _) => { count += 1 })
+  buckets = file.header.buckets
+  Summary { records: count, buckets, overflow_pages: file.header.pages - 1 - buckets }
 }
