@@ -1,6 +1,28 @@
-// The engine's answers as lines of text.
-import ./records { Code, Record }
-import ./yard { Reply, Summary }
+// Requests and answers as lines of text.
+import ./records { Code, Record, Unit }
+import ./yard { Reply, Request, Summary }
+
+// Reads a line such as "check 0042". In a grant, the unit is the rest of the line.
+pub fn parse_request(line: [u8]) -> Request? {
+  (verb, some(operands)) = (try line.utf8()).cut(' ') else return none
+  (word, rest) = operands.cut(' ')
+  code = try Code.of(word)
+  match (verb, rest) {
+    ("grant", some(unit)) => :change(code, :grant(try Unit.of(unit)))
+    ("revoke", none) => :change(code, :revoke)
+    ("lockout", none) => :change(code, :lock_out)
+    ("restore", none) => :change(code, :restore)
+    ("check", none) => :check(code)
+    else => none
+  }
+}
+
+expect parse_request("grant 0042 Row B 12") == :change("0042", :grant("Row B 12"))
+
+expect parse_request(each("", "check", "check ", "check 1 2", "grant 1", "grant 1 ", "open 1"))
+  is none
+
+expect parse_request(concat(["check ", [0xff]])) is none
 
 // A reply names the unit, so that a clerk notices a mistyped code. It never repeats the code, which
 // is a secret that shouldn't end up in a log.

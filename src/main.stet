@@ -13,14 +13,15 @@ import ./yard { Reply, Request }
 data Options { folder: cli.File, command: Command }
 
 type Command =
-  | init                           // make an empty file of codes
+  | init  // make an empty file of codes
   | grant(code: Code, unit: Unit)  // let a code open the gate for a unit
-  | revoke(code: Code)             // take a code away
-  | lockout(code: Code)            // suspend a code, as for unpaid rent
-  | restore(code: Code)            // lift a lockout
-  | check(code: Code)              // exit with 0 only if the gate should open
-  | list                           // print every code, with its status and unit
-  | verify                         // read the whole file, and report any damage
+  | revoke(code: Code)  // take a code away
+  | lockout(code: Code)  // suspend a code, as for unpaid rent
+  | restore(code: Code)  // lift a lockout
+  | check(code: Code)  // exit with 0 only if the gate should open
+  | batch  // answer the five commands above from standard input, one on each line
+  | list  // print every code, with its status and unit
+  | verify  // read the whole file, and report any damage
 
 Options is cli.Cli { folder as "FOLDER", command as "COMMAND" }
 
@@ -48,6 +49,50 @@ fn answer_one(folder: Path, request: Request) -> u8 {
   exit_code_for(reply)
 }
 
+// Lines that arrive together share one commit. The folder isn't locked while this waits for input
+// or prints, so the gate keeps working meanwhile.
+fn batch(folder: Path) -> u8 {
+  var pending = List<u8>(), exit_code = exit_ok
+  while io.read_stdin_chunk() is some(chunk) {
+    last_newline = chunk.find_last('\n') else {
+      pending.extend(chunk)
+      continue
+    }
+
+    pending.extend(chunk[..=last_newline])
+    exit_code = max(exit_code, answer_lines(folder, pending.lines()))
+    pending = copy chunk[last_newline + 1..]
+  }
+
+  // The input's writer may have died, and "revoke 1234" may be the start of "revoke 12345".
+  if not pending.is_empty() {
+    io.write_stdout("invalid: the line has no newline, so it may have been cut off\n")
+    return exit_usage
+  }
+
+  exit_code
+}
+
+// Prints one line for each, and returns the worst of their exit codes.
+fn answer_lines(folder: Path, input: [[u8]]) -> u8 {
+  parsed = input.map(line => lines.parse_request(line))
+  replies = yard.answer(folder, parsed.filter_map(request => request))
+  var output = "", answered = 0, exit_code = exit_ok
+  for request in parsed {
+    if request is none {
+      output.add("invalid: expected grant CODE UNIT, or revoke, lockout, restore or check CODE\n")
+      exit_code = exit_usage
+    } else {
+      output.add("{lines.reply_text(replies[answered])}\n")
+      exit_code = max(exit_code, exit_code_for(replies[answered]))
+      answered += 1
+    }
+  }
+
+  io.write_stdout(output)
+  exit_code
+}
+
 fn list(folder: Path) -> u8 {
   // All are read before any is printed, so that a stalled pipe can't hold the folder's lock.
   found = yard.list(folder)
@@ -71,6 +116,7 @@ fn run(folder: Path, command: Command) -> u8 {
     :lockout(code) => answer_one(folder, :change(code, :lock_out))
     :restore(code) => answer_one(folder, :change(code, :restore))
     :check(code) => answer_one(folder, :check(code))
+    :batch => batch(folder)
     :list => list(folder)
     :verify => verify(folder)
   }

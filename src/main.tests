@@ -1,5 +1,7 @@
 // These tests run the real main on a simulated machine.
-import server/scenarios { CommandResult, read_file_bytes, run_command, write_file }
+import server/scenarios {
+  CommandResult, read_file_bytes, becomes_true, run_command, start_command, write_file,
+}
 
 fn with_yard(scene: fn()) {
   scenarios.run(main, autostart: false, () => {
@@ -94,5 +96,83 @@ test "a damaged file gives no answer" with scenarios {
     write_file("yard/codes", intact)
     write_file("yard/journal", "")
     expect run_command("yard check 1") == fails_with("damaged: the journal is unreadable")
+  })
+}
+
+test "a batch answers every line in order, and acts on none that's invalid or cut off"
+    with scenarios {
+  with_yard(() => {
+    input = "grant 1 A 1\r\n\nlockout 1\ncheck 1\nrevoke 1 now\nrestore 1\nrevoke 1"
+    invalid = "invalid: expected grant CODE UNIT, or revoke, lockout, restore or check CODE"
+    expect run_command("yard batch", input: input) == CommandResult {
+      exit_code: 2,
+      stdout: "granted A 1\n{invalid}\nlocked out A 1\ndenied: locked out\n{invalid}\nrestored A 1\n"
+        + "invalid: the line has no newline, so it may have been cut off\n",
+    }
+
+    expect run_command("yard list") == says("1 active A 1")
+  })
+}
+
+test "a batch that's waiting for input lets others in, and sees their changes" with scenarios {
+  with_yard(() => {
+    gate = start_command("yard batch")
+    gate.type_text("grant 1 A1\nche")
+    expect becomes_true(1s, () => gate.stdout() == "granted A1\n")
+    expect run_command("yard revoke 1") == says("revoked A1")
+    gate.type_text("ck 1\n")
+    expect becomes_true(1s, () => gate.stdout() == "granted A1\ndenied: revoked\n")
+  })
+}
+
+type Verb = grant | revoke | lockout | restore | check
+type Few = Int where 0 <= it < 3
+
+// The yard as README.md describes it, with no files or hashing.
+type Model { units: Map<Int, Text> = Map(), locked: Set<Int> = Set(), revoked: Set<Int> = Set() }
+
+fn Model.reply(edit self, verb: Verb, code: Int, new_unit: Text) -> Text {
+  no = if verb == :check { "denied" } else { "refused" }
+  if verb == :grant and (not @units.has(code) or @revoked.has(code)) {
+    @units[code] = new_unit
+    _ = @revoked.swap_remove(code)
+    _ = @locked.swap_remove(code)
+  }
+
+  unit = @units.get(code) else return "{no}: unknown code"
+  if verb != :revoke and @revoked.has(code) { return "{no}: revoked" }
+  if verb == :grant and unit != new_unit { return "{no}: in use for another unit" }
+  if verb is :grant | :check and @locked.has(code) { return "{no}: locked out" }
+  match verb {
+    :grant => "granted {unit}"
+    :check => "admitted {unit}"
+    :revoke => {
+      @revoked.add(code)
+      "revoked {unit}"
+    }
+    :lockout => {
+      @locked.add(code)
+      "locked out {unit}"
+    }
+    :restore => {
+      _ = @locked.swap_remove(code)
+      "restored {unit}"
+    }
+  }
+}
+
+test "batches agree with a simple model" (batches: List<List<(Verb, Few, Few)>>) with scenarios {
+  with_yard(() => {
+    var model = Model {}
+    for steps in batches {
+      var input = "", expected = ""
+      for (verb, code, unit) in steps {
+        input.add(if verb == :grant { "grant {code} U{unit}\n" } else { "{verb.name} {code}\n" })
+        expected.add("{model.reply(verb, code, "U{unit}")}\n")
+      }
+
+      expect run_command("yard batch", input: input)
+        == CommandResult { exit_code: Int(expected.contains(":")), stdout: expected }
+    }
   })
 }
