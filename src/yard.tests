@@ -1,0 +1,85 @@
+// Kills a change at each of its writes, syncs and renames, and then its recovery at each of those.
+import system { FakeDisk }
+import ./records { Status }
+
+// Seven of these fill a page, and about every sixth grant splits a bucket.
+fn long_code(number: Int) -> Code { number.zero_pad(255) }
+fn long_unit(number: Int) -> Unit { "{number}".pad_end(255, 'u') }
+fn grant(number: Int) -> Request { :change(long_code(number), :grant(long_unit(number))) }
+
+fn copy_of(disk: FakeDisk) -> FakeDisk { disk.at_snapshot() }
+
+fn after_power_cut(start: FakeDisk, seed: Int) -> FakeDisk {
+  var disk = copy_of(start)
+  disk.garbles_torn_writes = true
+  disk.restart(seed)
+  disk
+}
+
+// Returns the disk as a kill would leave it after `steps` changes, or none if `work` makes fewer.
+fn killed_after(start: FakeDisk, steps: Int, requests: [Request]) -> FakeDisk? {
+  var disk = copy_of(start)
+  disk.snapshot_at = steps
+  with Fs, Disk, FileInfo, FileControl = edit disk { _ = answer("yard", requests) }
+  if disk.has_snapshot() { disk.at_snapshot() } else { none }
+}
+
+// Also verifies the file, and that the gate agrees with the list.
+fn statuses(start: FakeDisk) -> List<Status> {
+  var disk = copy_of(start)
+  with Fs, Disk, FileInfo, FileControl = edit disk {
+    found = list("yard")
+    replies = answer("yard", found.map(((code, _)) => Request.check(code)))
+    for number, (code, record) in found {
+      expect code == long_code(number) and record.unit == long_unit(number)
+      expect (replies[number] is :admitted(_)) == (record.status == :active)
+    }
+
+    found.map(((_, record)) => record.status)
+  }
+}
+
+test "a kill anywhere in a split, and anywhere in its recovery, loses and revives nothing" {
+  set_time_limit(120s)
+  var disk = FakeDisk.new(), before = List<Status>(), kills = 0, splits_past_overflow = 0
+  with Fs, Disk, FileInfo, FileControl = edit disk { pager.create("yard", [u8(each(1, 2)); 16]) }
+
+  // Each transaction grants six codes, so it splits a bucket. That's three whole rounds of splits.
+  for split in 0..8 {
+    first = 6 * split
+    var requests = List.filled_by(6, i => grant(first + i))
+    var after = before + List.filled(6, Status.active)
+    requests.push(:change(long_code(first), :lock_out))
+    after[first] = :locked_out
+    requests.push(:change(long_code(split), :revoke))
+    after[split] = :revoked
+
+    var steps = 0
+    while killed_after(disk, steps, requests) is some(killed) {
+      outcome = statuses(killed)
+      expect outcome == before or outcome == after
+
+      var recovery_steps = 0
+      while killed_after(killed, recovery_steps, [:check("0")]) is some(killed_again) {
+        expect statuses(killed_again) == outcome
+        expect [before, after].has(statuses(after_power_cut(killed_again, kills + recovery_steps)))
+        recovery_steps += 1
+      }
+
+      kills += 1 + recovery_steps
+      steps += 1
+    }
+
+    with Fs, Disk, FileInfo, FileControl = edit disk {
+      if verify("yard").overflow_pages > 0 { splits_past_overflow += 1 }
+      _ = answer("yard", requests)
+      expect verify("yard").buckets == split + 2
+    }
+
+    expect statuses(disk) == after and statuses(after_power_cut(disk, split)) == after
+    before = after
+  }
+
+  // The test reached the cases that it's meant for.
+  expect kills > 500 and splits_past_overflow > 0
+}
