@@ -1,7 +1,9 @@
 // These tests run the real main on a simulated machine.
 import server/scenarios {
-  CommandResult, read_file_bytes, becomes_true, run_command, start_command, write_file,
+  CommandResult, read_file_bytes, becomes_true, check_all_or_nothing, check_concurrent, power_loss,
+  run_command, start_command, write_file,
 }
+import ./pages { Header, Page }
 
 fn with_yard(scene: fn()) {
   scenarios.run(main, autostart: false, () => {
@@ -175,4 +177,81 @@ test "batches agree with a simple model" (batches: List<List<(Verb, Few, Few)>>)
         == CommandResult { exit_code: Int(expected.contains(":")), stdout: expected }
     }
   })
+}
+
+fn long_code(number: Int) -> Text { number.zero_pad(255) }
+fn long_grant(number: Int) -> Text { "grant {long_code(number)} {"u".repeat(255)}" }
+
+// A yard where code 0 is revoked, code 1 is locked out, and the next grant splits a bucket that has
+// an overflow page. The file has a fixed key, so that the codes always fall in the same buckets.
+fn with_full_yard(scene: fn()) {
+  with_yard(() => {
+    header = Header { hash_key: [u8(1); 16], commits: 0, buckets: 1, pages: 2, entry_bytes: 0 }
+    write_file("yard/codes", header.encode() + Page.empty(0).encode(1))
+    grants = List.filled_by(17, number => "{long_grant(number)}\n").join("")
+    input = "{grants}revoke {long_code(0)}\nlockout {long_code(1)}\n"
+    expect run_command("yard batch", input: input).exit_code == 0
+    expect run_command("yard verify") == says("ok: 17 records, 3 buckets, 1 overflow page")
+    scene()
+  })
+}
+
+type Job = splitting_grant | revoke | lockout | restore | check
+
+fn Job.arguments(self) -> Text {
+  match self {
+    :splitting_grant => "yard {long_grant(17)}"
+    :restore => "yard restore {long_code(1)}"
+    :revoke | :lockout | :check => "yard {@name} {long_code(2)}"
+  }
+}
+
+test "a split spreads an overflowing bucket over two" with scenarios {
+  with_full_yard(() => {
+    expect run_command(Job.splitting_grant.arguments()).exit_code == 0
+    expect run_command("yard verify") == says("ok: 18 records, 4 buckets, 0 overflow pages")
+  })
+}
+
+test "through kills, power cuts and disk errors, a change is made whole or not at all"
+    with scenarios {
+  set_time_limit(120s)
+  job = each(Job.splitting_grant, Job.revoke)
+  with_full_yard(() => check_all_or_nothing(job.arguments(), reads: ["yard list", "yard verify"]))
+}
+
+test "whatever fails, what was acknowledged or seen at the gate stays" with scenarios {
+  set_time_limit(120s)
+  with_full_yard(() => {
+    (granted, revoked) = simulate(() => {
+      (run_command(Job.splitting_grant.arguments()), run_command(Job.revoke.arguments()))
+    })
+
+    listed = run_command("yard list")
+    power_loss()
+    expect run_command("yard list") == listed and listed.exit_code == 0
+    if granted.stdout != "" { expect listed.stdout.contains("{long_code(17)} active") }
+    if revoked.stdout != "" { expect listed.stdout.contains("{long_code(2)} revoked") }
+    expect run_command("yard check {long_code(0)}") == refuses("denied: revoked")
+    expect run_command("yard check {long_code(1)}") == refuses("denied: locked out")
+    for number in 3..17 { expect listed.stdout.contains("{long_code(number)} active") }
+  })
+}
+
+test "an init that's interrupted can be run again" with scenarios {
+  scenarios.run(main, autostart: false, () => {
+    _ = simulate(() => run_command("yard init"))
+    _ = run_command("yard init")
+    expect run_command("yard grant 1 A1") == says("granted A1")
+    power_loss()
+    expect run_command("yard list") == says("1 active A1")
+  })
+}
+
+test "two commands at once act as if one ran after the other" (first: Job, second: Job)
+    with scenarios {
+  set_time_limit(120s)
+  with_full_yard(() => check_concurrent(first.arguments(), second.arguments(), reads: [
+    "yard list",
+  ]))
 }

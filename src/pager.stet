@@ -28,6 +28,9 @@ fn journal_path(folder: Path) -> Path { "{folder}/journal" }
 pub fn create(folder: Path, hash_key: [u8; 16]) {
   io.make_folders(folder)
   _lock = io.lock("{folder}/")
+
+  // An earlier run may have made the file, and been killed before its name was durable.
+  io.sync(folder)
   if io.exists(journal_path(folder)) { fail io.error(journal_path(folder), :exists) }
   header = Header { hash_key, commits: 0, buckets: 1, pages: 2, entry_bytes: 0 }
   io.save_new(codes_path(folder), header.encode() + Page.empty(0).encode(1))
