@@ -44,6 +44,9 @@ fn init(folder: Path) -> u8 {
 }
 
 fn answer_one(folder: Path, request: Request) -> u8 {
+  // Nothing is acknowledged until it has been committed.
+  claim before io.write_stdout(_) { yard.answer returned _ }
+
   reply = yard.answer(folder, [request])[0]
   io.write_stdout("{lines.reply_text(reply)}\n")
   exit_code_for(reply)
@@ -75,6 +78,8 @@ fn batch(folder: Path) -> u8 {
 
 // Prints one line for each, and returns the worst of their exit codes.
 fn answer_lines(folder: Path, input: [[u8]]) -> u8 {
+  claim before io.write_stdout(_) { yard.answer returned _ }
+
   parsed = input.map(line => lines.parse_request(line))
   replies = yard.answer(folder, parsed.filter_map(request => request))
   var output = "", answered = 0, exit_code = exit_ok

@@ -105,6 +105,13 @@ pub fn Pager.pop(edit self) {
 // Once this returns, the changes are durable. If it fails, they may have been made, but never in
 // part.
 pub fn Pager.commit(take self) {
+  // The hash file isn't touched until the journal is safe, and success means that both were saved.
+  claim before io.File.resize(_, _) { io.save(durable: true) returned _ }
+  claim before io.File.write_at(_, _, _) { io.save(durable: true) returned _ }
+  claim if succeeds and old @can_change and not (old @changed).is_empty() {
+    io.save(durable: true) returned _ and io.File.sync returned _
+  }
+
   if not @can_change or @changed.is_empty() { return }
   after = Header { ..@header, commits: @committed.commits + 1 }
   transaction = Journal { before: @committed, after, changed: take @changed }
@@ -132,6 +139,11 @@ fn committed_journal(folder: Path, file: io.File) -> Journal? {
 }
 
 fn replay(folder: Path, file: io.File, transaction: Journal) {
+  // The journal stays until the hash file has been synced, after the last of the writes.
+  claim before io.remove(_, _) { io.File.sync returned _ and io.File.write_at never failed }
+  claim before io.File.write_at(_, _, _) { io.File.sync never called }
+  claim before io.File.resize(_, _) { io.File.sync never called }
+
   // This drops freed pages, and also the new pages of an earlier try. If that one's sync failed,
   // writing over its new blocks might not save them.
   file.resize(min(transaction.before.pages, transaction.after.pages) * page_size)

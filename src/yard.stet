@@ -10,6 +10,12 @@ pub type Reply = admitted(Unit) | denied(Refusal) | changed(Change, Unit) | refu
 // Answers the requests in order, as one transaction. Once this returns, their changes are durable.
 // If it fails, either all of them have been made or none has.
 pub fn answer(folder: Path, requests: [Request]) -> List<Reply> {
+  claim if succeeds { result.size == requests.size and Pager.commit returned _ }
+  claim before hash_file.put(_, _, _) { Pager.commit never called }
+
+  // A change that failed halfway, as in a split, is never committed.
+  claim before Pager.commit(_) { hash_file.put never failed }
+
   only_checks = requests.all(request => request is :check(_))
   var file = if only_checks { pager.open_to_read(folder) } else { pager.open_to_change(folder) }
   var replies = List<Reply>()
@@ -25,12 +31,25 @@ pub fn answer(folder: Path, requests: [Request]) -> List<Reply> {
 }
 
 fn check_code(file: Pager, code: Code) -> Reply {
+  // The gate opens exactly when the record that was found is active, and for that record's unit.
+  claim if succeeds {
+    last hash_file.get(_, asked) returned found and asked == code and match result {
+      :admitted(unit) => found == Record { unit, status: :active }
+      :denied(_) => found?.status != :active
+      else => false
+    }
+  }
+
   record = hash_file.get(file, code)
   unit = records.admit(record) catch refusal { return :denied(refusal) }
   :admitted(unit)
 }
 
 fn change_code(edit file: Pager, code: Code, change: Change) -> Reply {
+  // A request touches no other code's record, and one that's refused touches none.
+  claim before hash_file.put(_, written, _) { written == code }
+  claim if succeeds and result is :refused(_) { hash_file.put never called }
+
   before = hash_file.get(file, code)
   after = records.apply(change, before) catch refusal { return :refused(refusal) }
   if after != before { hash_file.put(edit file, code, after) }
