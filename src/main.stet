@@ -1,5 +1,4 @@
 // The gatecodes command. README.md describes it.
-import arrays
 import cli
 import io
 import system
@@ -38,8 +37,7 @@ fn exit_code_for(reply: Reply) -> u8 {
 }
 
 fn init(folder: Path) -> u8 {
-  random = Random.bytes(16)
-  pager.create(folder, arrays.filled_by(i => random[i]))
+  pager.create(folder, pages.hash_key_of(Random.bytes(16)))
   exit_ok
 }
 

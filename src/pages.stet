@@ -6,7 +6,6 @@
 //   an entry:        size of the code (1), size of the unit (1), status (1), code, unit
 must not panic
 
-import arrays
 import bytes { Bytes }
 import crc
 import ./addressing { Bucket, BucketCount, max_buckets }
@@ -149,6 +148,14 @@ pub data Header {
   entry_bytes: Size,
 } where buckets < pages
 
+pub fn hash_key_of(source: [u8]) -> [u8; 16] {
+  require source.size == 16
+
+  var key = [u8(0); 16]
+  key.copy_from(source)
+  key
+}
+
 pub fn Header.encode(self) -> List<u8> {
   claim result.size == page_size
 
@@ -170,7 +177,7 @@ pub fn Header.decode(image: [u8]) -> Header? {
   pages = try PageCount.of(try image.le_i64(48))
   if buckets >= pages { return none }
   Header {
-    hash_key: arrays.filled_by(i => image[16 + i]),
+    hash_key: hash_key_of(image[16..32]),
     commits: try image.le64(32),
     buckets,
     pages,
