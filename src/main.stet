@@ -50,7 +50,7 @@ fn answer_one(folder: Path, request: Request) -> u8 {
   exit_code_for(reply)
 }
 
-// Lines that arrive together share one commit. The folder isn't locked while this waits for input
+// Lines that arrive together share one commit. The file isn't locked while this waits for input
 // or prints, so the gate keeps working meanwhile.
 fn batch(folder: Path) -> u8 {
   var pending = List<u8>(), exit_code = exit_ok
@@ -97,7 +97,7 @@ fn answer_lines(folder: Path, input: [[u8]]) -> u8 {
 }
 
 fn list(folder: Path) -> u8 {
-  // All are read before any is printed, so that a stalled pipe can't hold the folder's lock.
+  // All are read before any is printed, so that a stalled pipe can't hold the file's lock.
   found = yard.list(folder)
   io.with_stdout(print => {
     for (code, record) in found { print("{lines.record_text(code, record)}\n") }

@@ -10,10 +10,9 @@ import io
 import ./journal { Journal }
 import ./pages { Damage, Header, Page, PageNumber, page_size }
 
-// A view of the hash file that holds the folder's lock until it's dropped.
+// A view of the hash file that holds its lock until it's dropped.
 pub type Pager {
   folder: Path,
-  lock: io.Lock,
   file: io.File,
   can_change: Bool,
   committed: Header,
@@ -38,11 +37,10 @@ pub fn create(folder: Path, hash_key: [u8; 16]) {
 
 // Waits until nobody else has the file open, and finishes any commit that was interrupted.
 pub fn open_to_change(folder: Path) -> Pager {
-  lock = io.lock("{folder}/")
-  file = io.open_to_write(codes_path(folder), create: false)
+  file = open_locked(folder, shared: false)
   if committed_journal(folder, file) is some(interrupted) { replay(folder, file, interrupted) }
   header = read_header(file) else fail unreadable_header()
-  Pager { folder, lock, file, can_change: true, committed: header, header, changed: Map() }
+  Pager { folder, file, can_change: true, committed: header, header, changed: Map() }
 }
 
 // Waits until nobody is changing the file. Other readers may have it open too.
@@ -60,15 +58,24 @@ pub fn open_to_read(folder: Path) -> Pager {
 fn recover(folder: Path) { _recovered = open_to_change(folder) }
 
 fn open_shared(folder: Path) -> Pager {
-  lock = io.lock("{folder}/", shared: true)
-  file = io.open(codes_path(folder))
+  file = open_locked(folder, shared: true)
   if committed_journal(folder, file) is some(interrupted) {
     Journal { after, changed, .. } = take interrupted
-    return Pager { folder, lock, file, can_change: false, committed: after, header: after, changed }
+    return Pager { folder, file, can_change: false, committed: after, header: after, changed }
   }
 
   header = read_header(file) else fail unreadable_header()
-  Pager { folder, lock, file, can_change: false, committed: header, header, changed: Map() }
+  Pager { folder, file, can_change: false, committed: header, header, changed: Map() }
+}
+
+// Whoever is waiting for the file's lock holds the folder's. So a batch can't take the file back
+// between its commits while a check waits, and a stream of checks can't keep a revocation out.
+fn open_locked(folder: Path, shared: Bool) -> io.File {
+  _next_in_line = io.lock("{folder}/")
+  path = codes_path(folder)
+  file = if shared { io.open(path) } else { io.open_to_write(path, create: false) }
+  file.lock(shared: shared)
+  file
 }
 
 pub fn Pager.read(self, number: PageNumber) -> Page {

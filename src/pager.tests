@@ -1,4 +1,5 @@
 import system { FakeDisk }
+import tasks
 
 with Fs, Disk, FileInfo, FileControl = FakeDisk.new()
 
@@ -88,4 +89,21 @@ test "a power cut in a commit, and another in its recovery, leave all of it or n
   Disk.restart(each(0..4))
 
   expect saved_marks() == [5, 5] or (saved_marks() == [0] and not was_acknowledged)
+}
+
+test "a writer that keeps coming back doesn't shut out the gate" {
+  create("yard", key)
+  (_, waited) = tasks.all(
+    () => for _ in 0..30 {
+      _held = open_to_change("yard")
+      _ = tasks.sleep(2s)
+    },
+    () => {
+      _ = tasks.sleep(1s)
+      start = Clock.monotonic()
+      _view = open_to_read("yard")
+      Clock.monotonic() - start
+    },
+  )
+  expect waited < 2s
 }
