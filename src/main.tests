@@ -1,4 +1,5 @@
 // These tests run the real main on a simulated machine.
+import crc
 import server/scenarios {
   CommandResult, read_file_bytes, becomes_true, check_all_or_nothing, check_concurrent, power_loss,
   run_command, start_command, write_file,
@@ -204,6 +205,14 @@ fn Job.arguments(self) -> Text {
     :restore => "yard restore {long_code(1)}"
     :revoke | :lockout | :check => "yard {@name} {long_code(2)}"
   }
+}
+
+// If this fails, the hash, the addressing or the layout has changed, and existing files may be
+// misread. Give the header a new signature along with the new checksum.
+test "the file's format stays the same" with scenarios {
+  with_full_yard(() => {
+    expect crc.crc32(0, read_file_bytes("yard/codes") else panic("init made it")) == 1798475342
+  })
 }
 
 test "a split spreads an overflowing bucket over two" with scenarios {
