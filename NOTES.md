@@ -13,3 +13,15 @@
 5. The gate opens only for a code whose latest committed record is active and not locked out.
 6. A check finds the record by reading just the code's bucket and its chain.
 7. A damaged file is reported, and never taken for an answer.
+
+## Other rules
+- A code or a unit is 1 to 255 bytes, with no ASCII control characters. A code has no spaces, and a unit has none at either end.
+- Only `init` makes a file, so that a mistyped folder is an error and not an empty yard. It never replaces one.
+- A grant is refused if the code is in use for another unit, or is locked out. To move a code, revoke it first.
+- Repeating a change succeeds and does nothing. So does restoring a code that isn't locked out.
+- Revoking, locking out or restoring an unknown code is refused, and so is locking out or restoring a revoked one.
+- A revoked code keeps its record, and `list` shows it, so the file never loses buckets.
+- Replies name the unit, and never repeat the code.
+- `batch` carries on after a line that's refused or invalid, and exits with the highest of its lines' exit codes. A blank line is invalid, and so is a last line with no newline, which may have been cut off.
+- `--help` exits with 2 unless it's the only argument, so that nothing typed as a code can open a gate.
+- A command waits for as long as another has the file.
