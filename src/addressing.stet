@@ -42,14 +42,6 @@ pub proof fn a_split_moves_only_its_own_codes(hash: u64, buckets: BucketCount) {
 
   round = round_size(buckets)
   prove round_size(buckets + 1) == if buckets + 1 == 2 * round { 2 * round } else { round }
-  one_more_bit(hash, u64(2 * round))
-}
-
-proof fn one_more_bit(hash: u64, size: u64) {
-  require size.is_power_of_two(), size <= 2 * max_buckets
-
-  claim hash & (2 * size - 1) == hash & (size - 1)
-    or hash & (2 * size - 1) == (hash & (size - 1)) + size by bits
 }
 
 // Each split is of the bucket after the last one's, until the round ends and they start again.
