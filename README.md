@@ -34,8 +34,8 @@ The codes aren't encrypted, so restrict who can read the folder. Back up and res
 On the machine that it was built on, a file of a million codes took 23 MB and 13 s to load by `batch`. A grant or a check on it took about 3 ms, including starting the program.
 
 ## What's proved
-- The gate admits a code exactly when the record that was found for it is active. Finding the right record is only tested.
-- Given a code's record, the rules never give a tenant's code to another unit, bring back a revoked code except by a grant, or open the gate to a locked-out one except by a restore. Repeating a change gives the same record. Storing that record is only tested.
+- The engine admits a code exactly when the record that was found for it is active. Finding the right record, and turning the answer into a line and an exit code, are only tested.
+- Given a code's record, no change gives a tenant's code to another unit, brings back a revoked code unless it's a grant, or opens the gate to a locked-out one unless it's a restore. Repeating a change gives the same record. Storing that record is only tested.
 - Buckets split in order, and adding one changes the address only of codes in the bucket that splits, which can only go to the new one. Moving their records is only tested.
 - A commit doesn't touch the hash file until its journal has been saved, and doesn't remove the journal until the file has been synced. A request's reply is printed only after its transaction's commit has returned, and a split that failed halfway is never committed. That the right pages are written is only tested.
 - Decoding a page, a header or a journal never panics, whatever its bytes.
