@@ -15,6 +15,11 @@ fn bucket_for(header: Header, code: Code) -> Bucket {
 }
 
 pub fn get(file: Pager, code: Code) -> Record? {
+  // It reads one chain, which is that of the code's bucket.
+  claim chains.read.calls.size <= 1
+  claim before chains.read(_, bucket) { bucket == bucket_for(file.header, code) }
+  claim never uses Pager.read except [chains.read]
+
   chains.get(file, bucket_for(file.header, code), code)
 }
 

@@ -4,7 +4,9 @@ import server/scenarios {
   CommandResult, read_file_bytes, becomes_true, check_all_or_nothing, check_concurrent, power_loss,
   run_command, start_command, write_file,
 }
-import ./pages { Header, Page }
+import siphash
+import ./addressing { bucket_of }
+import ./pages { Header, Page, page_size }
 
 fn with_yard(scene: fn()) {
   scenarios.run(main, autostart: false, () => {
@@ -219,6 +221,47 @@ test "a split spreads an overflowing bucket over two" with scenarios {
   with_full_yard(() => {
     expect run_command(Job.splitting_grant.arguments()).exit_code == 0
     expect run_command("yard verify") == says("ok: 18 records, 4 buckets, 0 overflow pages")
+  })
+}
+
+// Returns the pages that a check of this code may read: the header, and then its bucket's chain.
+fn pages_for(code: Text) -> List<Int> {
+  file = read_file_bytes("yard/codes") else panic("init made it")
+  header = Header.decode(file[..page_size]) else panic("it's intact")
+  bucket = bucket_of(siphash.siphash(header.hash_key, code), header.buckets)
+  var numbers: List<Int> = [0, 1 + bucket]
+  loop {
+    number = numbers[numbers.size - 1]
+    page = Page.decode(file[number * page_size..][..page_size], number) else panic("it's intact")
+    numbers.push(page.next else return numbers)
+  }
+}
+
+test "a check reads the header and its bucket's chain, and nothing else" with scenarios {
+  is_batch = each(false, true)
+  with_full_yard(() => {
+    var longest = 0
+    for number in 0..20 {
+      code = long_code(number)
+      expected = pages_for(code)
+      (earlier, earlier_whole) = (Disk.read_at.calls.size, Fs.read.calls.size)
+      checked = if is_batch {
+        run_command("yard batch", input: "check {code}\n")
+      } else {
+        run_command("yard check {code}")
+      }
+
+      expect checked.exit_code == if 2 <= number < 17 { 0 } else { 1 }
+      reads = Disk.read_at.calls[earlier..]
+      expect reads.map(read => Int(read.args.at)) == expected.map(page => page * page_size)
+      expect reads.all(read => read.result is some(:ok(size)) and size == page_size)
+
+      // It looks for a journal, and reads no other file whole.
+      expect Fs.read.calls[earlier_whole..].all(read => read.result is some(:failed(:missing)))
+      longest = max(longest, expected.size)
+    }
+
+    expect longest == 3  // Some of the chains had an overflow page.
   })
 }
 

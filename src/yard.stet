@@ -16,6 +16,11 @@ pub fn answer(folder: Path, requests: [Request]) -> List<Reply> {
   // A change that failed halfway, as in a split, is never committed.
   claim before Pager.commit(_) { hash_file.put never failed }
 
+  // Each request looks up one bucket, and only a change reads any other page after the header.
+  claim if succeeds { hash_file.get.calls.size == requests.size }
+  claim never uses Pager.read except [hash_file.get, hash_file.put]
+  claim never uses files except [pager.open_to_read, pager.open_to_change, Pager.read, Pager.commit]
+
   only_checks = requests.all(request => request is :check(_))
   var file = if only_checks { pager.open_to_read(folder) } else { pager.open_to_change(folder) }
   var replies = List<Reply>()
