@@ -71,6 +71,20 @@ test "a journal that's left over from an earlier commit is refused" {
   expect saved_marks() == [6, 5, 6]
 }
 
+test "a recovery saves the new pages that a failed sync lost" {
+  create("yard", key)
+  Disk.syncs_before_failure = 2  // Saving the journal takes two, so the hash file's is the next.
+  expect commit_mark(5) fails io.Error { .. }
+  Disk.syncs_before_failure = none
+  expect Fs.files.has("yard/journal") and Fs.files.get("yard/codes")?.size == 3 * page_size
+
+  // The new page still reads back, but only from the cache, and writing over it won't save it.
+  expect Disk.has_lost_writes()
+  commit_mark(6)
+  Disk.restart(each(0..4))
+  expect saved_marks() == [6, 5, 6]
+}
+
 test "a power cut in a commit, and another in its recovery, leave all of it or none" {
   create("yard", key)
   Disk.garbles_torn_writes = true
