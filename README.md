@@ -47,4 +47,6 @@ On the machine that it was built on, a file of a million codes took 23 MB and 13
 - A lookup reads exactly the pages of its bucket's chain.
 
 ## What's checked as it runs
-Every page that's read has its checksum, its place and its bucket checked, and a journal has to belong to the file's current state. Damage is reported, but not repaired. `verify` and `list` also check that each code is stored once, in the right bucket. Nothing can notice a disk that says it has synced a page and then returns an older version of it.
+Every page that's read has its checksum, its place and its bucket checked. Damage is reported, but not repaired. `verify` and `list` also check that each code is stored once, in the right bucket. Nothing can notice a disk that says it has synced a page and then returns an older version of it.
+
+A journal is replayed only on a file whose header is the one from just before or just after it. If the header is unreadable, as after a power cut, the file has to have a size that the journal's commit could have left, and each page that the journal would replace has to be its old version, its new one, or torn. That can't expose a journal that was copied in from elsewhere if those very pages are unreadable too, or have since returned to their old or new contents.

@@ -6,7 +6,13 @@ import bytes { Bytes }
 import crc
 import ./pages { Damage, Header, Page, PageNumber }
 
-pub data Journal { before: Header, after: Header, changed: Map<PageNumber, Page> }
+pub data Journal {
+  before: Header,
+  after: Header,
+  changed: Map<PageNumber, Page>,
+  // The checksums that those pages had, unless they're new.
+  replaced: Map<PageNumber, u32> = Map(),
+}
 
 Journal is Bytes
 
@@ -30,11 +36,16 @@ pub fn Journal.decode(saved: [u8]) -> Journal {
   fail Damage { problem: "the journal is unreadable" }
 }
 
-// Whether the journal may be replayed on a file with this header, which is none if it's torn. One
-// that's left over from an earlier state, as after a careless restore from a backup, could bring
-// back a revoked code.
-pub fn Journal.belongs_to(self, header: Header?) -> Bool {
-  header is none or header == @before or header == @after
+// Whether the journal may be replayed on a file with this header. One that's left over from an
+// earlier state, as after a careless restore from a backup, could bring back a revoked code.
+pub fn Journal.belongs_to(self, header: Header) -> Bool { header == @before or header == @after }
+
+// Whether this transaction, if it was cut short, could have left `image` as that page.
+pub fn Journal.could_leave(self, number: PageNumber, image: [u8]) -> Bool {
+  found = Page.decode(image, number) else return true  // The write was torn.
+  if found.bucket >= @after.buckets { return false }
+  written = @changed.get(number) else return true
+  found == written or @replaced.get(number) == pages.stored_checksum(image)
 }
 
 test "a journal reads back as it was written, unless it's changed or cut" (

@@ -121,9 +121,22 @@ pub fn Pager.commit(take self) {
 
   if not @can_change or @changed.is_empty() { return }
   after = Header { ..@header, commits: @committed.commits + 1 }
-  transaction = Journal { before: @committed, after, changed: take @changed }
+  replaced = @replaced_checksums()
+  transaction = Journal { before: @committed, after, changed: take @changed, replaced }
   io.save(journal_path(@folder), transaction.encode())
   replay(@folder, @file, transaction)
+}
+
+fn Pager.replaced_checksums(self) -> Map<PageNumber, u32> {
+  var checksums = Map<PageNumber, u32>()
+  for number, _ in @changed {
+    if @file.read_exact(number * page_size, pages.checksum_size) is some(start)
+        and pages.stored_checksum(start) is some(checksum) {
+      checksums[number] = checksum
+    }
+  }
+
+  checksums
 }
 
 fn read_header(file: io.File) -> Header? { Header.decode(try file.read_exact(0, page_size)) }
@@ -134,7 +147,7 @@ fn unreadable_header() -> Damage { Damage { problem: "the header is unreadable" 
 fn committed_journal(folder: Path, file: io.File) -> Journal? {
   saved = io.read(journal_path(folder)) catch io.Error { reason: :missing, .. } { return none }
   interrupted = Journal.decode(saved)
-  if not interrupted.belongs_to(read_header(file)) {
+  if not may_replay(file, interrupted) {
     fail Damage {
       problem: "the journal belongs to another file, or to another version of this one",
     }
@@ -143,6 +156,26 @@ fn committed_journal(folder: Path, file: io.File) -> Journal? {
   // Its writer may have been killed before the journal's name was durable.
   io.sync(folder)
   interrupted
+}
+
+fn may_replay(file: io.File, transaction: Journal) -> Bool {
+  if read_header(file) is some(header) { return transaction.belongs_to(header) }
+
+  // A power cut can tear the header as it's written. The other pages then have to show that it was
+  // this transaction that was cut short. A later split would have put a new bucket after its last.
+  (before, after) = (transaction.before.pages, transaction.after.pages)
+  if not (min(before, after) * page_size <= file.size() <= max(before, after) * page_size) {
+    return false
+  }
+
+  var witnesses = transaction.changed.keys()
+  if transaction.after.buckets + 1 < after { witnesses.push(transaction.after.buckets + 1) }
+  for number in witnesses {
+    image = file.read_exact(number * page_size, page_size) else continue
+    if not transaction.could_leave(number, image) { return false }
+  }
+
+  true
 }
 
 fn replay(folder: Path, file: io.File, transaction: Journal) {

@@ -1,3 +1,4 @@
+import codec
 import system { FakeDisk }
 import tasks
 
@@ -5,9 +6,15 @@ with Fs, Disk, FileInfo, FileControl = FakeDisk.new()
 
 const key = [u8(7); 16]
 
-// These tests tell pages apart by their `bucket`.
+// These tests tell pages apart by their `next`.
+fn marked(mark: Int) -> Page {
+  var page = Page.empty(0)
+  page.next = mark
+  page
+}
+
 fn marks(pager: Pager) -> List<Int> {
-  List.filled_by(pager.header.pages - 1, i => pager.read(i + 1).bucket)
+  List.filled_by(pager.header.pages - 1, i => pager.read(i + 1).next else 0)
 }
 
 fn saved_marks() -> List<Int> { marks(open_to_read("yard")) }
@@ -15,8 +22,8 @@ fn saved_marks() -> List<Int> { marks(open_to_read("yard")) }
 // Changes the first page to `mark`, and adds another.
 fn commit_mark(mark: Int) {
   var pager = open_to_change("yard")
-  pager.write(1, Page.empty(mark))
-  _ = pager.push(Page.empty(mark))
+  pager.write(1, marked(mark))
+  _ = pager.push(marked(mark))
   pager.commit()
 }
 
@@ -30,7 +37,7 @@ fn interrupt_commit(mark: Int) {
 test "changes are seen only once they're committed" {
   create("yard", key)
   var dropped = open_to_change("yard")
-  _ = dropped.push(Page.empty(9))
+  _ = dropped.push(marked(9))
   expect marks(dropped) == [0, 9]
   _ = take dropped
   expect saved_marks() == [0]
@@ -69,6 +76,108 @@ test "a journal that's left over from an earlier commit is refused" {
 
   io.remove("yard/journal")
   expect saved_marks() == [6, 5, 6]
+}
+
+// Returns the journal of a commit that has since been finished.
+fn journal_of(folder: Path, change: fn(edit Pager)) -> List<u8> {
+  var pager = open_to_change(folder)
+  change(edit pager)
+  Disk.resize.answer_next(:failed(:full))
+  expect pager.commit() fails io.Error { reason: :full, .. }
+  saved = io.read(journal_path(folder))
+  recover(folder)
+  saved
+}
+
+fn tear_header() {
+  io.open_to_write("yard/codes").write_at(0, List.filled(512, u8(0xa5)))
+}
+
+// Neither a reader nor a writer accepts the journal, or changes anything.
+fn expect_refused(journal: [u8]) {
+  io.save("yard/journal", journal)
+  files = copy Fs.files
+  expect saved_marks() fails Damage { .. }
+  expect recover("yard") fails Damage { .. }
+  expect Fs.files == files
+}
+
+test "another yard's journal is refused, even after as many commits" {
+  create("yard", key)
+  create("other", [u8(8); 16])
+  journal = journal_of("other", (edit pager) => pager.write(1, marked(5)))
+
+  // The counts of commits and of pages are now those from before that journal, or after it.
+  if each(false, true) {
+    _ = journal_of("yard", (edit pager) => pager.write(1, marked(6)))
+  }
+
+  expect_refused(journal)
+}
+
+test "a journal from a copy of the yard that has grown differently is refused" {
+  create("yard", key)
+  create("copy", key)
+  journal = journal_of("copy", (edit pager) => pager.write(1, marked(5)))
+  commit_mark(6)
+  expect_refused(journal)
+}
+
+test "a torn header is mended by the journal, whichever of its pages were written" {
+  create("yard", key)
+  interrupt_commit(5)
+  for number in 1..=2 {
+    if each(false, true) {
+      image = each(marked(5).encode(number), List.filled(page_size, u8(0xa5)))
+      io.open_to_write("yard/codes").write_at(number * page_size, image)
+    }
+  }
+
+  tear_header()
+  expect saved_marks() == [5, 5] and not Fs.files.has("yard/journal")
+}
+
+test "a torn header doesn't let in another yard's journal" {
+  create("yard", key)
+  create("other", [u8(8); 16])
+  _ = journal_of("yard", (edit pager) => pager.write(1, marked(6)))
+  journal = journal_of("other", (edit pager) => pager.write(1, marked(5)))
+  if each(false, true) { tear_header() } else { io.save("yard/codes", "") }
+  expect_refused(journal)
+}
+
+type LaterChange = rewrite | grow | shrink | split
+
+test "a torn header doesn't let in a journal that would undo a later commit" {
+  create("yard", key)
+  commit_mark(4)
+  journal = journal_of("yard", (edit pager) => pager.write(1, marked(5)))
+  later = each(LaterChange.all)
+  _ = journal_of("yard", (edit pager) => match later {
+    :rewrite => pager.write(1, marked(6))
+    :grow => { _ = pager.push(marked(6)) }
+    :shrink => {
+      pager.write(1, marked(5))
+      pager.pop()
+    }
+    :split => {
+      pager.write(2, Page.empty(1))
+      pager.header.buckets += 1
+    }
+  })
+
+  tear_header()
+  expect_refused(journal)
+}
+
+test "a journal from before there were `replaced` checksums is still replayed" {
+  create("yard", key)
+  saved = codec.from_hex(
+    "83a766b2ae7bc785c502441e2f3e175d2f960101030050070707070707070707070707070707076401834f7c5e"
+      + "d1abed05e04002834f7c5ed1abed05e04085c502441e2f3e175d2f960100020050070707070707070707070707070707070e9d232d"
+  )
+  io.save("yard/journal", saved else panic("it's hex"))
+  expect open_to_read("yard").read(2) == Page.empty(5)
 }
 
 test "a recovery saves the new pages that a failed sync lost" {

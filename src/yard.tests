@@ -1,4 +1,5 @@
 // Kills a change at each of its writes, syncs and renames, and then its recovery at each of those.
+import io
 import system { FakeDisk }
 import ./records { Status }
 
@@ -13,6 +14,15 @@ fn after_power_cut(start: FakeDisk, seed: Int) -> FakeDisk {
   var disk = copy_of(start)
   disk.garbles_torn_writes = true
   disk.restart(seed)
+  disk
+}
+
+fn with_torn_header(start: FakeDisk) -> FakeDisk {
+  var disk = copy_of(start)
+  with Fs, Disk, FileInfo, FileControl = edit disk {
+    io.open_to_write("yard/codes").write_at(0, List.filled(512, u8(0xa5)))
+  }
+
   disk
 }
 
@@ -58,6 +68,7 @@ test "a kill anywhere in a split, and anywhere in its recovery, loses and revive
     while killed_after(disk, steps, requests) is some(killed) {
       outcome = statuses(killed)
       expect outcome == before or outcome == after
+      if killed.files.has("yard/journal") { expect statuses(with_torn_header(killed)) == after }
 
       var recovery_steps = 0
       while killed_after(killed, recovery_steps, [:check("0")]) is some(killed_again) {
