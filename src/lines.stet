@@ -24,9 +24,28 @@ expect parse_request(each("", "check", "check ", "check 1 2", "grant 1", "grant 
 
 expect parse_request(concat(["check ", [0xff]])) is none
 
+// The line that stands for a reply, without its newline.
+pub spec fn wording(reply: Reply) -> [u8] {
+  match reply {
+    :admitted(unit) => "admitted ".bytes + unit.bytes
+    :denied(reason) => "denied: ".bytes + reason.text.bytes
+    :changed(:grant(_), unit) => "granted ".bytes + unit.bytes
+    :changed(:revoke, unit) => "revoked ".bytes + unit.bytes
+    :changed(:lock_out, unit) => "locked out ".bytes + unit.bytes
+    :changed(:restore, unit) => "restored ".bytes + unit.bytes
+    :refused(reason) => "refused: ".bytes + reason.text.bytes
+  }
+}
+
 // A reply names the unit, so that a clerk notices a mistyped code. It never repeats the code, which
 // is a secret that shouldn't end up in a log.
 pub fn reply_text(reply: Reply) -> Text {
+  claim result.bytes == wording(reply)
+
+  // Whatever a unit is called, no other reply reads as an admission or spills onto a second line.
+  claim result.starts_with("admitted") == (reply is :admitted(_))
+  claim every byte in result.bytes { byte != '\n' and byte != '\r' }
+
   match reply {
     :admitted(unit) => "admitted {unit}"
     :denied(reason) => "denied: {reason.text}"

@@ -30,6 +30,8 @@ const exit_usage: u8 = 2
 const exit_failed: u8 = 3
 
 fn exit_code_for(reply: Reply) -> u8 {
+  claim result == if reply is :admitted(_) | :changed(_, _) { 0 } else { 1 }
+
   match reply {
     :admitted(_) | :changed(_, _) => exit_ok
     :denied(_) | :refused(_) => exit_refused
@@ -41,9 +43,37 @@ fn init(folder: Path) -> u8 {
   exit_ok
 }
 
+// The engine was asked just this, and its reply is all that was printed and gave the exit code.
+spec fn has_answered(folder: Path, request: Request, exit_code: u8) -> Bool {
+  any yard.answer(asked_of, asked) returned replies {
+    asked_of == folder
+      and asked == [request]
+      and replies is [reply]
+      and io.printed() == lines.wording(reply) + ['\n']
+      and exit_code == match request {
+        :check(_) => if reply is :admitted(_) { 0 } else { 1 }
+        :change(_, _) => if reply is :changed(_, _) { 0 } else { 1 }
+      }
+  }
+}
+
+// The request that a command stands for, if it's one of the five.
+spec fn request_in(command: Command) -> Request? {
+  match command {
+    :grant(code, unit) => :change(code, :grant(unit))
+    :revoke(code) => :change(code, :revoke)
+    :lockout(code) => :change(code, :lock_out)
+    :restore(code) => :change(code, :restore)
+    :check(code) => :check(code)
+    :init | :batch | :list | :verify => none
+  }
+}
+
 fn answer_one(folder: Path, request: Request) -> u8 {
   // Nothing is acknowledged until it has been committed.
   claim before io.write_stdout(_) { yard.answer returned _ }
+  claim yard.answer.calls.size <= 1
+  claim if succeeds { has_answered(folder, request, result) }
 
   reply = yard.answer(folder, [request])[0]
   io.write_stdout("{lines.reply_text(reply)}\n")
@@ -112,6 +142,10 @@ fn verify(folder: Path) -> u8 {
 }
 
 fn run(folder: Path, command: Command) -> u8 {
+  claim if succeeds and request_in(command) is some(request) {
+    has_answered(folder, request, result)
+  }
+
   match command {
     :init => init(folder)
     :grant(code, unit) => answer_one(folder, :change(code, :grant(unit)))
@@ -126,6 +160,16 @@ fn run(folder: Path, command: Command) -> u8 {
 }
 
 fn main() -> u8 {
+  // One of the five commands exits with 3, or else with the code for the reply that it printed.
+  // A command line that isn't understood exits with 2, unless it's a single word like --help.
+  claim result == 3
+    or (any cli.read<Options>(_, _, _, _, _) returned options {
+      request_in(options.command) is not some(request)
+        or has_answered(options.folder.path(), request, result)
+    })
+    or (cli.read<Options> failed _
+      and (result == 2 or any Env.args() returned words { words.size <= 1 }))
+
   options = cli.read<Options>("gatecodes", prints_help: false) catch e {
     // A gate opens on 0, so `FOLDER check --help` mustn't exit with it.
     exit_code = cli.report(e)

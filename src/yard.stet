@@ -11,6 +11,12 @@ pub type Reply = admitted(Unit) | denied(Refusal) | changed(Change, Unit) | refu
 // If it fails, either all of them have been made or none has.
 pub fn answer(folder: Path, requests: [Request]) -> List<Reply> {
   claim if succeeds { result.size == requests.size and Pager.commit returned _ }
+  claim if succeeds {
+    every i, reply in result {
+      (reply is :admitted(_) | :denied(_)) == (requests[i] is :check(_))
+    }
+  }
+
   claim before hash_file.put(_, _, _) { Pager.commit never called }
 
   // A change that failed halfway, as in a split, is never committed.
