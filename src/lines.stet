@@ -2,8 +2,21 @@
 import ./records { Code, Record, Unit }
 import ./yard { Reply, Request, Summary }
 
+// The line that asks for a request.
+pub spec fn spelling(request: Request) -> [u8] {
+  match request {
+    :check(code) => "check ".bytes + code.bytes
+    :change(code, :grant(unit)) => "grant ".bytes + code.bytes + [' '] + unit.bytes
+    :change(code, :revoke) => "revoke ".bytes + code.bytes
+    :change(code, :lock_out) => "lockout ".bytes + code.bytes
+    :change(code, :restore) => "restore ".bytes + code.bytes
+  }
+}
+
 // Reads a line such as "check 0042". In a grant, the unit is the rest of the line.
 pub fn parse_request(line: [u8]) -> Request? {
+  claim if result is some(request) { line == spelling(request) }
+
   (verb, some(operands)) = (try line.utf8()).cut(' ') else return none
   (word, rest) = operands.cut(' ')
   code = try Code.of(word)

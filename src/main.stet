@@ -83,6 +83,10 @@ fn answer_one(folder: Path, request: Request) -> u8 {
 // Lines that arrive together share one commit. The file isn't locked while this waits for input
 // or prints, so the gate keeps working meanwhile.
 fn batch(folder: Path) -> u8 {
+  claim if succeeds {
+    every answer_lines(_, _) returned worst { worst <= result }
+  }
+
   var pending = List<u8>(), exit_code = exit_ok
   while io.read_stdin_chunk() is some(chunk) {
     last_newline = chunk.find_last('\n') else {
@@ -104,16 +108,61 @@ fn batch(folder: Path) -> u8 {
   exit_code
 }
 
+const invalid_line = "invalid: expected grant CODE UNIT, or revoke, lockout, restore or check CODE"
+
+// The reply to the last of these lines, or none if that's invalid. Only valid lines have replies.
+spec fn last_reply(parsed: [Request?], replies: [Reply]) -> Reply? {
+  _ = try (try parsed.last())
+  replies.get(parsed.count(request => request is not none) - 1)
+}
+
+// What a batch prints for these lines: one line for each, in order.
+spec fn transcript(parsed: [Request?], replies: [Reply]) -> [u8] {
+  if parsed.is_empty() { return [] }
+  earlier = transcript(parsed[..parsed.size - 1], replies)
+  reply = last_reply(parsed, replies) else return earlier + invalid_line.bytes + ['\n']
+  earlier + lines.wording(reply) + ['\n']
+}
+
 // Prints one line for each, and returns the worst of their exit codes.
 fn answer_lines(folder: Path, input: [[u8]]) -> u8 {
   claim before io.write_stdout(_) { yard.answer returned _ }
+  claim yard.answer.calls.size <= 1
+
+  spec requests = input.map(line => lines.parse_request(line))
+  claim if succeeds {
+    any yard.answer(asked_of, asked) returned replies {
+      asked_of == folder
+        and asked == requests.filter_map(request => request)
+        and io.printed() == transcript(requests, replies)
+        and result
+          == if requests.has(none) {
+            2
+          } else if replies.any(reply => reply is :denied(_) | :refused(_)) {
+            1
+          } else {
+            0
+          }
+    }
+  }
 
   parsed = input.map(line => lines.parse_request(line))
   replies = yard.answer(folder, parsed.filter_map(request => request))
   var output = "", answered = 0, exit_code = exit_ok
-  for request in parsed {
+  for done, request in parsed {
+    invariant answered == parsed[..done].count(earlier => earlier is not none)
+    invariant output.bytes == transcript(parsed[..done], replies)
+    invariant exit_code
+      == if parsed[..done].has(none) {
+        2
+      } else if replies[..answered].any(reply => reply is :denied(_) | :refused(_)) {
+        1
+      } else {
+        0
+      }
+
     if request is none {
-      output.add("invalid: expected grant CODE UNIT, or revoke, lockout, restore or check CODE\n")
+      output.add("{invalid_line}\n")
       exit_code = exit_usage
     } else {
       output.add("{lines.reply_text(replies[answered])}\n")
