@@ -6,6 +6,8 @@
 //   an entry:        size of the code (1), size of the unit (1), status (1), code, unit
 must not panic
 
+part proofs/pages
+
 import bytes { Bytes }
 import crc
 import ./addressing { Bucket, BucketCount, max_buckets }
@@ -36,36 +38,118 @@ pub type Page { pub bucket: Bucket, pub next: PageNumber?, entries: List<u8> }
 
 pub Page is Bytes
 
-pub fn Page.empty(bucket: Bucket) -> Page { Page { bucket, next: none, entries: [] } }
+// A code and its record, as claims see them in a page.
+pub spec data Item { code: [u8], unit: [u8], status: Int }
+
+pub spec fn item(code: Code, record: Record) -> Item {
+  Item { code: code.bytes, unit: record.unit.bytes, status: Int(record.status) }
+}
+
+// The size of the entry that these bytes begin with, or none if they don't hold all of one.
+spec fn first_size(entries: [u8]) -> Int? {
+  if entries.size < 3 or entries.size < 3 + entries[0] + entries[1] { return none }
+  3 + entries[0] + entries[1]
+}
+
+spec fn items_in(entries: [u8]) -> [Item] {
+  decreases entries.size
+
+  end = first_size(entries) else return []
+  unit_at = 3 + entries[0]
+  [Item { code: entries[3..unit_at], unit: entries[unit_at..end], status: entries[2] }]
+    + items_in(entries[end..])
+}
+
+// Whether the bytes end where an entry does.
+spec fn is_whole(entries: [u8]) -> Bool {
+  decreases entries.size
+
+  end = first_size(entries) else return entries.is_empty()
+  is_whole(entries[end..])
+}
+
+// A page as claims see it. `next` is 0 at the end of a chain.
+pub spec data Sheet { bucket: Int, next: Int, items: [Item], is_whole: Bool }
+
+pub spec fn Page.sheet(self) -> Sheet {
+  Sheet {
+    bucket: @bucket,
+    next: @next else 0,
+    items: items_in(@entries),
+    is_whole: is_whole(@entries),
+  }
+}
+
+pub spec fn Sheet.lacks(self, code: Code) -> Bool {
+  every other in @items { other.code != code.bytes }
+}
+
+pub fn Page.empty(bucket: Bucket) -> Page {
+  claim result.sheet() == Sheet { bucket, next: 0, items: [], is_whole: true }
+
+  Page { bucket, next: none, entries: [] }
+}
 
 pub fn entry_size(code: Code, record: Record) -> Size {
   entry_head_size + code.size + record.unit.size
 }
 
 pub fn Page.get(self, code: Code) -> Record? {
+  claim if succeeds {
+    if result is some(record) {
+      @sheet().items.has(item(code, record))
+    } else {
+      @sheet().lacks(code)
+    }
+  }
+
   entry = try @find(code)
   entry.record()
 }
 
 // Returns false if there's no room. The caller makes sure that the code isn't in the chain already.
 pub fn Page.add(edit self, code: Code, record: Record) -> Bool {
+  spec before = old @sheet()
+  claim if not result { self == old self }
+  claim if result and before.is_whole {
+    @sheet() == Sheet { ..before, items: before.items + [item(code, record)] }
+  }
+
   if @entries.size + entry_size(code, record) > capacity { return false }
   head: [u8; 3] = [u8(code.size), u8(record.unit.size), u8(Int(record.status))]
+  proof adding_an_entry(@entries, code, record)
   @entries = concat([@entries, head, code, record.unit])
   true
 }
 
 // Returns the record that was removed, if the code is in this page.
 pub fn Page.remove(edit self, code: Code) -> Record? {
+  spec before = old @sheet()
+  claim if succeeds and result is none { self == old self and before.lacks(code) }
+  claim if succeeds and result is some(record) {
+    @sheet() == Sheet { ..before, items: @sheet().items }
+      and is_permutation(@sheet().items + [item(code, record)], before.items)
+  }
+
   entry = try @find(code)
   record = entry.record()
+  proof removing_an_entry(@entries, entry.start, entry.end)
   @entries.remove_range(entry.start, entry.end)
   record
 }
 
+pub spec fn as_items(found: [(Code, Record)]) -> [Item] {
+  found.map(((code, record)) => item(code, record))
+}
+
 pub fn Page.records(self) -> List<(Code, Record)> {
+  claim if succeeds { as_items(result) == @sheet().items }
+
   var found = List<(Code, Record)>(), at = 0
   while at < @entries.size {
+    invariant 0 <= at <= @entries.size
+    invariant as_items(found) + items_in(@entries[at..]) == items_in(@entries)
+
     entry = entry_at(@entries, at)
     code = Code.of(entry.code.utf8() else fail malformed()) else fail malformed()
     found.push((code, entry.record()))
@@ -78,14 +162,29 @@ pub fn Page.records(self) -> List<(Code, Record)> {
 // An entry as it lies in a page, from `start` up to `end`.
 type Entry { start: Size, end: Size, code: [u8], unit: [u8], status: u8 }
 
+spec fn Entry.item(self) -> Item { Item { code: @code, unit: @unit, status: @status } }
+
 fn Page.find(self, code: Code) -> Entry? {
   claim if succeeds and result is some(entry) {
     entry.code == code.bytes and entry.start <= entry.end <= @entries.size
   }
 
+  claim if succeeds and result is some(entry) {
+    is_whole(@entries[..entry.start])
+      and first_size(@entries[entry.start..]) == entry.end - entry.start
+      and items_in(@entries[entry.start..entry.end]) == [entry.item()]
+      and items_in(@entries).has(entry.item())
+  }
+
+  claim if succeeds and result is none { @sheet().lacks(code) }
+
   var at = 0
   while at < @entries.size {
+    invariant 0 <= at <= @entries.size and is_whole(@entries[..at])
+    invariant every other in items_in(@entries[..at]) { other.code != code.bytes }
+
     entry = entry_at(@entries, at)
+    proof passing_an_entry(@entries, at, entry.end)
     if entry.code == code.bytes { return entry }
     at = entry.end
   }
@@ -109,6 +208,8 @@ inline fn entry_at(entries: [u8], start: Size) -> Entry {
 }
 
 fn Entry.record(self) -> Record {
+  claim if succeeds { result.unit.bytes == @unit and Int(result.status) == @status }
+
   Record {
     unit: Unit.of(@unit.utf8() else fail malformed()) else fail malformed(),
     status: Status.all.get(@status) else fail malformed(),
