@@ -36,6 +36,10 @@ pub fn Journal.decode(saved: [u8]) -> Journal {
   fail Damage { problem: "the journal is unreadable" }
 }
 
+pub proof fn a_journal_reads_back(journal: Journal) {
+  claim Journal.decode(journal.encode()) == journal
+}
+
 // Whether the journal may be replayed on a file with this header. One that's left over from an
 // earlier state, as after a careless restore from a backup, could bring back a revoked code.
 pub fn Journal.belongs_to(self, header: Header) -> Bool { header == @before or header == @after }

@@ -305,3 +305,9 @@ fn seal(edit image: [u8], number: Size) {
 fn is_sealed(image: [u8], number: Size) -> Bool {
   image.size == page_size and image.load_le32(0) == checksum(image, number)
 }
+
+pub proof fn a_page_reads_back(page: Page, number: PageNumber) {
+  claim Page.decode(page.encode(number), number) == page
+}
+
+pub proof fn a_header_reads_back(header: Header) { claim Header.decode(header.encode()) == header }
