@@ -97,7 +97,7 @@ pub fn add_bucket(edit file: Pager) {
     file.write(place, Page.empty(bucket))
   }
 
-  file.header.buckets += 1
+  file.count_new_bucket()
 }
 
 // Makes the chain that leads to the overflow page `original` lead to its copy instead.

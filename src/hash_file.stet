@@ -27,11 +27,11 @@ pub fn get(file: Pager, code: Code) -> Record? {
 pub fn put(edit file: Pager, code: Code, record: Record) {
   bucket = bucket_for(file.header, code)
   if chains.remove(edit file, bucket, code) is some(replaced) {
-    file.header.entry_bytes -= entry_size(code, replaced)
+    file.count_entry_bytes(-entry_size(code, replaced))
   }
 
   chains.add(edit file, bucket, code, record)
-  file.header.entry_bytes += entry_size(code, record)
+  file.count_entry_bytes(entry_size(code, record))
 
   // One split is enough, since a bucket adds more room than any entry takes.
   if is_overloaded(file.header) { split(edit file) }

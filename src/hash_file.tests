@@ -89,7 +89,7 @@ test "a scan notices a second copy of a record, in any bucket" {
 
   var file = pager.open_to_change("yard")
   chains.add(edit file, each(0, 1), long_code(3), long_record(:active))
-  file.header.entry_bytes += 513
+  file.count_entry_bytes(513)
   expect contents(file) fails Damage { .. }
 }
 

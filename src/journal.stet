@@ -4,7 +4,7 @@ must not panic
 
 import bytes { Bytes }
 import crc
-import ./pages { Damage, Header, Page, PageNumber }
+import ./pages { Damage, Header, Page, PageNumber, Sheet, no_sheet }
 
 pub data Journal {
   before: Header,
@@ -15,6 +15,14 @@ pub data Journal {
 }
 
 Journal is Bytes
+
+// The pages that a file with these has after the journal is replayed on it.
+pub spec fn Journal.replayed_on(self, stored: [Sheet]) -> [Sheet] {
+  range_list(0, @after.pages).map(number => {
+    if @changed.get(number) is some(page) { return page.sheet() }
+    if 0 < number < @before.pages { stored.get(number) else no_sheet() } else { no_sheet() }
+  })
+}
 
 pub fn Journal.encode(self) -> List<u8> {
   var saved = bytes.encode(self)

@@ -8,7 +8,7 @@
 // Whoever finds a journal does steps 2 and 3 again.
 import io
 import ./journal { Journal }
-import ./pages { Damage, Header, Page, PageNumber, page_size }
+import ./pages { Damage, Header, Page, PageNumber, Sheet, no_sheet, page_size }
 
 // A view of the hash file that holds its lock until it's dropped.
 pub type Pager {
@@ -16,8 +16,37 @@ pub type Pager {
   file: io.File,
   can_change: Bool,
   committed: Header,
-  pub header: Header,
+  pub readonly header: Header,
   changed: Map<PageNumber, Page>,  // These are newer than the file's.
+
+  // The pages on the disk, by number. Nothing works this out. Claims hold whatever it is, and those
+  // that depend on it have `reads_agree` as a condition.
+  pub readonly stored: ProofOnly<List<Sheet>> = proof_only([]),
+}
+  // The transaction holds every page that it has added, and none that it has dropped.
+  claim every number in @committed.pages..@header.pages { @changed.has(number) }
+  claim if @can_change {
+    every number, _ in @changed { number < @header.pages }
+  }
+
+spec fn Pager.sheet_at(self, number: Int) -> Sheet {
+  if @changed.get(number) is some(page) { return page.sheet() }
+  if number > 0 { @stored.get(number) else no_sheet() } else { no_sheet() }
+}
+
+// The file's pages as this transaction sees them, by number.
+pub spec fn Pager.sheets(self) -> [Sheet] {
+  opaque
+
+  claim result.size == @header.pages and result[0] == no_sheet()
+
+  range_list(0, @header.pages).map(number => @sheet_at(number))
+}
+
+// Each page that has been read from the disk so far was the one in `stored`. That's so for some
+// `stored` as long as the file doesn't change while it's locked.
+pub spec fn reads_agree(stored: [Sheet]) -> Bool {
+  every read_stored(_, number) returned page { stored.get(number) == page.sheet() }
 }
 
 fn codes_path(folder: Path) -> Path { "{folder}/codes" }
@@ -79,34 +108,90 @@ fn open_locked(folder: Path, shared: Bool) -> io.File {
 }
 
 pub fn Pager.read(self, number: PageNumber) -> Page {
+  claim if succeeds { number < @header.pages }
+  claim if succeeds and reads_agree(@stored) { result.sheet() == @sheets()[number] }
+
   if number >= @header.pages {
     fail Damage { problem: "page {number} is past the file's end" }
   }
 
   if @changed.get(number) is some(page) { return page }
-  image = @file.read_exact(number * page_size, page_size)
+  read_stored(@file, number)
+}
+
+fn read_stored(file: io.File, number: PageNumber) -> Page {
+  claim if succeeds {
+    any io.File.read_exact(_, at, _) returned some(image) {
+      at == number * page_size and Page.decode(image, number) == result
+    }
+  }
+
+  image = file.read_exact(number * page_size, page_size)
     else fail Damage { problem: "page {number} has been cut off" }
   Page.decode(image, number) else fail Damage { problem: "page {number} is unreadable" }
 }
 
 pub fn Pager.write(edit self, number: PageNumber, take page: Page) {
   require @can_change, number < @header.pages
+  claim @sheets() == (old @sheets()).with_item_at(number, page.sheet())
 
   @changed[number] = page
 }
 
 // Adds a page at the end of the file, and returns its number.
 pub fn Pager.push(edit self, take page: Page) -> PageNumber {
+  require @can_change
+  claim result == old @header.pages and @sheets() == old @sheets() + [page.sheet()]
+
   number = @header.pages
   @header.pages += 1
-  @write(number, page)
+  @changed[number] = page
   number
 }
 
 // Drops the file's last page.
 pub fn Pager.pop(edit self) {
+  require @can_change
+  claim @header.pages == old @header.pages - 1 and @sheets() == (old @sheets())[..@header.pages]
+
   @header.pages -= 1
   _ = @changed.swap_remove(@header.pages)
+}
+
+// Counts the page after the last bucket's as a bucket too.
+pub fn Pager.count_new_bucket(edit self) {
+  require @can_change
+  claim @header.buckets == old @header.buckets + 1 and @sheets() == old @sheets()
+
+  @header.buckets += 1
+}
+
+// Adds to the size of all the entries, or takes away from it.
+pub fn Pager.count_entry_bytes(edit self, added: Int) {
+  require @can_change
+  claim @sheets() == old @sheets()
+
+  @header.entry_bytes += added
+}
+
+fn Pager.has_changes(self) -> Bool {
+  // So a commit is skipped only if the file on the disk is already as the transaction sees it.
+  claim if @can_change and not result {
+    @header == @committed and every number in 1..@header.pages {
+      @sheets()[number] == (@stored.get(number) else no_sheet())
+    }
+  }
+
+  @can_change and (not @changed.is_empty() or @header != @committed)
+}
+
+// Replaying this journal leaves the file just as the transaction sees it.
+spec fn Pager.is_held_by(self, transaction: Journal) -> Bool {
+  transaction.replayed_on(@stored) == @sheets()
+    and (every number, _ in transaction.changed { number < @header.pages })
+    and transaction.before == @committed
+    and transaction.after.commits == @committed.commits + 1
+    and Header { ..transaction.after, commits: @header.commits } == @header
 }
 
 // Once this returns, the changes are durable. If it fails, they may have been made, but never in
@@ -115,11 +200,21 @@ pub fn Pager.commit(take self) {
   // The hash file isn't touched until the journal is safe, and success means that both were saved.
   claim before io.File.resize(_, _) { io.save(durable: true) returned _ }
   claim before io.File.write_at(_, _, _) { io.save(durable: true) returned _ }
-  claim if succeeds and old @can_change and not (old @changed).is_empty() {
-    io.save(durable: true) returned _ and io.File.sync returned _
+  claim if succeeds and old @has_changes() {
+    io.save(durable: true) returned _ and io.File.sync returned _ and replay returned _
   }
 
-  if not @can_change or @changed.is_empty() { return }
+  // The journal that's saved and replayed holds the whole transaction.
+  claim before io.save(path, saved, _) {
+    path == journal_path(@folder)
+      and any Journal.encode(transaction) returned encoded {
+        encoded == saved and @is_held_by(transaction)
+      }
+  }
+
+  claim before replay(_, _, transaction) { @is_held_by(transaction) }
+
+  if not @has_changes() { return }
   after = Header { ..@header, commits: @committed.commits + 1 }
   replaced = @replaced_checksums()
   transaction = Journal { before: @committed, after, changed: take @changed, replaced }
@@ -183,6 +278,26 @@ fn replay(folder: Path, file: io.File, transaction: Journal) {
   claim before io.remove(_, _) { io.File.sync returned _ and io.File.write_at never failed }
   claim before io.File.write_at(_, _, _) { io.File.sync never called }
   claim before io.File.resize(_, _) { io.File.sync never called }
+
+  // It writes the journal's header and every one of its pages, each in its place, and nothing else.
+  claim before io.File.write_at(_, at, image) {
+    (at == 0 and image == transaction.after.encode()) or any number, page in transaction.changed {
+      at == number * page_size and image == page.encode(number)
+    }
+  }
+
+  claim before io.File.sync(_) {
+    io.File.write_at(at: 0) returned _ and every number, _ in transaction.changed {
+      io.File.write_at(at: number * page_size) returned _
+    }
+  }
+
+  // It first cuts the file to the pages that it has both before and after the transaction.
+  claim before io.File.write_at(_, _, _) { io.File.resize returned _ }
+  claim before io.File.resize(_, size) {
+    io.File.write_at never called
+      and size == min(transaction.before.pages, transaction.after.pages) * page_size
+  }
 
   // This drops freed pages, and also the new pages of an earlier try. If that one's sync failed,
   // writing over its new blocks might not save them.

@@ -46,6 +46,15 @@ test "changes are seen only once they're committed" {
   expect saved_marks() == [5, 5] and Fs.files.keys() == ["yard/codes"]
 }
 
+test "a transaction that only drops a page is committed too" {
+  create("yard", key)
+  commit_mark(5)
+  var pager = open_to_change("yard")
+  pager.pop()
+  pager.commit()
+  expect saved_marks() == [5] and Fs.files.get("yard/codes")?.size == 2 * page_size
+}
+
 test "an existing file is never replaced" {
   create("yard", key)
   commit_mark(5)
@@ -156,13 +165,10 @@ test "a torn header doesn't let in a journal that would undo a later commit" {
   _ = journal_of("yard", (edit pager) => match later {
     :rewrite => pager.write(1, marked(6))
     :grow => { _ = pager.push(marked(6)) }
-    :shrink => {
-      pager.write(1, marked(5))
-      pager.pop()
-    }
+    :shrink => pager.pop()
     :split => {
       pager.write(2, Page.empty(1))
-      pager.header.buckets += 1
+      pager.count_new_bucket()
     }
   })
 

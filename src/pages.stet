@@ -71,6 +71,9 @@ spec fn is_whole(entries: [u8]) -> Bool {
 // A page as claims see it. `next` is 0 at the end of a chain.
 pub spec data Sheet { bucket: Int, next: Int, items: [Item], is_whole: Bool }
 
+// Stands for a place in the file that no bucket has, such as the header's.
+pub spec fn no_sheet() -> Sheet { Sheet { bucket: -1, next: 0, items: [], is_whole: true } }
+
 pub spec fn Page.sheet(self) -> Sheet {
   Sheet {
     bucket: @bucket,
