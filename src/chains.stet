@@ -4,14 +4,70 @@
 // pages. So a bucket is found without a directory, and no free page keeps an old record. In return,
 // an overflow page has to move when a new bucket needs its place, or when a page before it is
 // freed.
+part proofs/chains
+
 import ./addressing { Bucket }
-import ./pager { Pager }
-import ./pages { Damage, Page, PageNumber }
+import ./pager { Pager, reads_agree }
+import ./pages { Damage, Item, Page, PageNumber, Sheet, item, no_sheet }
 import ./records { Code, Record }
 
 pub data Link { number: PageNumber, page: Page }
 
 fn first_page(bucket: Bucket) -> PageNumber { bucket + 1 }
+
+// Following the links from the bucket's first page leads through just these pages.
+spec fn is_chain(sheets: [Sheet], bucket: Int, numbers: [Int]) -> Bool {
+  numbers.first() == bucket + 1
+    and (every at, number in numbers {
+      0 < number < sheets.size
+        and sheets[number].bucket == bucket
+        and sheets[number].next == (numbers.get(at + 1) else 0)
+    })
+    and is_distinct(numbers)
+}
+
+spec fn is_distinct(numbers: [Int]) -> Bool {
+  every j in 0..numbers.size {
+    every i in 0..j { numbers[i] != numbers[j] }
+  }
+}
+
+// The bucket has no page but these.
+spec fn covers(sheets: [Sheet], bucket: Int, numbers: [Int]) -> Bool {
+  every number in 0..sheets.size {
+    if sheets[number].bucket == bucket { numbers.has(number) }
+  }
+}
+
+spec data Chain { numbers: [Int] }
+
+// Every page of the bucket is on its chain.
+spec fn is_chained(sheets: [Sheet], bucket: Int) -> Bool {
+  opaque
+
+  any chain: Chain {
+    is_chain(sheets, bucket, chain.numbers) and covers(sheets, bucket, chain.numbers)
+  }
+}
+
+// Each page after the header is on the chain of one of the buckets, and has only whole entries.
+pub spec fn is_laid_out(sheets: [Sheet], buckets: Int) -> Bool {
+  sheets.first() == no_sheet()
+    and (every number in 1..sheets.size {
+      0 <= sheets[number].bucket < buckets and sheets[number].is_whole
+    })
+    and every bucket in 0..buckets { is_chained(sheets, bucket) }
+}
+
+// How often a bucket's pages hold this item. It looks at all of the file, and follows no links.
+pub spec fn copies(sheets: [Sheet], bucket: Int, wanted: Item) -> Int {
+  claim result >= 0
+  claim (result > 0) == any sheet in sheets { sheet.bucket == bucket and sheet.items.has(wanted) }
+
+  sheets.sum(sheet => if sheet.bucket == bucket { sheet.items.count_of(wanted) } else { 0 })
+}
+
+spec fn numbers_of(chain: [Link]) -> [Int] { chain.map(link => link.number) }
 
 // Returns the bucket's first page, and then its overflow pages.
 pub fn read(file: Pager, bucket: Bucket) -> List<Link> {
@@ -19,12 +75,31 @@ pub fn read(file: Pager, bucket: Bucket) -> List<Link> {
     result.size > 0 and every link in result { link.page.bucket == bucket }
   }
 
+  spec sheets = file.sheets()
+  claim if succeeds and reads_agree(file.stored) {
+    is_chain(sheets, bucket, numbers_of(result))
+      and (every link in result { link.page.sheet() == sheets[link.number] })
+  }
+
+  claim if succeeds and reads_agree(file.stored) and is_chained(sheets, bucket) {
+    covers(sheets, bucket, numbers_of(result))
+  }
+
   var chain = List<Link>(), number = first_page(bucket)
   loop {
+    invariant every link in chain { link.page.bucket == bucket and link.number < sheets.size }
+    invariant (chain.first()?.number else number) == bucket + 1
+    invariant every at, link in chain { link.page.next == (chain.get(at + 1)?.number else number) }
+    invariant is_distinct(numbers_of(chain))
+    invariant if reads_agree(file.stored) {
+      every link in chain { link.page.sheet() == sheets[link.number] }
+    }
+
     page = file.read(number)
     if page.bucket != bucket or chain.any(link => link.number == number) { fail broken(bucket) }
     next = page.next
     chain.push(Link { number, page })
+    proof a_chain_covers_its_bucket(sheets, bucket, numbers_of(chain))
     number = next else return chain
   }
 }
@@ -32,35 +107,88 @@ pub fn read(file: Pager, bucket: Bucket) -> List<Link> {
 fn broken(bucket: Bucket) -> Damage { Damage { problem: "bucket {bucket}'s chain is broken" } }
 
 pub fn get(file: Pager, bucket: Bucket, code: Code) -> Record? {
-  for link in read(file, bucket) {
+  spec sheets = file.sheets()
+  claim if succeeds and reads_agree(file.stored) and is_chained(sheets, bucket) {
+    if result is some(record) {
+      copies(sheets, bucket, item(code, record)) > 0
+    } else {
+      every record: Record { copies(sheets, bucket, item(code, record)) == 0 }
+    }
+  }
+
+  chain = read(file, bucket)
+  for link in chain {
     if link.page.get(code) is some(record) { return record }
   }
 
+  proof a_code_is_absent(sheets, bucket, chain, code)
   none
+}
+
+// The only difference is that the bucket has one more copy of this item.
+pub spec fn has_one_more(more: [Sheet], fewer: [Sheet], bucket: Int, added: Item) -> Bool {
+  every other: Int, wanted: Item {
+    copies(more, other, wanted)
+      == copies(fewer, other, wanted) + if other == bucket and wanted == added { 1 } else { 0 }
+  }
 }
 
 // Returns the record that was removed, if there was one.
 pub fn remove(edit file: Pager, bucket: Bucket, code: Code) -> Record? {
+  spec before = old file.sheets()
+  spec buckets = old file.header.buckets
+  spec was_sound = is_laid_out(before, buckets) and bucket < buckets
+  claim if succeeds and was_sound and reads_agree(old file.stored) {
+    is_laid_out(file.sheets(), buckets)
+      and if result is some(record) {
+        has_one_more(before, file.sheets(), bucket, item(code, record))
+      } else {
+        file.sheets() == before
+          and every record: Record { copies(before, bucket, item(code, record)) == 0 }
+      }
+  }
+
   var chain = read(file, bucket)
-  for edit link in chain {
+  spec found = chain
+  for at, edit link in chain {
+    invariant chain == found
+    invariant every earlier in found[..at] { earlier.page.sheet().lacks(code) }
+
     if link.page.remove(code) is some(record) {
+      proof rewriting_a_page(before, buckets, link.number, link.page.sheet())
       file.write(link.number, link.page)
       return record
     }
   }
 
+  proof a_code_is_absent(before, bucket, found, code)
   none
 }
 
 // Adds a code that isn't in the bucket, to the first page that has room or else to a new one.
 pub fn add(edit file: Pager, bucket: Bucket, code: Code, record: Record) {
+  spec before = old file.sheets()
+  spec buckets = old file.header.buckets
+  spec was_sound = is_laid_out(before, buckets) and bucket < buckets
+  claim if succeeds and was_sound and reads_agree(old file.stored) {
+    is_laid_out(file.sheets(), buckets)
+      and has_one_more(file.sheets(), before, bucket, item(code, record))
+  }
+
   var chain = read(file, bucket)
+  spec found = chain
   for edit link in chain {
-    if link.page.add(code, record) { return file.write(link.number, link.page) }
+    invariant chain == found
+
+    if link.page.add(code, record) {
+      proof rewriting_a_page(before, buckets, link.number, link.page.sheet())
+      return file.write(link.number, link.page)
+    }
   }
 
   var overflow = Page.empty(bucket)
   if not overflow.add(code, record) { panic("any record fits in an empty page") }
+  proof extending_a_chain(before, buckets, bucket, numbers_of(chain), overflow.sheet())
   edit last = chain[chain.size - 1]
   last.page.next = file.push(overflow)
   file.write(last.number, last.page)
