@@ -202,11 +202,7 @@ pub fn drain(edit file: Pager, bucket: Bucket) -> List<(Code, Record)> {
   // The file's last page fills each gap. Going from the highest down, that's never a freed one.
   for gap in reverse chain[1..].map(link => link.number).sorted() {
     last = file.header.pages - 1
-    if gap != last {
-      file.write(gap, file.read(last))
-      relink(edit file, last, gap)
-    }
-
+    if gap != last { move_page(edit file, last, gap) }
     file.pop()
   }
 
@@ -215,24 +211,71 @@ pub fn drain(edit file: Pager, bucket: Bucket) -> List<(Code, Record)> {
 
 // Adds an empty bucket after the last one.
 pub fn add_bucket(edit file: Pager) {
+  spec before = old file.sheets()
+  spec buckets = old file.header.buckets
+  claim if succeeds { file.header.buckets == buckets + 1 }
+  claim if succeeds and is_laid_out(before, buckets) and reads_agree(old file.stored) {
+    is_laid_out(file.sheets(), buckets + 1) and every bucket: Int, wanted: Item {
+      copies(file.sheets(), bucket, wanted) == copies(before, bucket, wanted)
+    }
+  }
+
   bucket = file.header.buckets
   place = first_page(bucket)
-  if place == file.header.pages {
-    _ = file.push(Page.empty(bucket))
-  } else {
-    moved_to = file.push(file.read(place))
-    relink(edit file, place, moved_to)
+  last = file.push(Page.empty(bucket))
+  proof appending_a_bucket(before, buckets)
+  if place != last {
+    move_page(edit file, place, last)
+    proof making_way_for_a_bucket(before, buckets, file.sheets())
     file.write(place, Page.empty(bucket))
   }
 
   file.count_new_bucket()
 }
 
-// Makes the chain that leads to the overflow page `original` lead to its copy instead.
-fn relink(edit file: Pager, original: PageNumber, copied_to: PageNumber) {
-  bucket = file.read(original).bucket
+// `after` has a copy of the page `from` in place of `to`. Leaving aside the original, and the
+// bucket that `to` belonged to, every bucket still has its chain and its items.
+spec fn has_moved(before: [Sheet], after: [Sheet], from: Int, to: Int) -> Bool {
+  0 < from < before.size
+    and 0 < to < before.size
+    and after.size == before.size
+    and (every number, sheet in after {
+      source = before[if number == to { from } else { number }]
+      sheet
+        == if source.bucket == before[from].bucket {
+          Sheet { ..source, next: sheet.next }
+        } else {
+          source
+        }
+    })
+    and every bucket: Int {
+      if bucket != before[to].bucket {
+        (not is_chained(before, bucket) or is_chained(after.with_item_at(from, no_sheet()), bucket))
+          and every wanted: Item {
+            copies(after.with_item_at(from, no_sheet()), bucket, wanted)
+              == copies(before, bucket, wanted)
+          }
+      }
+    }
+}
+
+// Copies the overflow page `from` over `to`, and makes its chain lead to the copy instead.
+fn move_page(edit file: Pager, from: PageNumber, to: PageNumber) {
+  spec before = old file.sheets()
+  claim if succeeds { from < before.size and to < before.size }
+  claim if succeeds
+      and reads_agree(old file.stored)
+      and is_chained(before, before[from].bucket)
+      and before[to].bucket != before[from].bucket {
+    has_moved(before, file.sheets(), from, to)
+  }
+
+  page = file.read(from)
+  bucket = page.bucket
+  file.write(to, page)
   var chain = read(file, bucket)
-  edit previous = chain.first_where(link => link.page.next == original) else fail broken(bucket)
-  previous.page.next = copied_to
+  edit previous = chain.first_where(link => link.page.next == from) else fail broken(bucket)
+  proof moving_a_page(before, from, to, previous.number)
+  previous.page.next = to
   file.write(previous.number, previous.page)
 }

@@ -118,3 +118,140 @@ proof fn a_code_is_absent(sheets: [Sheet], bucket: Int, chain: [Link], code: Cod
     }
   }
 }
+
+// The file with a copy of the page `from` at `to`, to which the page `previous` now leads.
+spec fn relinked(sheets: [Sheet], from: Int, to: Int, previous: Int) -> [Sheet] {
+  require 0 <= from < sheets.size, 0 <= to < sheets.size, 0 <= previous < sheets.size
+
+  sheets
+    .with_item_at(to, sheets[from])
+    .with_item_at(previous, Sheet { ..sheets[previous], next: to })
+}
+
+proof fn renumbering_a_chain(before: [Sheet], from: Int, to: Int, previous: Int, numbers: [Int]) {
+  require 0 < from < before.size, 0 < to < before.size, 0 < previous < before.size
+
+  spec owner = before[from].bucket
+
+  require is_chain(before, owner, numbers), covers(before, owner, numbers)
+  require before[to].bucket != owner,
+    before[previous].bucket == owner,
+    before[previous].next == from
+
+  claim previous != from
+  claim is_chained(relinked(before, from, to, previous).with_item_at(from, no_sheet()), owner)
+
+  after = relinked(before, from, to, previous).with_item_at(from, no_sheet())
+  if numbers.find(previous) is some(at) {
+    prove numbers.get(at + 1) == from
+    renumbered = numbers.with_item_at(at + 1, to)
+    prove is_chain(after, owner, renumbered)
+    prove covers(after, owner, renumbered)
+    is_chained_by(after, owner, renumbered)
+  }
+}
+
+proof fn a_chain_starts_at_its_bucket(sheets: [Sheet], bucket: Int) {
+  claim if is_chained(sheets, bucket) {
+    0 < bucket + 1 < sheets.size and sheets[bucket + 1].bucket == bucket
+  }
+
+  unfold is_chained(sheets, bucket)
+}
+
+proof fn no_page_leads_to_itself(sheets: [Sheet], number: Int) {
+  claim if 0 < number < sheets.size and is_chained(sheets, sheets[number].bucket) {
+    sheets[number].next != number
+  } by {
+    unfold is_chained(sheets, sheets[number].bucket)
+  }
+}
+
+proof fn moving_a_page(before: [Sheet], from: Int, to: Int, previous: Int) {
+  claim if 0 < from < before.size
+      and 0 < to < before.size
+      and 0 < previous < before.size
+      and is_chained(before, before[from].bucket)
+      and before[to].bucket != before[from].bucket
+      and before.with_item_at(to, before[from])[previous].bucket == before[from].bucket
+      and before.with_item_at(to, before[from])[previous].next == from {
+    previous != to and has_moved(before, relinked(before, from, to, previous), from, to)
+  } by {
+    owner = before[from].bucket
+    no_page_leads_to_itself(before, from)
+    a_chain_starts_at_its_bucket(before, owner)
+    prove previous != to and previous != from
+    after = relinked(before, from, to, previous).with_item_at(from, no_sheet())
+    prove is_chained(after, owner) by {
+      unfold is_chained(before, owner)
+      prove every chain: Chain {
+        if is_chain(before, owner, chain.numbers) and covers(before, owner, chain.numbers) {
+          is_chained(after, owner)
+        }
+      } by {
+        renumbering_a_chain(before, from, to, previous, chain.numbers)
+      }
+    }
+
+    prove every bucket: Int {
+      if bucket != owner and bucket != before[to].bucket and is_chained(before, bucket) {
+        is_chained(after, bucket)
+      }
+    } by {
+      a_chain_starts_at_its_bucket(before, bucket)
+      a_chain_is_left_alone(before, after, bucket)
+    }
+
+    prove every bucket: Int, wanted: Item {
+      if bucket != before[to].bucket {
+        copies(after, bucket, wanted) == copies(before, bucket, wanted)
+      }
+    }
+  }
+}
+
+spec fn empty_sheet(bucket: Int) -> Sheet { Sheet { bucket, next: 0, items: [], is_whole: true } }
+
+proof fn appending_a_bucket(before: [Sheet], buckets: Int) {
+  spec after = before + [empty_sheet(buckets)]
+  claim if is_laid_out(before, buckets) and buckets > 0 {
+    (every bucket in 0..buckets { is_chained(after, bucket) })
+      and (before.size != buckets + 1 or is_laid_out(after, buckets + 1))
+  } by {
+    prove every bucket in 0..buckets { is_chained(after, bucket) } by {
+      a_chain_is_left_alone(before, after, bucket)
+    }
+
+    if before.size == buckets + 1 { is_chained_by(after, buckets, [buckets + 1]) }
+  }
+}
+
+proof fn making_way_for_a_bucket(before: [Sheet], buckets: Int, moved: [Sheet]) {
+  spec place = buckets + 1
+  spec appended = before + [empty_sheet(buckets)]
+  claim if is_laid_out(before, buckets)
+      and 1 < place < before.size
+      and has_moved(appended, moved, place, before.size) {
+    after = moved.with_item_at(place, empty_sheet(buckets))
+    is_laid_out(after, buckets + 1) and every bucket: Int, wanted: Item {
+      copies(after, bucket, wanted) == copies(before, bucket, wanted)
+    }
+  } by {
+    vacated = moved.with_item_at(place, no_sheet())
+    after = moved.with_item_at(place, empty_sheet(buckets))
+    appending_a_bucket(before, buckets)
+    prove every bucket in 0..buckets { is_chained(after, bucket) } by {
+      a_chain_is_left_alone(vacated, after, bucket)
+    }
+
+    is_chained_by(after, buckets, [place])
+    prove is_laid_out(after, buckets + 1)
+    prove every bucket: Int, wanted: Item {
+      copies(after, bucket, wanted) == copies(before, bucket, wanted)
+    } by {
+      prove copies(after, bucket, wanted) == copies(vacated, bucket, wanted)
+      prove copies(appended, bucket, wanted) == copies(before, bucket, wanted)
+      cases bucket == buckets
+    }
+  }
+}
