@@ -8,7 +8,7 @@ part proofs/chains
 
 import ./addressing { Bucket }
 import ./pager { Pager, reads_agree }
-import ./pages { Damage, Item, Page, PageNumber, Sheet, item, no_sheet }
+import ./pages { Damage, Item, Page, PageNumber, Sheet, as_items, item, no_sheet }
 import ./records { Code, Record }
 
 pub data Link { number: PageNumber, page: Page }
@@ -196,17 +196,60 @@ pub fn add(edit file: Pager, bucket: Bucket, code: Code, record: Record) {
 
 // Empties the bucket, frees its overflow pages, and returns the records that it had.
 pub fn drain(edit file: Pager, bucket: Bucket) -> List<(Code, Record)> {
+  spec before = old file.sheets()
+  spec buckets = old file.header.buckets
+  spec was_sound = is_laid_out(before, buckets) and bucket < buckets
+  claim if succeeds and was_sound and reads_agree(old file.stored) {
+    is_laid_out(file.sheets(), buckets)
+      and (every wanted: Item {
+        as_items(result).count_of(wanted) == copies(before, bucket, wanted)
+      })
+      and every other: Int, wanted: Item {
+        copies(file.sheets(), other, wanted)
+          == if other == bucket { 0 } else { copies(before, other, wanted) }
+      }
+  }
+
   chain = read(file, bucket)
   file.write(first_page(bucket), Page.empty(bucket))
 
   // The file's last page fills each gap. Going from the highest down, that's never a freed one.
-  for gap in reverse chain[1..].map(link => link.number).sorted() {
+  gaps = chain[1..].map(link => link.number).sorted()
+  proof starting_to_drain(before, buckets, bucket, numbers_of(chain), gaps)
+  for left, gap in reverse gaps {
+    invariant if was_sound and reads_agree(file.stored) {
+      is_draining(before, file.sheets(), buckets, bucket, gaps[..left])
+    }
+
+    spec unfilled = file.sheets()
     last = file.header.pages - 1
     if gap != last { move_page(edit file, last, gap) }
+    proof filling_a_gap(before, unfilled, file.sheets(), buckets, bucket, gaps[..=left])
     file.pop()
   }
 
-  chain.flat_map(link => link.page.records())
+  proof finishing_a_drain(before, file.sheets(), buckets, bucket)
+  proof counting_along_a_chain(before, bucket, chain)
+  records_in(chain)
+}
+
+fn records_in(chain: [Link]) -> List<(Code, Record)> {
+  claim if succeeds {
+    every wanted: Item {
+      as_items(result).count_of(wanted) == copies_on(chain, wanted)
+    }
+  }
+
+  var found = List<(Code, Record)>()
+  for at, link in chain {
+    invariant every wanted: Item {
+      as_items(found).count_of(wanted) == copies_on(chain[..at], wanted)
+    }
+
+    found.append(link.page.records())
+  }
+
+  found
 }
 
 // Adds an empty bucket after the last one.

@@ -255,3 +255,157 @@ proof fn making_way_for_a_bucket(before: [Sheet], buckets: Int, moved: [Sheet]) 
     }
   }
 }
+
+spec fn copies_on(chain: [Link], wanted: Item) -> Int {
+  chain.sum(link => link.page.sheet().items.count_of(wanted))
+}
+
+proof fn counting_these_pages(sheets: [Sheet], bucket: Int, chain: [Link], wanted: Item) {
+  require bucket >= 0, is_distinct(numbers_of(chain)), covers(sheets, bucket, numbers_of(chain))
+  require every link in chain {
+    sheets.get(link.number) == link.page.sheet() and link.page.bucket == bucket
+  }
+
+  decreases chain.size
+
+  claim copies(sheets, bucket, wanted) == copies_on(chain, wanted)
+
+  if chain.last() is some(last) {
+    rest = chain[..chain.size - 1]
+    vacated = sheets.with_item_at(last.number, no_sheet())
+    prove numbers_of(chain) == numbers_of(rest) + [Int(last.number)]
+    prove every at, link in rest { link.number != last.number } by {
+      prove numbers_of(chain)[at] == link.number
+    }
+
+    counting_these_pages(vacated, bucket, rest, wanted)
+  }
+}
+
+proof fn counting_along_a_chain(sheets: [Sheet], bucket: Bucket, chain: [Link]) {
+  claim if is_distinct(numbers_of(chain))
+      and covers(sheets, bucket, numbers_of(chain))
+      and every link in chain {
+        sheets.get(link.number) == link.page.sheet() and link.page.bucket == bucket
+      } {
+    every wanted: Item { copies(sheets, bucket, wanted) == copies_on(chain, wanted) }
+  } by {
+    prove every wanted: Item { copies(sheets, bucket, wanted) == copies_on(chain, wanted) } by {
+      counting_these_pages(sheets, bucket, chain, wanted)
+    }
+  }
+}
+
+// The bucket's first page has been emptied, and `gaps` are its other pages, which no chain leads
+// to. Every other bucket has its chain, and the items that it had `before`.
+spec fn is_draining(
+  before: [Sheet],
+  now: [Sheet],
+  buckets: Int,
+  bucket: Int,
+  gaps: [PageNumber],
+) -> Bool {
+  opaque
+
+  0 <= bucket < buckets
+    and now.first() == no_sheet()
+    and now.get(bucket + 1) == empty_sheet(bucket)
+    and (every number in 1..now.size { 0 <= now[number].bucket < buckets and now[number].is_whole })
+    and (every gap in gaps { buckets < gap < now.size and now[gap].bucket == bucket })
+    and (every j in 0..gaps.size {
+      every i in 0..j { gaps[i] < gaps[j] }
+    })
+    and (every number in 0..now.size {
+      if now[number].bucket == bucket and number != bucket + 1 {
+        any gap in gaps { gap == number }
+      }
+    })
+    and (every other in 0..buckets { other == bucket or is_chained(now, other) })
+    and every other: Int, wanted: Item {
+      other == bucket or copies(now, other, wanted) == copies(before, other, wanted)
+    }
+}
+
+proof fn starting_to_drain(
+  before: [Sheet],
+  buckets: Int,
+  bucket: Int,
+  numbers: [Int],
+  gaps: [PageNumber],
+) {
+  claim if is_laid_out(before, buckets)
+      and 0 <= bucket < buckets
+      and is_chain(before, bucket, numbers)
+      and is_permutation(gaps.map(gap => Int(gap)), numbers[1..])
+      and every j in 0..gaps.size {
+        every i in 0..j { gaps[i] <= gaps[j] }
+      } {
+    is_draining(before, before.with_item_at(bucket + 1, empty_sheet(bucket)), buckets, bucket, gaps)
+  } by {
+    now = before.with_item_at(bucket + 1, empty_sheet(bucket))
+    a_chain_covers_its_bucket(before, bucket, numbers)
+    prove every gap in gaps { numbers[1..].has(gap) }
+    prove every gap in gaps { buckets < gap } by { a_chain_starts_at_its_bucket(before, gap - 1) }
+    prove is_distinct(gaps.map(gap => Int(gap)))
+    prove every other in 0..buckets { other == bucket or is_chained(now, other) } by {
+      a_chain_is_left_alone(before, now, other)
+    }
+
+    unfold is_draining(before, now, buckets, bucket, gaps)
+  }
+}
+
+proof fn filling_a_gap(
+  before: [Sheet],
+  now: [Sheet],
+  filled: [Sheet],
+  buckets: Int,
+  bucket: Int,
+  gaps: [PageNumber],
+) {
+  require gaps.size > 0
+
+  spec gap = gaps[gaps.size - 1]
+  spec last = now.size - 1
+
+  // The file's last page is the gap itself, or one that can be moved into it.
+  claim if is_draining(before, now, buckets, bucket, gaps) and gap != last {
+    0 < gap < last and is_chained(now, now[last].bucket) and now[gap].bucket != now[last].bucket
+  } by {
+    unfold is_draining(before, now, buckets, bucket, gaps)
+  }
+
+  claim if is_draining(before, now, buckets, bucket, gaps)
+      and if gap == last { filled == now } else { has_moved(now, filled, last, gap) } {
+    is_draining(before, filled[..last], buckets, bucket, gaps[..gaps.size - 1])
+  } by {
+    unfold is_draining(before, now, buckets, bucket, gaps)
+    vacated = filled.with_item_at(last, no_sheet())
+    after = filled[..last]
+    prove vacated == after + [no_sheet()]
+    prove gap == last or now[last].bucket != bucket
+    prove every other in 0..buckets { other == bucket or is_chained(after, other) } by {
+      a_chain_is_left_alone(if gap == last { now } else { vacated }, after, other)
+    }
+
+    prove every other: Int, wanted: Item {
+      other == bucket or copies(after, other, wanted) == copies(now, other, wanted)
+    } by {
+      prove copies(after, other, wanted) == copies(vacated, other, wanted)
+      cases gap == last
+    }
+
+    unfold is_draining(before, after, buckets, bucket, gaps[..gaps.size - 1])
+  }
+}
+
+proof fn finishing_a_drain(before: [Sheet], now: [Sheet], buckets: Int, bucket: Int) {
+  claim if is_draining(before, now, buckets, bucket, []) {
+    is_laid_out(now, buckets) and every other: Int, wanted: Item {
+      copies(now, other, wanted) == if other == bucket { 0 } else { copies(before, other, wanted) }
+    }
+  } by {
+    unfold is_draining(before, now, buckets, bucket, [])
+    is_chained_by(now, bucket, [bucket + 1])
+  }
+}
