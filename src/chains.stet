@@ -214,7 +214,7 @@ pub fn drain(edit file: Pager, bucket: Bucket) -> List<(Code, Record)> {
   file.write(first_page(bucket), Page.empty(bucket))
 
   // The file's last page fills each gap. Going from the highest down, that's never a freed one.
-  gaps = chain[1..].map(link => link.number).sorted()
+  gaps = sorted_overflow_pages(chain)
   proof starting_to_drain(before, buckets, bucket, numbers_of(chain), gaps)
   for left, gap in reverse gaps {
     invariant if was_sound and reads_agree(file.stored) {
@@ -231,6 +231,29 @@ pub fn drain(edit file: Pager, bucket: Bucket) -> List<(Code, Record)> {
   proof finishing_a_drain(before, file.sheets(), buckets, bucket)
   proof counting_along_a_chain(before, bucket, chain)
   records_in(chain)
+}
+
+spec fn are_sorted_overflow_pages(gaps: [PageNumber], numbers: [Int]) -> Bool {
+  opaque
+
+  (every gap in gaps {
+    any at in 1..numbers.size { numbers[at] == gap }
+  })
+    and (every at in 1..numbers.size {
+      any gap in gaps { gap == numbers[at] }
+    })
+    and every j in 0..gaps.size {
+      every i in 0..j { gaps[i] < gaps[j] }
+    }
+}
+
+fn sorted_overflow_pages(chain: [Link]) -> List<PageNumber> {
+  claim if is_distinct(numbers_of(chain)) { are_sorted_overflow_pages(result, numbers_of(chain)) }
+
+  overflow = chain[1..].map(link => link.number)
+  prove every at in 1..chain.size { numbers_of(chain)[at] == overflow[at - 1] }
+  prove every at, number in overflow { numbers_of(chain)[at + 1] == number }
+  overflow.sorted()
 }
 
 fn records_in(chain: [Link]) -> List<(Code, Record)> {

@@ -1,9 +1,9 @@
 // The linear hashing file: a map from codes to records, which grows by one bucket at a time.
 import siphash
 import ./addressing { Bucket }
-import ./chains
-import ./pager { Pager }
-import ./pages { Damage, Header, entry_size }
+import ./chains { copies, is_laid_out }
+import ./pager { Pager, reads_agree }
+import ./pages { Damage, Header, Sheet, as_items, entry_size, item }
 import ./records { Code, Record }
 
 // A bucket is added whenever the entries would fill more of the buckets' first pages than this.
@@ -14,7 +14,29 @@ fn bucket_for(header: Header, code: Code) -> Bucket {
   addressing.bucket_of(siphash.siphash(header.hash_key, code), header.buckets)
 }
 
+// Whether the code's bucket has this record for it.
+pub spec fn holds(file: Pager, code: Code, record: Record) -> Bool {
+  copies(file.sheets(), bucket_for(file.header, code), item(code, record)) > 0
+}
+
+// Every page is on its bucket's chain. A code has at most one record, and the whole file has just
+// one copy of that, which is in the code's bucket.
+pub spec fn is_sound(file: Pager) -> Bool {
+  is_laid_out(file.sheets(), file.header.buckets)
+    and (every bucket: Int, code: Code, record: Record {
+      copies(file.sheets(), bucket, item(code, record))
+        <= if bucket == bucket_for(file.header, code) { 1 } else { 0 }
+    })
+    and every code: Code, one: Record, other: Record {
+      if holds(file, code, one) and holds(file, code, other) { one == other }
+    }
+}
+
 pub fn get(file: Pager, code: Code) -> Record? {
+  claim if succeeds and is_sound(file) and reads_agree(file.stored) {
+    every record: Record { holds(file, code, record) == (result == record) }
+  }
+
   // It reads one chain, which is that of the code's bucket.
   claim chains.read.calls.size <= 1
   claim before chains.read(_, bucket) { bucket == bucket_for(file.header, code) }
@@ -25,6 +47,14 @@ pub fn get(file: Pager, code: Code) -> Record? {
 
 // Replaces the code's record, so the file never has two. If this fails, don't commit.
 pub fn put(edit file: Pager, code: Code, record: Record) {
+  // The code now has just this record, and every other code has just what it had.
+  claim if succeeds and is_sound(old file) and reads_agree(old file.stored) {
+    is_sound(file) and every other: Code, found: Record {
+      holds(file, other, found)
+        == if other == code { found == record } else { holds(old file, other, found) }
+    }
+  }
+
   bucket = bucket_for(file.header, code)
   if chains.remove(edit file, bucket, code) is some(replaced) {
     file.count_entry_bytes(-entry_size(code, replaced))
@@ -32,6 +62,21 @@ pub fn put(edit file: Pager, code: Code, record: Record) {
 
   chains.add(edit file, bucket, code, record)
   file.count_entry_bytes(entry_size(code, record))
+
+  prove if is_sound(old file) and reads_agree(file.stored) {
+    every anywhere: Int, other: Code, found: Record {
+      copies(file.sheets(), anywhere, item(other, found))
+        == if other != code {
+          copies((old file).sheets(), anywhere, item(other, found))
+        } else if anywhere == bucket and found == record {
+          1
+        } else {
+          0
+        }
+    }
+  }
+
+  prove if is_sound(old file) and reads_agree(file.stored) { is_sound(file) }
 
   // One split is enough, since a bucket adds more room than any entry takes.
   if is_overloaded(file.header) { split(edit file) }
@@ -43,9 +88,40 @@ fn is_overloaded(header: Header) -> Bool {
 
 // Splits the bucket whose turn it is, which needn't be the one that just grew.
 fn split(edit file: Pager) {
+  // It loses no record, and leaves no second copy of one behind.
+  claim if succeeds and is_sound(old file) and reads_agree(old file.stored) {
+    is_sound(file) and every code: Code, record: Record {
+      holds(file, code, record) == holds(old file, code, record)
+    }
+  }
+
+  spec before = file
   drained = chains.drain(edit file, addressing.next_to_split(file.header.buckets))
   chains.add_bucket(edit file)
-  for (code, record) in drained {
+  prove every code: Code {
+    bucket_for(file.header, code) == bucket_for(before.header, code)
+      or bucket_for(before.header, code) == addressing.next_to_split(before.header.buckets)
+  } by {
+    addressing.a_split_moves_only_its_own_codes(
+      siphash.siphash(before.header.hash_key, code),
+      before.header.buckets,
+    )
+  }
+
+  for at, (code, record) in drained {
+    invariant if is_sound(before) and reads_agree(file.stored) {
+      is_laid_out(file.sheets(), file.header.buckets)
+        and every bucket: Int, other: Code, found: Record {
+          copies(file.sheets(), bucket, item(other, found))
+            == if bucket == bucket_for(file.header, other) {
+              copies(before.sheets(), bucket_for(before.header, other), item(other, found))
+                - as_items(drained[at..]).count_of(item(other, found))
+            } else {
+              0
+            }
+        }
+    }
+
     chains.add(edit file, bucket_for(file.header, code), code, record)
   }
 }

@@ -336,17 +336,17 @@ proof fn starting_to_drain(
   claim if is_laid_out(before, buckets)
       and 0 <= bucket < buckets
       and is_chain(before, bucket, numbers)
-      and is_permutation(gaps.map(gap => Int(gap)), numbers[1..])
-      and every j in 0..gaps.size {
-        every i in 0..j { gaps[i] <= gaps[j] }
-      } {
+      and are_sorted_overflow_pages(gaps, numbers) {
     is_draining(before, before.with_item_at(bucket + 1, empty_sheet(bucket)), buckets, bucket, gaps)
   } by {
     now = before.with_item_at(bucket + 1, empty_sheet(bucket))
     a_chain_covers_its_bucket(before, bucket, numbers)
-    prove every gap in gaps { numbers[1..].has(gap) }
+    unfold are_sorted_overflow_pages(gaps, numbers)
+    prove every gap in gaps {
+      gap != bucket + 1 and 0 < gap < before.size and before[gap].bucket == bucket
+    }
+
     prove every gap in gaps { buckets < gap } by { a_chain_starts_at_its_bucket(before, gap - 1) }
-    prove is_distinct(gaps.map(gap => Int(gap)))
     prove every other in 0..buckets { other == bucket or is_chained(now, other) } by {
       a_chain_is_left_alone(before, now, other)
     }
