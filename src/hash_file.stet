@@ -3,7 +3,7 @@ import siphash
 import ./addressing { Bucket }
 import ./chains { copies, is_laid_out }
 import ./pager { Pager, reads_agree }
-import ./pages { Damage, Header, Sheet, as_items, entry_size, item }
+import ./pages { Damage, Header, Sheet, as_items, entry_size, item, no_sheet }
 import ./records { Code, Record }
 
 // A bucket is added whenever the entries would fill more of the buckets' first pages than this.
@@ -32,9 +32,24 @@ pub spec fn is_sound(file: Pager) -> Bool {
     }
 }
 
+// The code has this record and no other, or has none at all.
+pub spec fn has_record(file: Pager, code: Code, found: Record?) -> Bool {
+  every record: Record { holds(file, code, record) == (found == record) }
+}
+
+// A file as `pager.create` makes it, with one empty bucket, is sound and has no records.
+pub proof fn a_new_file_is_sound(file: Pager) {
+  require file.header.buckets == 1
+  require file.sheets() == [no_sheet(), Sheet { bucket: 0, next: 0, items: [], is_whole: true }]
+
+  claim is_sound(file) and every code: Code { has_record(file, code, none) }
+
+  chains.is_chained_by(file.sheets(), 0, [1])
+}
+
 pub fn get(file: Pager, code: Code) -> Record? {
   claim if succeeds and is_sound(file) and reads_agree(file.stored) {
-    every record: Record { holds(file, code, record) == (result == record) }
+    has_record(file, code, result)
   }
 
   // It reads one chain, which is that of the code's bucket.

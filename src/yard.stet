@@ -1,6 +1,6 @@
 // The engine's interface: answers requests about the codes that are kept in a folder.
-import ./hash_file
-import ./pager { Pager }
+import ./hash_file { has_record, holds, is_sound }
+import ./pager { Pager, reads_agree }
 import ./records { Change, Code, Record, Refusal, Unit }
 
 pub type Request = check(Code) | change(Code, Change)
@@ -27,17 +27,87 @@ pub fn answer(folder: Path, requests: [Request]) -> List<Reply> {
   claim never uses Pager.read except [hash_file.get, hash_file.put]
   claim never uses files except [pager.open_to_read, pager.open_to_change, Pager.read, Pager.commit]
 
+  // What's committed is the file as the requests left it, and the replies are those that they got.
+  claim answer_all.calls.size <= 1
+  claim before Pager.commit(committed) {
+    last answer_all(changed, _) returned _ and identical(committed, changed)
+  }
+
+  claim if succeeds {
+    any answer_all(_, asked) returned replies { asked == requests and replies == result }
+  }
+
   only_checks = requests.all(request => request is :check(_))
   var file = if only_checks { pager.open_to_read(folder) } else { pager.open_to_change(folder) }
+  replies = answer_all(edit file, requests)
+  file.commit()
+  replies
+}
+
+// The record that a code has after these requests, by the rules in records.stet.
+spec fn latest(code: Code, first: Record?, requests: [Request]) -> Record? {
+  last = requests.last() else return first
+  before = latest(code, first, requests[..requests.size - 1])
+  if last is :change(changed, change) and changed == code {
+    applied(change, before) else before
+  } else {
+    before
+  }
+}
+
+// Returns none if the change is refused.
+fn applied(change: Change, record: Record?) -> Record? {
+  records.apply(change, record) catch _ { none }
+}
+
+// The reply that a request is owed, if its code has this record.
+spec fn is_owed(reply: Reply, request: Request, record: Record?) -> Bool {
+  match (request, reply) {
+    (:check(_), :admitted(unit)) => record == Record { unit, status: :active }
+    (:check(_), :denied(_)) => record?.status != :active
+    (:change(_, change), :changed(made, unit)) =>
+      made == change and applied(change, record)?.unit == unit
+    (:change(_, change), :refused(_)) => applied(change, record) is none
+    else => false
+  }
+}
+
+spec fn Request.code(self) -> Code {
+  match self {
+    :check(code) | :change(code, _) => code
+  }
+}
+
+// Each code has its latest record, and each reply was the right one for the record at the time.
+spec fn has_followed(before: Pager, after: Pager, requests: [Request], replies: [Reply]) -> Bool {
+  replies.size == requests.size and every code: Code, first: Record? {
+    if has_record(before, code, first) {
+      has_record(after, code, latest(code, first, requests)) and every at, request in requests {
+        request.code() != code or is_owed(replies[at], request, latest(code, first, requests[..at]))
+      }
+    }
+  }
+}
+
+fn answer_all(edit file: Pager, requests: [Request]) -> List<Reply> {
+  spec before = old file
+  claim if succeeds and is_sound(before) and reads_agree(before.stored) {
+    is_sound(file) and has_followed(before, file, requests, result)
+  }
+
   var replies = List<Reply>()
-  for request in requests {
+  for done, request in requests {
+    invariant replies.size == done
+    invariant if is_sound(before) and reads_agree(before.stored) {
+      is_sound(file) and has_followed(before, file, requests[..done], replies)
+    }
+
     replies.push(match request {
       :check(code) => check_code(file, code)
       :change(code, change) => change_code(edit file, code, change)
     })
   }
 
-  file.commit()
   replies
 }
 
@@ -51,6 +121,12 @@ fn check_code(file: Pager, code: Code) -> Reply {
     }
   }
 
+  claim if succeeds and is_sound(file) and reads_agree(file.stored) {
+    every record: Record? {
+      if has_record(file, code, record) { is_owed(result, :check(code), record) }
+    }
+  }
+
   record = hash_file.get(file, code)
   unit = records.admit(record) catch refusal { return :denied(refusal) }
   :admitted(unit)
@@ -60,6 +136,18 @@ fn change_code(edit file: Pager, code: Code, change: Change) -> Reply {
   // A request touches no other code's record, and one that's refused touches none.
   claim before hash_file.put(_, written, _) { written == code }
   claim if succeeds and result is :refused(_) { hash_file.put never called }
+  claim if succeeds and is_sound(old file) and reads_agree(old file.stored) {
+    is_sound(file) and every other: Code, record: Record? {
+      if has_record(old file, other, record) {
+        if other == code {
+          has_record(file, code, applied(change, record) else record)
+            and is_owed(result, :change(code, change), record)
+        } else {
+          has_record(file, other, record)
+        }
+      }
+    }
+  }
 
   before = hash_file.get(file, code)
   after = records.apply(change, before) catch refusal { return :refused(refusal) }

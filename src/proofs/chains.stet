@@ -54,7 +54,7 @@ proof fn a_chain_is_left_alone(before: [Sheet], after: [Sheet], bucket: Int) {
   }
 }
 
-proof fn is_chained_by(sheets: [Sheet], bucket: Int, numbers: [Int]) {
+pub proof fn is_chained_by(sheets: [Sheet], bucket: Int, numbers: [Int]) {
   require is_chain(sheets, bucket, numbers), covers(sheets, bucket, numbers)
 
   claim is_chained(sheets, bucket)
