@@ -1,4 +1,6 @@
 // The engine's interface: answers requests about the codes that are kept in a folder.
+part proofs/yard
+
 import ./hash_file { has_record, holds, is_sound }
 import ./pager { Pager, reads_agree }
 import ./records { Change, Code, Record, Refusal, Unit }
@@ -95,6 +97,26 @@ fn answer_all(edit file: Pager, requests: [Request]) -> List<Reply> {
     is_sound(file) and has_followed(before, file, requests, result)
   }
 
+  // A paying tenant's code stays, for the same unit, unless it's that code that is revoked or
+  // locked out.
+  claim if succeeds and is_sound(before) and reads_agree(before.stored) {
+    every code: Code, record: Record {
+      if holds(before, code, record) and record.status == :active and not suspends(requests, code) {
+        holds(file, code, record)
+      }
+    }
+  }
+
+  // A revoked code stays revoked and opens no gate, unless it's that code that is granted again.
+  claim if succeeds and is_sound(before) and reads_agree(before.stored) {
+    every code: Code, record: Record {
+      if holds(before, code, record) and record.status == :revoked and not grants(requests, code) {
+        holds(file, code, record)
+          and every at, request in requests { request != :check(code) or result[at] is :denied(_) }
+      }
+    }
+  }
+
   var replies = List<Reply>()
   for done, request in requests {
     invariant replies.size == done
@@ -108,7 +130,18 @@ fn answer_all(edit file: Pager, requests: [Request]) -> List<Reply> {
     })
   }
 
+  proof only_its_own_changes_move_a_code(requests)
   replies
+}
+
+spec fn suspends(requests: [Request], code: Code) -> Bool {
+  any request in requests {
+    request is :change(changed, :revoke | :lock_out) and changed == code
+  }
+}
+
+spec fn grants(requests: [Request], code: Code) -> Bool {
+  any request in requests { request is :change(changed, :grant(_)) and changed == code }
 }
 
 fn check_code(file: Pager, code: Code) -> Reply {
