@@ -2,7 +2,7 @@
 import crc
 import server/scenarios {
   CommandResult, read_file_bytes, becomes_true, check_all_or_nothing, check_concurrent, power_loss,
-  run_command, start_command, write_file,
+  run_command, start_command, wait, write_file,
 }
 import siphash
 import ./addressing { bucket_of }
@@ -97,6 +97,7 @@ test "a damaged file gives no answer" with scenarios {
     expect run_command("yard check 1") == fails_with("damaged: page 1 has been cut off")
     write_file("yard/codes", "")
     expect run_command("yard check 1") == fails_with("damaged: the header is unreadable")
+    expect run_command("yard grant 2 B2") == fails_with("damaged: the header is unreadable")
 
     write_file("yard/codes", intact)
     write_file("yard/journal", "")
@@ -127,6 +128,27 @@ test "a batch that's waiting for input lets others in, and sees their changes" w
     expect run_command("yard revoke 1") == says("revoked A1")
     gate.type_text("ck 1\n")
     expect becomes_true(1s, () => gate.stdout() == "granted A1\ndenied: revoked\n")
+  })
+}
+
+test "a batch joins a line that arrives a byte at a time" with scenarios {
+  with_yard(() => {
+    clerk = start_command("yard batch")
+    for byte in "grant 123 A1\r\ncheck 123\n".bytes {
+      clerk.type_bytes([byte])
+      wait(10ms)
+    }
+
+    clerk.close_input()
+    expect clerk.wait_for_exit(1s) == 0 and clerk.stdout() == "granted A1\nadmitted A1\n"
+  })
+}
+
+// Without its own key, a yard couldn't tell another's journal from its own.
+test "no two yards begin with the same header" with scenarios {
+  with_yard(() => {
+    expect run_command("other init") == CommandResult {}
+    expect read_file_bytes("other/codes") != read_file_bytes("yard/codes")
   })
 }
 

@@ -62,6 +62,14 @@ test "an existing file is never replaced" {
   expect saved_marks() == [5, 5]
 }
 
+test "no new file is made beside a journal whose own file has gone" {
+  create("yard", key)
+  interrupt_commit(5)
+  io.remove("yard/codes")
+  expect create("yard", key) fails io.Error { reason: :exists, .. }
+  expect Fs.files.keys() == ["yard/journal"]
+}
+
 test "a reader finishes an interrupted commit" {
   create("yard", key)
   interrupt_commit(5)
@@ -218,6 +226,40 @@ test "a power cut in a commit, and another in its recovery, leave all of it or n
   Disk.restart(each(0..4))
 
   expect saved_marks() == [5, 5] or (saved_marks() == [0] and not was_acknowledged)
+}
+
+// The proofs rely on this, or else a check could miss a record that a split is moving.
+test "the file doesn't change under a reader" {
+  create("yard", key)
+  (seen, _) = tasks.all(
+    () => {
+      view = open_to_read("yard")
+      _ = tasks.sleep(2s)
+      marks(view)
+    },
+    () => {
+      _ = tasks.sleep(1s)
+      commit_mark(5)
+    },
+  )
+  expect seen == [0] and saved_marks() == [5, 5]
+}
+
+test "a reader waits for a writer, and sees its commit" {
+  create("yard", key)
+  (_, seen) = tasks.all(
+    () => {
+      var pager = open_to_change("yard")
+      pager.write(1, marked(5))
+      _ = tasks.sleep(2s)
+      pager.commit()
+    },
+    () => {
+      _ = tasks.sleep(1s)
+      saved_marks()
+    },
+  )
+  expect seen == [5]
 }
 
 test "a writer that keeps coming back doesn't shut out the gate" {
