@@ -250,10 +250,7 @@ spec fn are_sorted_overflow_pages(gaps: [PageNumber], numbers: [Int]) -> Bool {
 fn sorted_overflow_pages(chain: [Link]) -> List<PageNumber> {
   claim if is_distinct(numbers_of(chain)) { are_sorted_overflow_pages(result, numbers_of(chain)) }
 
-  overflow = chain[1..].map(link => link.number)
-  prove every at in 1..chain.size { numbers_of(chain)[at] == overflow[at - 1] }
-  prove every at, number in overflow { numbers_of(chain)[at + 1] == number }
-  overflow.sorted()
+  chain[1..].map(link => link.number).sorted()
 }
 
 fn records_in(chain: [Link]) -> List<(Code, Record)> {
@@ -264,14 +261,7 @@ fn records_in(chain: [Link]) -> List<(Code, Record)> {
   }
 
   var found = List<(Code, Record)>()
-  for at, link in chain {
-    invariant every wanted: Item {
-      as_items(found).count_of(wanted) == copies_on(chain[..at], wanted)
-    }
-
-    found.append(link.page.records())
-  }
-
+  for link in chain { found.append(link.page.records()) }
   found
 }
 

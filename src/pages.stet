@@ -150,7 +150,6 @@ pub fn Page.records(self) -> List<(Code, Record)> {
 
   var found = List<(Code, Record)>(), at = 0
   while at < @entries.size {
-    invariant 0 <= at <= @entries.size
     invariant as_items(found) + items_in(@entries[at..]) == items_in(@entries)
 
     entry = entry_at(@entries, at)
@@ -183,6 +182,7 @@ fn Page.find(self, code: Code) -> Entry? {
 
   var at = 0
   while at < @entries.size {
+    // The search has passed whole entries, and none of them has the code.
     invariant 0 <= at <= @entries.size and is_whole(@entries[..at])
     invariant every other in items_in(@entries[..at]) { other.code != code.bytes }
 

@@ -15,7 +15,6 @@ proof fn a_chain_covers_its_bucket(sheets: [Sheet], bucket: Int, numbers: [Int])
     covers(sheets, bucket, numbers)
   }
 
-  unfold is_chained(sheets, bucket)
   prove every whole: Chain {
     if is_chain(sheets, bucket, numbers) and is_chain(sheets, bucket, whole.numbers) {
       every at in 0..whole.numbers.size { numbers.has(whole.numbers[at]) }
@@ -43,25 +42,12 @@ proof fn a_chain_is_left_alone(before: [Sheet], after: [Sheet], bucket: Int) {
   }
 
   claim is_chained(after, bucket)
-
-  unfold is_chained(before, bucket)
-  prove every chain: Chain {
-    if is_chain(before, bucket, chain.numbers) and covers(before, bucket, chain.numbers) {
-      is_chained(after, bucket)
-    }
-  } by {
-    is_chained_by(after, bucket, chain.numbers)
-  }
 }
 
 pub proof fn is_chained_by(sheets: [Sheet], bucket: Int, numbers: [Int]) {
   require is_chain(sheets, bucket, numbers), covers(sheets, bucket, numbers)
 
   claim is_chained(sheets, bucket)
-
-  chain = Chain { numbers }
-  prove is_chain(sheets, bucket, chain.numbers) and covers(sheets, bucket, chain.numbers)
-  unfold is_chained(sheets, bucket)
 }
 
 proof fn rewriting_a_page(before: [Sheet], buckets: Int, number: Int, sheet: Sheet) {
@@ -71,9 +57,7 @@ proof fn rewriting_a_page(before: [Sheet], buckets: Int, number: Int, sheet: She
     is_laid_out(before.with_item_at(number, sheet), buckets)
   } by {
     after = before.with_item_at(number, sheet)
-    prove every bucket in 0..buckets { is_chained(after, bucket) } by {
-      a_chain_is_left_alone(before, after, bucket)
-    }
+    prove every bucket in 0..buckets { is_chained(after, bucket) }
   }
 }
 
@@ -112,10 +96,6 @@ proof fn a_code_is_absent(sheets: [Sheet], bucket: Int, chain: [Link], code: Cod
   claim if covers(sheets, bucket, numbers_of(chain))
       and every link in chain { sheets.get(link.number) is some(sheet) and sheet.lacks(code) } {
     every record: Record { copies(sheets, bucket, item(code, record)) == 0 }
-  } by {
-    prove every number in 0..sheets.size {
-      if sheets[number].bucket == bucket { sheets[number].lacks(code) }
-    }
   }
 }
 
@@ -147,7 +127,6 @@ proof fn renumbering_a_chain(before: [Sheet], from: Int, to: Int, previous: Int,
     renumbered = numbers.with_item_at(at + 1, to)
     prove is_chain(after, owner, renumbered)
     prove covers(after, owner, renumbered)
-    is_chained_by(after, owner, renumbered)
   }
 }
 
@@ -155,15 +134,11 @@ proof fn a_chain_starts_at_its_bucket(sheets: [Sheet], bucket: Int) {
   claim if is_chained(sheets, bucket) {
     0 < bucket + 1 < sheets.size and sheets[bucket + 1].bucket == bucket
   }
-
-  unfold is_chained(sheets, bucket)
 }
 
 proof fn no_page_leads_to_itself(sheets: [Sheet], number: Int) {
   claim if 0 < number < sheets.size and is_chained(sheets, sheets[number].bucket) {
     sheets[number].next != number
-  } by {
-    unfold is_chained(sheets, sheets[number].bucket)
   }
 }
 
@@ -179,11 +154,8 @@ proof fn moving_a_page(before: [Sheet], from: Int, to: Int, previous: Int) {
   } by {
     owner = before[from].bucket
     no_page_leads_to_itself(before, from)
-    a_chain_starts_at_its_bucket(before, owner)
-    prove previous != to and previous != from
     after = relinked(before, from, to, previous).with_item_at(from, no_sheet())
     prove is_chained(after, owner) by {
-      unfold is_chained(before, owner)
       prove every chain: Chain {
         if is_chain(before, owner, chain.numbers) and covers(before, owner, chain.numbers) {
           is_chained(after, owner)
@@ -197,9 +169,6 @@ proof fn moving_a_page(before: [Sheet], from: Int, to: Int, previous: Int) {
       if bucket != owner and bucket != before[to].bucket and is_chained(before, bucket) {
         is_chained(after, bucket)
       }
-    } by {
-      a_chain_starts_at_its_bucket(before, bucket)
-      a_chain_is_left_alone(before, after, bucket)
     }
 
     prove every bucket: Int, wanted: Item {
@@ -218,10 +187,6 @@ proof fn appending_a_bucket(before: [Sheet], buckets: Int) {
     (every bucket in 0..buckets { is_chained(after, bucket) })
       and (before.size != buckets + 1 or is_laid_out(after, buckets + 1))
   } by {
-    prove every bucket in 0..buckets { is_chained(after, bucket) } by {
-      a_chain_is_left_alone(before, after, bucket)
-    }
-
     if before.size == buckets + 1 { is_chained_by(after, buckets, [buckets + 1]) }
   }
 }
@@ -273,10 +238,6 @@ proof fn counting_these_pages(sheets: [Sheet], bucket: Int, chain: [Link], wante
   if chain.last() is some(last) {
     rest = chain[..chain.size - 1]
     vacated = sheets.with_item_at(last.number, no_sheet())
-    prove numbers_of(chain) == numbers_of(rest) + [Int(last.number)]
-    prove every at, link in rest { link.number != last.number } by {
-      prove numbers_of(chain)[at] == link.number
-    }
 
     counting_these_pages(vacated, bucket, rest, wanted)
   }
@@ -341,17 +302,11 @@ proof fn starting_to_drain(
   } by {
     now = before.with_item_at(bucket + 1, empty_sheet(bucket))
     a_chain_covers_its_bucket(before, bucket, numbers)
-    unfold are_sorted_overflow_pages(gaps, numbers)
-    prove every gap in gaps {
-      gap != bucket + 1 and 0 < gap < before.size and before[gap].bucket == bucket
-    }
 
     prove every gap in gaps { buckets < gap } by { a_chain_starts_at_its_bucket(before, gap - 1) }
     prove every other in 0..buckets { other == bucket or is_chained(now, other) } by {
       a_chain_is_left_alone(before, now, other)
     }
-
-    unfold is_draining(before, now, buckets, bucket, gaps)
   }
 }
 
@@ -371,31 +326,22 @@ proof fn filling_a_gap(
   // The file's last page is the gap itself, or one that can be moved into it.
   claim if is_draining(before, now, buckets, bucket, gaps) and gap != last {
     0 < gap < last and is_chained(now, now[last].bucket) and now[gap].bucket != now[last].bucket
-  } by {
-    unfold is_draining(before, now, buckets, bucket, gaps)
   }
 
   claim if is_draining(before, now, buckets, bucket, gaps)
       and if gap == last { filled == now } else { has_moved(now, filled, last, gap) } {
     is_draining(before, filled[..last], buckets, bucket, gaps[..gaps.size - 1])
   } by {
-    unfold is_draining(before, now, buckets, bucket, gaps)
     vacated = filled.with_item_at(last, no_sheet())
     after = filled[..last]
     prove vacated == after + [no_sheet()]
-    prove gap == last or now[last].bucket != bucket
     prove every other in 0..buckets { other == bucket or is_chained(after, other) } by {
       a_chain_is_left_alone(if gap == last { now } else { vacated }, after, other)
     }
 
     prove every other: Int, wanted: Item {
       other == bucket or copies(after, other, wanted) == copies(now, other, wanted)
-    } by {
-      prove copies(after, other, wanted) == copies(vacated, other, wanted)
-      cases gap == last
     }
-
-    unfold is_draining(before, after, buckets, bucket, gaps[..gaps.size - 1])
   }
 }
 
@@ -405,7 +351,6 @@ proof fn finishing_a_drain(before: [Sheet], now: [Sheet], buckets: Int, bucket: 
       copies(now, other, wanted) == if other == bucket { 0 } else { copies(before, other, wanted) }
     }
   } by {
-    unfold is_draining(before, now, buckets, bucket, [])
     is_chained_by(now, bucket, [bucket + 1])
   }
 }

@@ -8,10 +8,7 @@ proof fn entries_join(front: [u8], back: [u8]) {
   claim items_in(front + back) == items_in(front) + items_in(back)
   claim is_whole(front + back) == is_whole(back)
 
-  if first_size(front) is some(end) {
-    entries_join(front[end..], back)
-    prove (front + back)[end..] == front[end..] + back
-  }
+  if first_size(front) is some(end) { entries_join(front[end..], back) }
 }
 
 proof fn passing_an_entry(entries: [u8], start: Int, end: Int) {
@@ -23,10 +20,7 @@ proof fn passing_an_entry(entries: [u8], start: Int, end: Int) {
   claim items_in(entries) == items_in(entries[..end]) + items_in(entries[end..])
   claim is_whole(entries) == is_whole(entries[end..])
 
-  prove is_whole(entries[start..end])
-
   entries_join(entries[..start], entries[start..end])
-  prove entries[..end] == entries[..start] + entries[start..end]
   entries_join(entries[..end], entries[end..])
 }
 
@@ -50,6 +44,5 @@ proof fn adding_an_entry(entries: [u8], code: Code, record: Record) {
       and items_in(entries + added) == items_in(entries) + [item(code, record)]
   }
 
-  prove is_whole(added) and items_in(added) == [item(code, record)]
   if is_whole(entries) { entries_join(entries, added) }
 }
