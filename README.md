@@ -34,17 +34,36 @@ The codes aren't encrypted, so restrict who can read the folder. Back up and res
 On the machine that it was built on, a file of a million codes took 23 MB and 13 s to load by `batch`. A grant or a check on it took about 3 ms, including starting the program.
 
 ## What's proved
-- The engine admits a code exactly when the record that was found for it is active. Finding the right record, and turning the answer into a line and an exit code, are only tested.
-- Given a code's record, no change gives a tenant's code to another unit, brings back a revoked code unless it's a grant, or opens the gate to a locked-out one unless it's a restore. Repeating a change gives the same record. Storing that record is only tested.
-- Buckets split in order, and adding one changes the address only of codes in the bucket that splits, which can only go to the new one. Moving their records is only tested.
-- A commit doesn't touch the hash file until its journal has been saved, and doesn't remove the journal until the file has been synced. A request's reply is printed only after its transaction's commit has returned, and a split that failed halfway is never committed. That the right pages are written is only tested.
-- Decoding a page, a header or a journal never panics, whatever its bytes.
+**Records.** A file is *sound* if every page is on its bucket's chain, and each code has at most one record, stored once, in its own bucket. A file with one empty bucket is sound. For any transaction that succeeds on a sound file:
+- The file stays sound, through every overflow, moved page and split, and each code has its latest record.
+- A check admits a code exactly when its latest record is active, and for that record's unit.
+- A paying tenant's code stays, unless that very code is revoked or locked out. A revoked code stays revoked and is denied, unless that very code is granted again.
+
+These assume that the file doesn't change while it's locked, and that the disk returns what was written. They say nothing about a transaction that fails, so that a sound file isn't reported as damaged is only tested. So are the header's total of entry sizes, when to split, and `init`, `list` and `verify`.
+
+**Rules.** No change gives a tenant's code to another unit, brings back a revoked code unless it's a grant, or opens the gate to a locked-out one unless it's a restore. Repeating a change gives the same record. Buckets are chosen for splitting in order.
+
+**Commits.**
+- The journal that a commit saves holds every page that its transaction touched, and its header. A replay writes all of those, each in its place, and writes nothing else.
+- A commit doesn't touch the hash file until its journal has been saved, and doesn't remove the journal until the file has been synced. A reply is printed only after its commit has returned, and a split that failed halfway is never committed.
+- A page, a header and a journal each read back as they were written, and decoding never panics, whatever the bytes.
+
+The proofs stop at the calls to the disk. That these steps add up to surviving a kill or a power cut, and that the next command opens the file as the last one left it, are only tested.
+
+**Output.**
+- Unless it exits with 3 or crashes, a `grant`, `revoke`, `lockout`, `restore` or `check` asks the engine just that, and prints its reply and nothing else. It exits with 0 exactly when the change was accepted or the code was admitted. A command line of two or more words that isn't understood never exits with 0.
+- No reply begins with `admitted` unless it's an admission, and none takes two lines.
+- For the lines that a batch takes together, it prints one line for each, in order, with that line's own reply, and it never acts on a line as anything but what it spells. Its exit code is at least the worst of theirs.
+
+Reading the command line's words, cutting a batch's input into lines, and accepting every valid line are only tested.
+
+**Reads.** The engine looks up one bucket for each check, which is the code's own, and reads no other bucket's pages to answer it. That the command as a whole reads only those and the header is tested. A recovery reads more.
 
 ## What's tested
-- On a simulated disk, a kill at every step of each split in three rounds, combined with a second kill or a power cut at every step of its recovery (src/yard.tests). The whole command also runs under power cuts, torn writes, full disks and failed syncs, and beside a second command (src/main.tests).
+- On a simulated disk, a kill at every step of each split in three rounds, combined with a torn header, or with a second kill or a power cut at every step of its recovery (src/yard.tests). The whole command also runs under power cuts, torn writes, full disks and failed syncs, and beside a second command (src/main.tests).
+- Recovery after a sync that failed and lost new pages, the refusal of a stale journal or another yard's, and that readers and writers wait for each other (src/pager.tests).
 - Real SIGKILLs of the built program (test/kill.py), and half a million codes from two writers at once (test/large.sh).
 - Pages, chains, the hash file and the command each agree with a simple model on generated steps.
-- A lookup reads exactly the pages of its bucket's chain.
 
 ## What's checked as it runs
 Every page that's read has its checksum, its place and its bucket checked. Damage is reported, but not repaired. `verify` and `list` also check that each code is stored once, in the right bucket. Nothing can notice a disk that says it has synced a page and then returns an older version of it.

@@ -19,8 +19,9 @@ pub type Pager {
   pub readonly header: Header,
   changed: Map<PageNumber, Page>,  // These are newer than the file's.
 
-  // The pages on the disk, by number. Nothing works this out. Claims hold whatever it is, and those
-  // that depend on it have `reads_agree` as a condition.
+  // The pages on the disk, by number. Nothing works this out, and the default is a placeholder.
+  // Each function's claims are proved for any value, with `reads_agree` as the condition that it's
+  // right.
   pub readonly stored: ProofOnly<List<Sheet>> = proof_only([]),
 }
   // The transaction holds every page that it has added, and none that it has dropped.
