@@ -75,6 +75,9 @@ pub fn read(file: Pager, bucket: Bucket) -> List<Link> {
     result.size > 0 and every link in result { link.page.bucket == bucket }
   }
 
+  // It reads no page but those that it returns.
+  claim if succeeds { Pager.read.calls.size == result.size }
+
   spec sheets = file.sheets()
   claim if succeeds and reads_agree(file.stored) {
     is_chain(sheets, bucket, numbers_of(result))

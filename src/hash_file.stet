@@ -103,6 +103,8 @@ fn is_overloaded(header: Header) -> Bool {
 
 // Splits the bucket whose turn it is, which needn't be the one that just grew.
 fn split(edit file: Pager) {
+  claim if succeeds { file.header.buckets == old file.header.buckets + 1 }
+
   // It loses no record, and leaves no second copy of one behind.
   claim if succeeds and is_sound(old file) and reads_agree(old file.stored) {
     is_sound(file) and every code: Code, record: Record {

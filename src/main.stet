@@ -219,6 +219,10 @@ fn main() -> u8 {
     or (cli.read<Options> failed _
       and (result == 2 or any Env.args() returned words { words.size <= 1 }))
 
+  // Printing the help would end the program with 0, which the claim above couldn't see.
+  claim before cli.read<Options>(_, _, _, _, prints_help) { not prints_help }
+  claim every batch(_) returned worst { result == worst }
+
   options = cli.read<Options>("gatecodes", prints_help: false) catch e {
     // A gate opens on 0, so `FOLDER check --help` mustn't exit with it.
     exit_code = cli.report(e)
