@@ -90,6 +90,8 @@ pub fn read(file: Pager, bucket: Bucket) -> List<Link> {
 
   var chain = List<Link>(), number = first_page(bucket)
   loop {
+    // The chain has each page that's been read, and `number` is where the last of them leads.
+    invariant Pager.read.calls.size == chain.size
     invariant every link in chain { link.page.bucket == bucket and link.number < sheets.size }
     invariant (chain.first()?.number else number) == bucket + 1
     invariant every at, link in chain { link.page.next == (chain.get(at + 1)?.number else number) }

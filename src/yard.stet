@@ -92,6 +92,12 @@ spec fn has_followed(before: Pager, after: Pager, requests: [Request], replies: 
 }
 
 fn answer_all(edit file: Pager, requests: [Request]) -> List<Reply> {
+  claim if succeeds {
+    result.size == requests.size and every i, reply in result {
+      (reply is :admitted(_) | :denied(_)) == (requests[i] is :check(_))
+    }
+  }
+
   spec before = old file
   claim if succeeds and is_sound(before) and reads_agree(before.stored) {
     is_sound(file) and has_followed(before, file, requests, result)
@@ -119,7 +125,11 @@ fn answer_all(edit file: Pager, requests: [Request]) -> List<Reply> {
 
   var replies = List<Reply>()
   for done, request in requests {
-    invariant replies.size == done
+    // Each request so far has a reply of its own kind.
+    invariant replies.size == done and every i, reply in replies {
+      (reply is :admitted(_) | :denied(_)) == (requests[i] is :check(_))
+    }
+
     invariant if is_sound(before) and reads_agree(before.stored) {
       is_sound(file) and has_followed(before, file, requests[..done], replies)
     }

@@ -205,6 +205,9 @@ proof fn making_way_for_a_bucket(before: [Sheet], buckets: Int, moved: [Sheet]) 
     vacated = moved.with_item_at(place, no_sheet())
     after = moved.with_item_at(place, empty_sheet(buckets))
     appending_a_bucket(before, buckets)
+
+    // The chains survive the move, and then the new bucket's taking the place that it left.
+    prove every bucket in 0..buckets { is_chained(vacated, bucket) }
     prove every bucket in 0..buckets { is_chained(after, bucket) } by {
       a_chain_is_left_alone(vacated, after, bucket)
     }
