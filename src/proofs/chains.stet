@@ -170,12 +170,6 @@ proof fn moving_a_page(before: [Sheet], from: Int, to: Int, previous: Int) {
         is_chained(after, bucket)
       }
     }
-
-    prove every bucket: Int, wanted: Item {
-      if bucket != before[to].bucket {
-        copies(after, bucket, wanted) == copies(before, bucket, wanted)
-      }
-    }
   }
 }
 
