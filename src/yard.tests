@@ -1,6 +1,7 @@
 // Kills a change at each of its writes, syncs and renames, and then its recovery at each of those.
 import io
 import system { FakeDisk }
+import ./pages { Damage }
 import ./records { Status }
 
 // Seven of these fill a page, and about every sixth grant splits a bucket.
@@ -93,4 +94,29 @@ test "a kill anywhere in a split, and anywhere in its recovery, loses and revive
 
   // The test reached the cases that it's meant for.
   expect kills > 500 and splits_past_overflow > 0
+}
+
+// Makes the changes, of which one has to have an effect, and returns a copy of their journal.
+fn journal_of(folder: Path, requests: [Request]) -> List<u8> {
+  Disk.resize.answer_next(:failed(:full))
+  expect answer(folder, requests) fails io.Error { reason: :full, .. }
+  saved = io.read("{folder}/journal")
+  _ = verify(folder)
+  saved
+}
+
+fn copy_yard() {
+  io.make_folders("copy")
+  io.copy_file("yard/codes", "copy/codes")
+}
+
+test "a journal from a copy of the yard doesn't undo a revocation"
+    with Fs, Disk, FileInfo, FileControl = FakeDisk.new() {
+  pager.create("yard", [u8(7); 16])
+  _ = answer("yard", [grant(1), grant(2)])
+  copy_yard()
+  _ = answer("yard", [:change(long_code(1), :revoke)])
+
+  io.save("yard/journal", journal_of("copy", [:change(long_code(2), :lock_out)]))
+  expect answer("yard", [:check(long_code(1))]) fails Damage { .. }
 }
