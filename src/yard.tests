@@ -4,6 +4,8 @@ import system { FakeDisk }
 import ./pages { Damage }
 import ./records { Status }
 
+with Fs, Disk, FileInfo, FileControl = FakeDisk.new()
+
 // Seven of these fill a page, and about every sixth grant splits a bucket.
 fn long_code(number: Int) -> Code { number.zero_pad(255) }
 fn long_unit(number: Int) -> Unit { "{number}".pad_end(255, 'u') }
@@ -110,8 +112,7 @@ fn copy_yard() {
   io.copy_file("yard/codes", "copy/codes")
 }
 
-test "a journal from a copy of the yard doesn't undo a revocation"
-    with Fs, Disk, FileInfo, FileControl = FakeDisk.new() {
+test "a journal from a copy of the yard doesn't undo a revocation" {
   pager.create("yard", [u8(7); 16])
   _ = answer("yard", [grant(1), grant(2)])
   copy_yard()
@@ -119,4 +120,56 @@ test "a journal from a copy of the yard doesn't undo a revocation"
 
   io.save("yard/journal", journal_of("copy", [:change(long_code(2), :lock_out)]))
   expect answer("yard", [:check(long_code(1))]) fails Damage { .. }
+}
+
+type Few = Int where 0 <= it < 6
+type Edit = grant_six | revoke_or_grant(Few)
+type Edits = List<Edit> where it.size <= 5
+
+// Commits each edit, and returns their journals.
+fn journals_of(folder: Path, edits: [Edit]) -> List<List<u8>> {
+  edits.map(next => {
+    found = list(folder)
+    journal_of(folder, match next {
+      :grant_six => List.filled_by(6, i => grant(found.size + i))
+      :revoke_or_grant(number) => if found[number].1.status == :active {
+        [:change(long_code(number), :revoke)]
+      } else {
+        [grant(number)]
+      }
+    })
+  })
+}
+
+// The journal is either refused, with nothing changed, or leaves every record as it was.
+fn is_accepted_harmlessly(journal: [u8]) -> Bool {
+  (expected, codes) = (list("yard"), io.read("yard/codes"))
+  io.save("yard/journal", journal)
+  files = copy Fs.files
+  found: List<(Code, Record)>? = list("yard") catch Damage(_) { none }
+  expect found == expected or (found is none and Fs.files == files)
+
+  io.remove("yard/journal")
+  io.save("yard/codes", codes)
+  found is not none
+}
+
+test "no leftover journal, of the yard's or of a copy's, changes any record" (
+  shared_past: Edits,
+  others: Edits,
+  own: Edits,
+) {
+  set_time_limit(120s)
+  pager.create("yard", [u8(7); 16])
+  var leftovers = journals_of("yard", [:grant_six]) + journals_of("yard", shared_past)
+  copy_yard()
+  leftovers.append(journals_of("copy", others))
+  for next in own {
+    latest = journals_of("yard", [next])[0]
+    for journal in leftovers { _ = is_accepted_harmlessly(journal) }
+
+    // A power cut can bring back the latest journal, so that one has to be accepted.
+    expect is_accepted_harmlessly(latest)
+    leftovers.push(latest)
+  }
 }
