@@ -211,7 +211,7 @@ fn long_grant(number: Int) -> Text { "grant {long_code(number)} {"u".repeat(255)
 // an overflow page. The file has a fixed key, so that the codes always fall in the same buckets.
 fn with_full_yard(scene: fn()) {
   with_yard(() => {
-    header = Header { hash_key: [u8(1); 16], commits: 0, buckets: 1, pages: 2, entry_bytes: 0 }
+    header = Header { hash_key: [u8(1); 16], stamp: 0, buckets: 1, pages: 2, entry_bytes: 0 }
     write_file("yard/codes", header.encode() + Page.empty(0).encode(1))
     grants = List.filled_by(17, number => "{long_grant(number)}\n").join("")
     input = "{grants}revoke {long_code(0)}\nlockout {long_code(1)}\n"
@@ -235,7 +235,12 @@ fn Job.arguments(self) -> Text {
 // misread. Give the header a new signature along with the new checksum.
 test "the file's format stays the same" with scenarios {
   with_full_yard(() => {
-    expect crc.crc32(0, read_file_bytes("yard/codes") else panic("init made it")) == 1798475342
+    file = read_file_bytes("yard/codes") else panic("init made it")
+    header = Header.decode(file[..page_size]) else panic("it's intact")
+    expect header.encode() == file[..page_size]
+
+    // The stamp is random.
+    expect crc.crc32(0, Header { ..header, stamp: 1 }.encode() + file[page_size..]) == 1798475342
   })
 }
 

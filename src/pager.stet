@@ -61,7 +61,7 @@ pub fn create(folder: Path, hash_key: [u8; 16]) {
   // An earlier run may have made the file, and been killed before its name was durable.
   io.sync(folder)
   if io.exists(journal_path(folder)) { fail io.error(journal_path(folder), :exists) }
-  header = Header { hash_key, commits: 0, buckets: 1, pages: 2, entry_bytes: 0 }
+  header = Header { hash_key, stamp: 0, buckets: 1, pages: 2, entry_bytes: 0 }
   io.save_new(codes_path(folder), header.encode() + Page.empty(0).encode(1))
 }
 
@@ -191,8 +191,8 @@ spec fn Pager.is_held_by(self, transaction: Journal) -> Bool {
   transaction.replayed_on(@stored) == @sheets()
     and (every number, _ in transaction.changed { number < @header.pages })
     and transaction.before == @committed
-    and transaction.after.commits == @committed.commits + 1
-    and Header { ..transaction.after, commits: @header.commits } == @header
+    and (any Random.bytes(_) returned drawn { drawn.le64(0) == transaction.after.stamp })
+    and Header { ..transaction.after, stamp: @header.stamp } == @header
 }
 
 // Once this returns, the changes are durable. If it fails, they may have been made, but never in
@@ -216,7 +216,7 @@ pub fn Pager.commit(take self) {
   claim before replay(_, _, transaction) { @is_held_by(transaction) }
 
   if not @has_changes() { return }
-  after = Header { ..@header, commits: @committed.commits + 1 }
+  after = Header { ..@header, stamp: Random.bytes(8).load_le64(0) }
   replaced = @replaced_checksums()
   transaction = Journal { before: @committed, after, changed: take @changed, replaced }
   io.save(journal_path(@folder), transaction.encode())

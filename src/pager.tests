@@ -124,7 +124,7 @@ test "another yard's journal is refused, even after as many commits" {
   create("other", [u8(8); 16])
   journal = journal_of("other", (edit pager) => pager.write(1, marked(5)))
 
-  // The counts of commits and of pages are now those from before that journal, or after it.
+  // The yard has now had as many commits as the other before that journal, or after it.
   if each(false, true) {
     _ = journal_of("yard", (edit pager) => pager.write(1, marked(6)))
   }

@@ -1,6 +1,6 @@
 // The layout of the hash file's pages. Numbers are little-endian, and unused bytes are zero.
 //
-//   the header:      checksum (4), signature (12), hash key (16), commits (8), buckets (8),
+//   the header:      checksum (4), signature (12), hash key (16), stamp (8), buckets (8),
 //                    pages (8), size of all the entries (8)
 //   a bucket's page: checksum (4), bucket (8), next page or 0 (8), size of the entries (2), entries
 //   an entry:        size of the code (1), size of the unit (1), status (1), code, unit
@@ -246,11 +246,15 @@ pub fn Page.decode(image: [u8], number: PageNumber) -> Page? {
 
 pub data Header {
   hash_key: [u8; 16],
-  commits: u64,  // With the key, this tells each state of a file from every other.
+  // Each commit draws a new one, which tells that state of the file from every other, even in a
+  // copy that has had as many commits.
+  stamp: u64,
   buckets: BucketCount,
   pages: PageCount,
   entry_bytes: Size,
 } where buckets < pages
+
+pub Header is Bytes { stamp as "commits" }
 
 pub fn hash_key_of(source: [u8]) -> [u8; 16] {
   require source.size == 16
@@ -266,7 +270,7 @@ pub fn Header.encode(self) -> List<u8> {
   var image = List.filled(page_size, u8(0))
   image[4..16].copy_from(signature)
   image[16..32].copy_from(@hash_key)
-  image.store_le64(32, @commits)
+  image.store_le64(32, @stamp)
   image.store_le64(40, u64(@buckets))
   image.store_le64(48, u64(@pages))
   image.store_le64(56, u64(@entry_bytes))
@@ -282,7 +286,7 @@ pub fn Header.decode(image: [u8]) -> Header? {
   if buckets >= pages { return none }
   Header {
     hash_key: hash_key_of(image[16..32]),
-    commits: try image.le64(32),
+    stamp: try image.le64(32),
     buckets,
     pages,
     entry_bytes: try Size.of(try image.le_i64(56)),
