@@ -184,6 +184,15 @@ test "a torn header doesn't let in a journal that would undo a later commit" {
   expect_refused(journal)
 }
 
+test "a torn header doesn't let in a journal that would cut off a later commit's page" {
+  create("yard", key)
+  commit_mark(4)
+  journal = journal_of("yard", (edit pager) => pager.pop())
+  _ = journal_of("yard", (edit pager) => { _ = pager.push(marked(6)) })
+  tear_header()
+  expect_refused(journal)
+}
+
 test "a journal from before there were `replaced` checksums is still replayed" {
   create("yard", key)
   saved = codec.from_hex(

@@ -20,12 +20,13 @@ fn after_power_cut(start: FakeDisk, seed: Int) -> FakeDisk {
   disk
 }
 
+fn tear_header() {
+  io.open_to_write("yard/codes").write_at(0, List.filled(512, u8(0xa5)))
+}
+
 fn with_torn_header(start: FakeDisk) -> FakeDisk {
   var disk = copy_of(start)
-  with Fs, Disk, FileInfo, FileControl = edit disk {
-    io.open_to_write("yard/codes").write_at(0, List.filled(512, u8(0xa5)))
-  }
-
+  with Fs, Disk, FileInfo, FileControl = edit disk { tear_header() }
   disk
 }
 
@@ -172,4 +173,16 @@ test "no leftover journal, of the yard's or of a copy's, changes any record" (
     expect is_accepted_harmlessly(latest)
     leftovers.push(latest)
   }
+}
+
+test "a torn header doesn't let an old grant's journal undo a revocation" {
+  pager.create("yard", [u8(7); 16])
+  revoke = Request.change(long_code(1), :revoke)
+  _ = answer("yard", [grant(1), revoke])
+  leftover = journal_of("yard", [grant(1)])
+  _ = answer("yard", [revoke])
+
+  tear_header()
+  io.save("yard/journal", leftover)
+  expect answer("yard", [:check(long_code(1))]) fails Damage { .. }
 }
