@@ -67,6 +67,13 @@ pub fn create(folder: Path, hash_key: [u8; 16]) {
 
 // Waits until nobody else has the file open, and finishes any commit that was interrupted.
 pub fn open_to_change(folder: Path) -> Pager {
+  // A recovery changes no page unless the file's own header shows that the journal is its own.
+  claim before replay(_, _, transaction) {
+    any read_header(_) returned some(header) {
+      header == transaction.before or header == transaction.after
+    }
+  }
+
   file = open_locked(folder, shared: false)
   if committed_journal(folder, file) is some(interrupted) { replay(folder, file, interrupted) }
   header = read_header(file) else fail unreadable_header()

@@ -143,8 +143,9 @@ fn journals_of(folder: Path, edits: [Edit]) -> List<List<u8>> {
 }
 
 // The journal is either refused, with nothing changed, or leaves every record as it was.
-fn is_accepted_harmlessly(journal: [u8]) -> Bool {
+fn is_accepted_harmlessly(journal: [u8], is_torn: Bool) -> Bool {
   (expected, codes) = (list("yard"), io.read("yard/codes"))
+  if is_torn { tear_header() }
   io.save("yard/journal", journal)
   files = copy Fs.files
   found: List<(Code, Record)>? = list("yard") catch Damage(_) { none }
@@ -167,10 +168,13 @@ test "no leftover journal, of the yard's or of a copy's, changes any record" (
   leftovers.append(journals_of("copy", others))
   for next in own {
     latest = journals_of("yard", [next])[0]
-    for journal in leftovers { _ = is_accepted_harmlessly(journal) }
+    for is_torn in [false, true] {
+      for journal in leftovers { _ = is_accepted_harmlessly(journal, is_torn) }
 
-    // A power cut can bring back the latest journal, so that one has to be accepted.
-    expect is_accepted_harmlessly(latest)
+      // A power cut can leave the latest journal, so that one has to be accepted.
+      expect is_accepted_harmlessly(latest, is_torn)
+    }
+
     leftovers.push(latest)
   }
 }
