@@ -4,7 +4,6 @@
 - **Does a lockout belong to a code or to a unit?** The spec locks out codes, so that's what is built. If a unit has two codes, each has to be locked out, and a new code for that unit starts active.
 - **May a revoked code be used again?** Yes, but only by a new `grant`, which may name any unit.
 - **What does a code look like?** The spec doesn't say, so any word will do, and it's compared exactly: `0042` isn't `42`.
-- **Is one more sync for each commit worth it?** When the header is unreadable, a journal is judged by the pages that it would replace, which can miss one that was copied in from elsewhere (README.md). Syncing the pages before writing the header would narrow that further, but slow every change, so it isn't done.
 
 ## Rules that must always hold
 1. Once a change is acknowledged, it's never lost, whenever the process is killed: in a split, or in the recovery from an earlier kill.

@@ -29,7 +29,7 @@ The codes aren't encrypted, so restrict who can read the folder. Back up and res
 ## How it works
 - **Pages** (src/pages.stet, src/chains.stet). The file `codes` is made of 4 KB pages, each with a checksum: a header, a page for each bucket, and then the overflow pages. A check reads the header, which says how many buckets there are, and then one bucket's chain.
 - **Splits** (src/addressing.stet, src/hash_file.stet). When the records would fill more than 75% of the buckets, the next bucket in order is split, in the same commit as the change that caused it.
-- **Commits and recovery** (src/pager.stet). The changed pages are first saved as `journal`, which appears whole or not at all. They're then written into `codes`, and the journal is removed. Any command that finds a journal writes its pages again first. If the disk is too full for that, a check reads them from the journal, so the gate keeps working.
+- **Commits and recovery** (src/pager.stet). The changed pages are first saved as `journal`, which appears whole or not at all. They're then written into `codes` and synced, the header follows, and the journal is removed. Any command that finds a journal finishes that first. If the disk is too full for that, a check reads them from the journal, so the gate keeps working.
 
 On the machine that it was built on, a file of a million codes took 23 MB and 13 s to load by `batch`. A grant or a check on it took about 3 ms, including starting the program.
 
@@ -45,7 +45,8 @@ These assume that the file doesn't change while it's locked, and that the disk r
 
 **Commits.**
 - The journal that a commit saves holds every page that its transaction touched, and its header. A replay writes all of those, each in its place, and writes nothing else.
-- A commit doesn't touch the hash file until its journal has been saved, and doesn't remove the journal until the file has been synced. A reply is printed only after its commit has returned, and a split that failed halfway is never committed.
+- A commit doesn't touch the hash file until its journal has been saved, doesn't write the header until the pages have been synced, and doesn't remove the journal until the header has been synced. A reply is printed only after its commit has returned, and a split that failed halfway is never committed.
+- A recovery changes no page unless it has read the file's header, and that's the one from just before or just after the journal's commit. That a recovery writes the header only when the pages are in place is only tested.
 - A page, a header and a journal each read back as they were written, and decoding never panics, whatever the bytes.
 
 The proofs stop at the calls to the disk. That these steps add up to surviving a kill or a power cut, and that the next command opens the file as the last one left it, are only tested.
@@ -61,11 +62,12 @@ Reading the command line's words, cutting a batch's input into lines, and accept
 
 ## What's tested
 - On a simulated disk, a kill at every step of each split in three rounds, combined with a torn header, or with a second kill or a power cut at every step of its recovery (src/yard.tests). The whole command also runs under power cuts, torn writes, full disks and failed syncs, and beside a second command (src/main.tests).
-- Recovery after a sync that failed and lost new pages, the refusal of a stale journal or another yard's, and that readers and writers wait for each other (src/pager.tests).
+- Recovery after a sync that failed and lost new pages, the refusal of another yard's journal, and that readers and writers wait for each other (src/pager.tests).
+- On generated histories, no leftover journal of the yard's or of a copy's changes a record, even beside a torn header (src/yard.tests).
 - Real SIGKILLs of the built program (test/kill.py), and half a million codes from two writers at once (test/large.sh).
 - Pages, chains, the hash file and the command each agree with a simple model on generated steps.
 
 ## What's checked as it runs
 Every page that's read has its checksum, its place and its bucket checked. Damage is reported, but not repaired. `verify` and `list` also check that each code is stored once, in the right bucket. Nothing can notice a disk that says it has synced a page and then returns an older version of it.
 
-A journal is replayed only on a file whose header is the one from just before or just after it. If the header is unreadable, as after a power cut, the file has to have a size that the journal's commit could have left, and each page that the journal would replace has to be its old version, its new one, or torn. That can't expose a journal that was copied in from elsewhere if those very pages are unreadable too, or have since returned to their old or new contents.
+A journal is replayed only on a file whose header is the one from just before or just after it, and each commit puts a random stamp in the header, so that no two are alike. If the header is unreadable, as after a power cut, the journal can only supply a new one. The file then has to hold all of the journal's pages already, and to add up to its totals.

@@ -6,15 +6,9 @@ import bytes { Bytes }
 import crc
 import ./pages { Damage, Header, Page, PageNumber, Sheet, no_sheet }
 
-pub data Journal {
-  before: Header,
-  after: Header,
-  changed: Map<PageNumber, Page>,
-  // The checksums that those pages had, unless they're new.
-  replaced: Map<PageNumber, u32> = Map(),
-}
+pub data Journal { before: Header, after: Header, changed: Map<PageNumber, Page> }
 
-Journal is Bytes
+Journal is Bytes { removed = ["replaced"] }
 
 // The pages that a file with these has after the journal is replayed on it.
 pub spec fn Journal.replayed_on(self, stored: [Sheet]) -> [Sheet] {
@@ -46,18 +40,6 @@ pub fn Journal.decode(saved: [u8]) -> Journal {
 
 pub proof fn a_journal_reads_back(journal: Journal) {
   claim Journal.decode(journal.encode()) == journal
-}
-
-// Whether the journal may be replayed on a file with this header. One that's left over from an
-// earlier state, as after a careless restore from a backup, could bring back a revoked code.
-pub fn Journal.belongs_to(self, header: Header) -> Bool { header == @before or header == @after }
-
-// Whether this transaction, if it was cut short, could have left `image` as that page.
-pub fn Journal.could_leave(self, number: PageNumber, image: [u8]) -> Bool {
-  found = Page.decode(image, number) else return true  // The write was torn.
-  if found.bucket >= @after.buckets { return false }
-  written = @changed.get(number) else return true
-  found == written or @replaced.get(number) == pages.stored_checksum(image)
 }
 
 test "a journal reads back as it was written, unless it's changed or cut" (

@@ -4,8 +4,10 @@
 // A transaction's pages stay in memory until `commit`, which
 //   1. saves them as the journal, which appears whole or not at all. This is the moment of commit;
 //   2. writes them into the hash file, and syncs it;
-//   3. removes the journal.
-// Whoever finds a journal does steps 2 and 3 again.
+//   3. writes the new header, syncs that, and removes the journal.
+// Whoever finds a journal finishes steps 2 and 3. A power cut can tear the header, and then nothing
+// says whose the journal is. But step 2 is over by then, so such a journal never has to be trusted
+// with a page.
 import io
 import ./journal { Journal }
 import ./pages { Damage, Header, Page, PageNumber, Sheet, no_sheet, page_size }
@@ -68,14 +70,20 @@ pub fn create(folder: Path, hash_key: [u8; 16]) {
 // Waits until nobody else has the file open, and finishes any commit that was interrupted.
 pub fn open_to_change(folder: Path) -> Pager {
   // A recovery changes no page unless the file's own header shows that the journal is its own.
-  claim before replay(_, _, transaction) {
+  claim before write_pages(_, transaction) {
     any read_header(_) returned some(header) {
       header == transaction.before or header == transaction.after
     }
   }
 
   file = open_locked(folder, shared: false)
-  if committed_journal(folder, file) is some(interrupted) { replay(folder, file, interrupted) }
+  if committed_journal(folder, file) is some((interrupted, unwritten)) {
+    match unwritten {
+      :everything => replay(folder, file, interrupted)
+      :header => write_header(folder, file, interrupted.after)
+    }
+  }
+
   header = read_header(file) else fail unreadable_header()
   Pager { folder, file, can_change: true, committed: header, header, changed: Map() }
 }
@@ -96,7 +104,7 @@ fn recover(folder: Path) { _recovered = open_to_change(folder) }
 
 fn open_shared(folder: Path) -> Pager {
   file = open_locked(folder, shared: true)
-  if committed_journal(folder, file) is some(interrupted) {
+  if committed_journal(folder, file) is some((interrupted, _)) {
     Journal { after, changed, .. } = take interrupted
     return Pager { folder, file, can_change: false, committed: after, header: after, changed }
   }
@@ -224,80 +232,98 @@ pub fn Pager.commit(take self) {
 
   if not @has_changes() { return }
   after = Header { ..@header, stamp: Random.bytes(8).load_le64(0) }
-  replaced = @replaced_checksums()
-  transaction = Journal { before: @committed, after, changed: take @changed, replaced }
+  transaction = Journal { before: @committed, after, changed: take @changed }
   io.save(journal_path(@folder), transaction.encode())
   replay(@folder, @file, transaction)
-}
-
-fn Pager.replaced_checksums(self) -> Map<PageNumber, u32> {
-  var checksums = Map<PageNumber, u32>()
-  for number, _ in @changed {
-    if @file.read_exact(number * page_size, pages.checksum_size) is some(start)
-        and pages.stored_checksum(start) is some(checksum) {
-      checksums[number] = checksum
-    }
-  }
-
-  checksums
 }
 
 fn read_header(file: io.File) -> Header? { Header.decode(try file.read_exact(0, page_size)) }
 
 fn unreadable_header() -> Damage { Damage { problem: "the header is unreadable" } }
 
+// What's left to do of a commit that was interrupted.
+type Unwritten = everything | header
+
 // Returns the transaction whose commit was interrupted, if there is one.
-fn committed_journal(folder: Path, file: io.File) -> Journal? {
+fn committed_journal(folder: Path, file: io.File) -> (Journal, Unwritten)? {
   saved = io.read(journal_path(folder)) catch io.Error { reason: :missing, .. } { return none }
   interrupted = Journal.decode(saved)
-  if not may_replay(file, interrupted) {
-    fail Damage {
-      problem: "the journal belongs to another file, or to another version of this one",
-    }
+  unwritten = left_to_write(file, interrupted) else fail Damage {
+    problem: "the journal belongs to another file, or to another version of this one",
   }
 
   // Its writer may have been killed before the journal's name was durable.
   io.sync(folder)
-  interrupted
+  (interrupted, unwritten)
 }
 
-fn may_replay(file: io.File, transaction: Journal) -> Bool {
-  if read_header(file) is some(header) { return transaction.belongs_to(header) }
+// Returns none if the journal isn't this file's. One that's left over from an earlier state, as
+// after a careless restore from a backup, could bring back a revoked code.
+fn left_to_write(file: io.File, transaction: Journal) -> Unwritten? {
+  match read_header(file) {
+    some(header) if header == transaction.before => :everything
 
-  // A power cut can tear the header as it's written. The other pages then have to show that it was
-  // this transaction that was cut short. A later split would have put a new bucket after its last.
-  (before, after) = (transaction.before.pages, transaction.after.pages)
-  if not (min(before, after) * page_size <= file.size() <= max(before, after) * page_size) {
-    return false
+    // The header may not be on the disk yet, so the pages mustn't be put at risk again. Some can be
+    // missing only after damage, or a commit by a version that synced them along with the header.
+    some(header) if header == transaction.after => if has_pages_of(file, transaction) {
+      :header
+    } else {
+      :everything
+    }
+    none if has_pages_of(file, transaction) and adds_up_to(file, transaction.after) => :header
+    else => none
   }
+}
 
-  var witnesses = transaction.changed.keys()
-  if transaction.after.buckets + 1 < after { witnesses.push(transaction.after.buckets + 1) }
-  for number in witnesses {
-    image = file.read_exact(number * page_size, page_size) else continue
-    if not transaction.could_leave(number, image) { return false }
+// Whether the file already has the size and the pages that the transaction gives it.
+fn has_pages_of(file: io.File, transaction: Journal) -> Bool {
+  if file.size() != transaction.after.pages * page_size { return false }
+  for number, page in transaction.changed {
+    if file.read_exact(number * page_size, page_size) != page.encode(number) { return false }
   }
 
   true
 }
 
+// Whether the header has the right totals for the file's pages. This reads all of them.
+fn adds_up_to(file: io.File, header: Header) -> Bool {
+  var buckets = 0, entry_bytes = 0
+  for number in 1..header.pages {
+    page = read_stored(file, number)
+    if number == page.bucket + 1 { buckets += 1 }  // It's that bucket's first page.
+    entry_bytes += page.entry_bytes()
+  }
+
+  buckets == header.buckets and entry_bytes == header.entry_bytes
+}
+
 fn replay(folder: Path, file: io.File, transaction: Journal) {
-  // The journal stays until the hash file has been synced, after the last of the writes.
-  claim before io.remove(_, _) { io.File.sync returned _ and io.File.write_at never failed }
+  // The header isn't touched until all the pages are durable, and nothing else is written.
+  claim before write_pages(_, written) { written == transaction and write_header never called }
+  claim before write_header(_, _, header) { header == transaction.after and write_pages returned _ }
+  claim if succeeds { write_header returned _ }
+  claim never uses files except [write_pages, write_header]
+
+  write_pages(file, transaction)
+  write_header(folder, file, transaction.after)
+}
+
+fn write_pages(file: io.File, transaction: Journal) {
+  // The file is synced after the last of the writes, and the journal stays.
+  claim if succeeds { io.File.sync returned _ and io.File.write_at never failed }
   claim before io.File.write_at(_, _, _) { io.File.sync never called }
   claim before io.File.resize(_, _) { io.File.sync never called }
+  claim never uses files except [io.File.resize, io.File.write_at, io.File.sync]
 
-  // It writes the journal's header and every one of its pages, each in its place, and nothing else.
+  // It writes every one of the journal's pages, each in its place, and nothing else.
   claim before io.File.write_at(_, at, image) {
-    (at == 0 and image == transaction.after.encode()) or any number, page in transaction.changed {
+    any number, page in transaction.changed {
       at == number * page_size and image == page.encode(number)
     }
   }
 
   claim before io.File.sync(_) {
-    io.File.write_at(at: 0) returned _ and every number, _ in transaction.changed {
-      io.File.write_at(at: number * page_size) returned _
-    }
+    every number, _ in transaction.changed { io.File.write_at(at: number * page_size) returned _ }
   }
 
   // It first cuts the file to the pages that it has both before and after the transaction.
@@ -311,10 +337,25 @@ fn replay(folder: Path, file: io.File, transaction: Journal) {
   // writing over its new blocks might not save them.
   file.resize(min(transaction.before.pages, transaction.after.pages) * page_size)
   for number, page in transaction.changed { file.write_at(number * page_size, page.encode(number)) }
-  file.write_at(0, transaction.after.encode())
+  file.sync()
+}
+
+// Ends a commit whose pages are durable.
+fn write_header(folder: Path, file: io.File, header: Header) {
+  // It writes the header and nothing else, and the journal stays until that has been synced.
+  claim before io.File.write_at(_, at, image) {
+    at == 0 and image == header.encode() and io.File.sync never called
+  }
+
+  claim before io.File.sync(_) { io.File.write_at returned _ }
+  claim before io.remove(_, _) { io.File.sync returned _ and io.File.write_at never failed }
+  claim if succeeds { io.File.sync returned _ }
+  claim never uses files except [io.File.write_at, io.File.sync, io.remove]
+
+  file.write_at(0, header.encode())
   file.sync()
 
-  // If a power cut brings the journal back, it's just replayed again. The next commit replaces it
+  // If a power cut brings the journal back, this is just done again. The next commit replaces it
   // durably before it touches the hash file.
   io.remove(journal_path(folder), durable: false)
 }

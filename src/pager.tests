@@ -140,17 +140,42 @@ test "a journal from a copy of the yard that has grown differently is refused" {
   expect_refused(journal)
 }
 
-test "a torn header is mended by the journal, whichever of its pages were written" {
-  create("yard", key)
-  interrupt_commit(5)
-  for number in 1..=2 {
-    if each(false, true) {
-      image = each(marked(5).encode(number), List.filled(page_size, u8(0xa5)))
-      io.open_to_write("yard/codes").write_at(number * page_size, image)
+type PageState = unwritten | written | torn
+
+// Leaves the pages of an interrupted commit in every state, and returns whether all were written.
+fn write_some_pages(mark: Int) -> Bool {
+  states = [each(PageState.all), each(PageState.all)]
+  for i, state in states {
+    image = match state {
+      :unwritten => continue
+      :written => marked(mark).encode(i + 1)
+      :torn => List.filled(page_size, u8(0xa5))
     }
+
+    io.open_to_write("yard/codes").write_at((i + 1) * page_size, image)
   }
 
+  states.all(state => state == :written)
+}
+
+test "a torn header is mended by the journal, but only if all its pages were written" {
+  create("yard", key)
+  interrupt_commit(5)
+  is_complete = write_some_pages(5)
   tear_header()
+  if is_complete {
+    expect saved_marks() == [5, 5] and not Fs.files.has("yard/journal")
+  } else {
+    expect_refused(io.read("yard/journal"))
+  }
+}
+
+test "with the old header or the new one, a commit is finished whichever of its pages were written" {
+  create("yard", key)
+  interrupt_commit(5)
+  _ = write_some_pages(5)
+  journal = Journal.decode(io.read("yard/journal"))
+  io.open_to_write("yard/codes").write_at(0, each(journal.before, journal.after).encode())
   expect saved_marks() == [5, 5] and not Fs.files.has("yard/journal")
 }
 
@@ -203,6 +228,17 @@ test "a journal from before there were `replaced` checksums is still replayed" {
   expect open_to_read("yard").read(2) == Page.empty(5)
 }
 
+test "a journal from when there were `replaced` checksums is still replayed" {
+  create("yard", key)
+  saved = codec.from_hex(
+    "84a7661da0b2ae7bc785c502441e2f3e175d2f9601010206500707070707070707070707070707070762011b"
+      + "8fa6dac16201834f7c5ed1abed00e04601020031413185c502441e2f3e175d2f960100020050070707070707"
+      + "070707070707070707070280b683"
+  )
+  io.save("yard/journal", saved else panic("it's hex"))
+  expect open_to_read("yard").read(1).get("1")?.unit == "A1"
+}
+
 test "a recovery saves the new pages that a failed sync lost" {
   create("yard", key)
   Disk.syncs_before_failure = 2  // Saving the journal takes two, so the hash file's is the next.
@@ -215,6 +251,19 @@ test "a recovery saves the new pages that a failed sync lost" {
   commit_mark(6)
   Disk.restart(each(0..4))
   expect saved_marks() == [6, 5, 6]
+}
+
+test "a commit survives a failed sync of its header, and then a power cut in its recovery" {
+  create("yard", key)
+  Disk.garbles_torn_writes = true
+  Disk.syncs_before_failure = 3  // Saving the journal takes two, and the pages one.
+  expect commit_mark(5) fails io.Error { .. }
+  Disk.syncs_before_failure = none
+
+  Disk.power_loss_after = each(0..8)
+  recover("yard") catch _ {}
+  Disk.restart(each(0..12))
+  expect saved_marks() == [5, 5]
 }
 
 test "a power cut in a commit, and another in its recovery, leave all of it or none" {

@@ -17,7 +17,7 @@ pub const page_size = 4096
 pub const max_pages = max_buckets
 
 const signature = "gatecodes v1"
-pub const checksum_size = 4
+const checksum_size = 4
 const entries_at = 22
 const entry_head_size = 3
 
@@ -96,6 +96,8 @@ pub fn Page.empty(bucket: Bucket) -> Page {
 pub fn entry_size(code: Code, record: Record) -> Size {
   entry_head_size + code.size + record.unit.size
 }
+
+pub fn Page.entry_bytes(self) -> Size { @entries.size }
 
 pub fn Page.get(self, code: Code) -> Record? {
   claim if succeeds {
@@ -299,9 +301,6 @@ fn checksum(image: [u8], number: Size) -> u32 {
 
   crc.crc32c(crc.crc32c(0, u64(number).le_bytes()), image[checksum_size..])
 }
-
-// Returns the checksum that's written in a page, of which only the start is needed.
-pub fn stored_checksum(image: [u8]) -> u32? { image.le32(0) }
 
 fn seal(edit image: [u8], number: Size) {
   require image.size == page_size

@@ -1,7 +1,7 @@
 // Kills a change at each of its writes, syncs and renames, and then its recovery at each of those.
 import io
 import system { FakeDisk }
-import ./pages { Damage }
+import ./pages { Damage, page_size }
 import ./records { Status }
 
 with Fs, Disk, FileInfo, FileControl = FakeDisk.new()
@@ -28,6 +28,11 @@ fn with_torn_header(start: FakeDisk) -> FakeDisk {
   var disk = copy_of(start)
   with Fs, Disk, FileInfo, FileControl = edit disk { tear_header() }
   disk
+}
+
+// Returns all of the hash file but its header.
+fn pages_on(disk: FakeDisk) -> [u8] {
+  (disk.files.get("yard/codes") else panic("it was created"))[page_size..]
 }
 
 // Returns the disk as a kill would leave it after `steps` changes, or none if `work` makes fewer.
@@ -68,11 +73,20 @@ test "a kill anywhere in a split, and anywhere in its recovery, loses and revive
     requests.push(:change(long_code(split), :revoke))
     after[split] = :revoked
 
+    var finished = copy_of(disk)
+    with Fs, Disk, FileInfo, FileControl = edit finished { _ = answer("yard", requests) }
+
     var steps = 0
     while killed_after(disk, steps, requests) is some(killed) {
       outcome = statuses(killed)
       expect outcome == before or outcome == after
-      if killed.files.has("yard/journal") { expect statuses(with_torn_header(killed)) == after }
+
+      // The header is written, and so can be torn, only after all the pages.
+      if killed.files.has("yard/journal") and pages_on(killed) == pages_on(finished) {
+        expect statuses(with_torn_header(killed)) == after
+      } else {
+        expect statuses(with_torn_header(killed)) fails Damage { .. }
+      }
 
       var recovery_steps = 0
       while killed_after(killed, recovery_steps, [:check("0")]) is some(killed_again) {
