@@ -177,11 +177,9 @@ fn answer_lines(folder: Path, input: [[u8]]) -> u8 {
 
 fn list(folder: Path) -> u8 {
   // All are read before any is printed, so that a stalled pipe can't hold the file's lock.
-  found = yard.list(folder)
-  io.with_stdout(print => {
-    for (code, record) in found { print("{lines.record_text(code, record)}\n") }
-  })
-
+  var output = ""
+  for (code, record) in yard.list(folder) { output.add("{lines.record_text(code, record)}\n") }
+  io.write_stdout(output)
   exit_ok
 }
 

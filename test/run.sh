@@ -34,7 +34,7 @@ expect_exit 2 "$PROGRAM" yard grant '' A1
 expect_exit 0 "$PROGRAM" --help
 expect_text out usage
 
-# More than a pipe holds, so the reader has gone before the list ends.
-seq 20000 | sed 's/.*/grant & U&/' | "$PROGRAM" yard batch > /dev/null
+# 5 MB is more than a pipe holds, so the reader has gone before the list ends.
+seq 20000 | sed "s/.*/grant & $(printf '%0250d' 7)/" | "$PROGRAM" yard batch > /dev/null
 { "$PROGRAM" yard list 2> err || echo $? > code; } | head -1 > /dev/null
 expect_text code 3
