@@ -34,6 +34,13 @@ expect_exit 2 "$PROGRAM" yard grant '' A1
 expect_exit 0 "$PROGRAM" --help
 expect_text out usage
 
+# The runtime passes the byte 0xfe in an argument as U+10FEFE, but those are different codes.
+private_use=$(printf '\364\217\273\276')
+echo "grant $private_use B2" | "$PROGRAM" yard batch > /dev/null
+expect_exit 2 "$PROGRAM" yard check "$(printf '\376')"
+expect_exit 0 "$PROGRAM" yard check "$private_use"
+expect_exit 2 "$PROGRAM" yard grant 7 "$(printf 'S\374d')"
+
 # 5 MB is more than a pipe holds, so the reader has gone before the list ends.
 seq 20000 | sed "s/.*/grant & $(printf '%0250d' 7)/" | "$PROGRAM" yard batch > /dev/null
 { "$PROGRAM" yard list 2> err || echo $? > code; } | head -1 > /dev/null
