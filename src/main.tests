@@ -4,6 +4,7 @@ import server/scenarios {
   CommandResult, read_file_bytes, becomes_true, check_all_or_nothing, check_concurrent, power_loss,
   run_command, start_command, wait, write_file,
 }
+import shlex
 import siphash
 import ./addressing { bucket_of }
 import ./pages { Header, Page, page_size }
@@ -333,4 +334,40 @@ test "two commands at once act as if one ran after the other" (first: Job, secon
   with_full_yard(() => check_concurrent(first.arguments(), second.arguments(), reads: [
     "yard list",
   ]))
+}
+
+table Piece   | bytes: List<u8> {
+  digit       | ['7']
+  umlaut      | [0xc3, 0xbc]
+  latin_1     | [0xfc]
+  cut_off     | [0xc3]
+  private_use | [0xf4, 0x8f, 0xbb, 0xbc]
+  tab         | ['\t']
+}
+
+fn spelled(pieces: [Piece]) -> List<u8> { pieces.flat_map(piece => piece.bytes) }
+
+// Quotes a word as the runtime would pass it to main.
+fn as_argument(word: [u8]) -> Text { shlex.join([system.decode_file_name(word)]) }
+
+test "a command line and a batch take the same bytes for the same code and unit" with scenarios {
+  set_time_limit(120s)
+  word = spelled([each(Piece.all), each(Piece.all)])
+  (code, unit) = if each(false, true) {
+    (word, spelled([:digit]))
+  } else {
+    (spelled([:digit]), word)
+  }
+
+  with_yard(() => {
+    expect run_command("other init") == CommandResult {}
+    typed = run_command("yard grant {as_argument(code)} {as_argument(unit)}")
+    batched = run_command("other batch", input: concat(["grant ", code, " ", unit, "\n"]))
+    expect typed.exit_code == batched.exit_code
+    expect run_command("yard list") == run_command("other list")
+    for verb in ["check", "lockout", "restore", "revoke"] {
+      expect run_command("yard {verb} {as_argument(code)}").exit_code
+        == run_command("other batch", input: concat([verb, " ", code, "\n"])).exit_code
+    }
+  })
 }
