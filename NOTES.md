@@ -15,7 +15,7 @@
 7. A damaged file is reported, and never taken for an answer.
 
 ## Other rules
-- A code or a unit is 1 to 255 bytes, with no ASCII control characters. A code has no spaces, and a unit has none at either end.
+- A code or a unit is 1 to 255 bytes of UTF-8, with no ASCII control characters. A code has no spaces, and a unit has none at either end. On the command line, put `--` before one that looks like an option, as in `check -- -x`.
 - Only `init` makes a file, so that a mistyped folder is an error and not an empty yard. It never replaces one.
 - A grant is refused if the code is in use for another unit, or is locked out. To move a code, revoke it first.
 - Repeating a change succeeds and does nothing. So does restoring a code that isn't locked out.

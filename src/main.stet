@@ -3,9 +3,9 @@ import cli
 import io
 import system
 import ./lines
+import ./operands { TypedCode, TypedUnit }
 import ./pager
 import ./pages { Damage }
-import ./records { Code, Unit }
 import ./yard { Reply, Request }
 
 // Keeps a storage yard's gate codes in FOLDER.
@@ -13,11 +13,11 @@ data Options { folder: cli.File, command: Command }
 
 type Command =
   | init  // make an empty file of codes
-  | grant(code: Code, unit: Unit)  // let a code open the gate for a unit
-  | revoke(code: Code)  // take a code away
-  | lockout(code: Code)  // suspend a code, as for unpaid rent
-  | restore(code: Code)  // lift a lockout
-  | check(code: Code)  // exit with 0 only if the gate should open
+  | grant(code: TypedCode, unit: TypedUnit)  // let a code open the gate for a unit
+  | revoke(code: TypedCode)  // take a code away
+  | lockout(code: TypedCode)  // suspend a code, as for unpaid rent
+  | restore(code: TypedCode)  // lift a lockout
+  | check(code: TypedCode)  // exit with 0 only if the gate should open
   | batch  // answer the five commands above from standard input, one on each line
   | list  // print every code, with its status and unit
   | verify  // read the whole file, and report any damage
@@ -60,11 +60,11 @@ spec fn has_answered(folder: Path, request: Request, exit_code: u8) -> Bool {
 // The request that a command stands for, if it's one of the five.
 spec fn request_in(command: Command) -> Request? {
   match command {
-    :grant(code, unit) => :change(code, :grant(unit))
-    :revoke(code) => :change(code, :revoke)
-    :lockout(code) => :change(code, :lock_out)
-    :restore(code) => :change(code, :restore)
-    :check(code) => :check(code)
+    :grant(TypedCode { code }, TypedUnit { unit }) => :change(code, :grant(unit))
+    :revoke(TypedCode { code }) => :change(code, :revoke)
+    :lockout(TypedCode { code }) => :change(code, :lock_out)
+    :restore(TypedCode { code }) => :change(code, :restore)
+    :check(TypedCode { code }) => :check(code)
     :init | :batch | :list | :verify => none
   }
 }
@@ -195,11 +195,12 @@ fn run(folder: Path, command: Command) -> u8 {
 
   match command {
     :init => init(folder)
-    :grant(code, unit) => answer_one(folder, :change(code, :grant(unit)))
-    :revoke(code) => answer_one(folder, :change(code, :revoke))
-    :lockout(code) => answer_one(folder, :change(code, :lock_out))
-    :restore(code) => answer_one(folder, :change(code, :restore))
-    :check(code) => answer_one(folder, :check(code))
+    :grant(TypedCode { code }, TypedUnit { unit }) =>
+      answer_one(folder, :change(code, :grant(unit)))
+    :revoke(TypedCode { code }) => answer_one(folder, :change(code, :revoke))
+    :lockout(TypedCode { code }) => answer_one(folder, :change(code, :lock_out))
+    :restore(TypedCode { code }) => answer_one(folder, :change(code, :restore))
+    :check(TypedCode { code }) => answer_one(folder, :check(code))
     :batch => batch(folder)
     :list => list(folder)
     :verify => verify(folder)

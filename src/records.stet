@@ -5,15 +5,12 @@ must not panic
 // A page stores the size of a code or a unit in one byte.
 pub const max_text_bytes = 255
 
-pub type Code = Text
-  where 1 <= it.size <= max_text_bytes and it.bytes.all(is_visible),
-    "has to be 1 to 255 bytes, with no spaces or control characters"
+pub type Code = Text where 1 <= it.size <= max_text_bytes and it.bytes.all(is_visible)
 
 pub type Unit = Text
   where 1 <= it.size <= max_text_bytes
-      and it.bytes.all(byte => is_visible(byte) or byte == ' ')
-      and it.trim().size == it.size,
-    "has to be 1 to 255 bytes, with no control characters, and no space at either end"
+    and it.bytes.all(byte => is_visible(byte) or byte == ' ')
+    and it.trim().size == it.size
 
 fn is_visible(byte: u8) -> Bool { byte > ' ' and byte != 0x7f }
 
