@@ -47,6 +47,7 @@ These assume that the file doesn't change while it's locked, and that the disk r
 - The journal that a commit saves holds every page that its transaction touched, and its header. A replay writes all of those, each in its place, and writes nothing else.
 - A commit doesn't touch the hash file until its journal has been saved, doesn't write the header until the pages have been synced, and doesn't remove the journal until the header has been synced. A reply is printed only after its commit has returned, and a split that failed halfway is never committed.
 - A recovery changes no page unless it has read the file's header, and that's the one from just before or just after the journal's commit. That a recovery writes the header only when the pages are in place is only tested.
+- Only a missing journal counts as none, and never one that can't be read.
 - A page, a header and a journal each read back as they were written, and decoding never panics, whatever the bytes.
 
 The proofs stop at the calls to the disk. That these steps add up to surviving a kill or a power cut, and that the next command opens the file as the last one left it, are only tested.
@@ -54,7 +55,7 @@ The proofs stop at the calls to the disk. That these steps add up to surviving a
 **Output.**
 - Unless it exits with 3 or crashes, a `grant`, `revoke`, `lockout`, `restore` or `check` asks the engine just that, and prints its reply and nothing else. It exits with 0 exactly when the change was accepted or the code was admitted. A command line of two or more words that isn't understood never exits with 0.
 - No reply begins with `admitted` unless it's an admission, and none takes two lines.
-- For the lines that a batch takes together, it prints one line for each, in order, with that line's own reply, and it never acts on a line as anything but what it spells. Its exit code is at least the worst of theirs.
+- For the lines that a batch takes together, it prints one line for each, in order, with that line's own reply, and it never acts on a line as anything but what it spells. Its exit code is at least the worst of theirs, and it fails if its input can't be read.
 
 Reading the command line's words, cutting a batch's input into lines, and accepting every valid line are only tested.
 

@@ -101,3 +101,10 @@ test "a scan notices a record that has gone missing" {
   _ = chains.remove(edit file, 0, long_code(1))
   expect contents(file) fails Damage { .. }
 }
+
+test "a scan notices a page that's on no chain" {
+  pager.create("yard", [u8(7); 16])
+  var file = pager.open_to_change("yard")
+  _ = file.push(pages.Page.empty(0))
+  expect contents(file) fails Damage { .. }
+}

@@ -87,6 +87,9 @@ fn batch(folder: Path) -> u8 {
     every answer_lines(_, _) returned worst { worst <= result }
   }
 
+  // Input that can't be read is never taken for its end.
+  claim if succeeds { io.read_stdin_chunk never failed }
+
   var pending = List<u8>(), exit_code = exit_ok
   while io.read_stdin_chunk() is some(chunk) {
     last_newline = chunk.find_last('\n') else {

@@ -246,6 +246,9 @@ type Unwritten = everything | header
 
 // Returns the transaction whose commit was interrupted, if there is one.
 fn committed_journal(folder: Path, file: io.File) -> (Journal, Unwritten)? {
+  // A journal that can't be read is never taken for none, since the file may be half changed.
+  claim if succeeds and result is none { io.read failed io.Error { reason: :missing, .. } }
+
   saved = io.read(journal_path(folder)) catch io.Error { reason: :missing, .. } { return none }
   interrupted = Journal.decode(saved)
   unwritten = left_to_write(file, interrupted) else fail Damage {

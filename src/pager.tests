@@ -83,6 +83,14 @@ test "a reader that can't finish an interrupted commit still sees it" {
   expect saved_marks() == [5, 5] and Fs.files.has("yard/journal")
 }
 
+test "a journal that can't be read stops a reader and a writer" {
+  create("yard", key)
+  interrupt_commit(5)
+  Fs.denied = ["yard/journal"]
+  expect saved_marks() fails io.Error { reason: :denied, .. }
+  expect recover("yard") fails io.Error { reason: :denied, .. }
+}
+
 test "a journal that's left over from an earlier commit is refused" {
   create("yard", key)
   interrupt_commit(5)

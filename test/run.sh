@@ -30,6 +30,9 @@ expect_exit 0 "$PROGRAM" yard lockout 0042
 expect_exit 1 "$PROGRAM" yard check 0042
 expect_text out 'denied: locked out'
 
+expect_exit 3 "$PROGRAM" yard batch < yard
+expect_text err 'standard input'
+
 expect_exit 2 "$PROGRAM" yard grant '' A1
 expect_exit 0 "$PROGRAM" --help
 expect_text out usage
