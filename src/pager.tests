@@ -1,6 +1,7 @@
 import codec
 import system { FakeDisk }
 import tasks
+import ./records
 
 with Fs, Disk, FileInfo, FileControl = FakeDisk.new()
 
@@ -196,7 +197,7 @@ test "a torn header doesn't let in another yard's journal" {
   expect_refused(journal)
 }
 
-type LaterChange = rewrite | grow | shrink | split
+type LaterChange = rewrite | grow | shrink | split | add_elsewhere
 
 test "a torn header doesn't let in a journal that would undo a later commit" {
   create("yard", key)
@@ -210,6 +211,12 @@ test "a torn header doesn't let in a journal that would undo a later commit" {
     :split => {
       pager.write(2, Page.empty(1))
       pager.count_new_bucket()
+    }
+    :add_elsewhere => {
+      var page = marked(6)
+      expect page.add("1", records.Record { unit: "A1", status: :active })
+      pager.write(2, page)
+      pager.count_entry_bytes(page.entry_bytes())
     }
   })
 
