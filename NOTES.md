@@ -4,6 +4,8 @@
 - **Does a lockout belong to a code or to a unit?** The spec locks out codes, so that's what is built. If a unit has two codes, each has to be locked out, and a new code for that unit starts active.
 - **May a revoked code be used again?** Yes, but only by a new `grant`, which may name any unit.
 - **What does a code look like?** The spec doesn't say, so any word will do, and it's compared exactly: `0042` isn't `42`.
+- **Should a page that has gone back to an older version be noticed?** It isn't, since its checksum is still right, so a revoked code on it opens the gate and `verify` passes. No kill can cause that, but a disk that loses a synced write can, or a backup that's taken during a change. Noticing it needs a table of every page's checksum, which is a new format, and a check would have to read that beside its bucket and chain.
+- **Should the program keep its files private?** It leaves that to the folder's permissions. A journal is made afresh with the writer's umask, so restricting `codes` alone doesn't hide the codes. The alternative is files that only their owner can read, which would stop a gate that runs as another user.
 
 ## Rules that must always hold
 1. Once a change is acknowledged, it's never lost, whenever the process is killed: in a split, or in the recovery from an earlier kill.
@@ -12,7 +14,8 @@
 4. A revoked code never comes back, unless someone grants it again.
 5. The gate opens only for a code whose latest committed record is active and not locked out.
 6. A check finds the record by reading just the code's bucket and its chain.
-7. A damaged file is reported, and never taken for an answer.
+7. A damaged file is reported, and never taken for an answer, apart from the older page in the question above.
+8. A journal that's left over, or comes from a copy that the file has since parted from, never changes a record.
 
 ## Other rules
 - A code or a unit is 1 to 255 bytes of UTF-8, with no ASCII control characters. A code has no spaces, and a unit has none at either end. On the command line, put `--` before one that looks like an option, as in `check -- -x`.
