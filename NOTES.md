@@ -15,7 +15,7 @@
 5. The gate opens only for a code whose latest committed record is active and not locked out.
 6. A check finds the record by reading just the code's bucket and its chain.
 7. A damaged file is reported, and never taken for an answer, apart from the older page in the question above.
-8. A journal that's left over, or comes from a copy that the file has since parted from, never changes a record.
+8. A leftover journal never changes a record. Nor does a copy's, once the yard has changed since it was copied.
 
 ## Other rules
 - A code or a unit is 1 to 255 bytes of UTF-8, with no ASCII control characters. A code has no spaces, and a unit has none at either end. On the command line, put `--` before one that looks like an option, as in `check -- -x`.

@@ -64,7 +64,7 @@ Reading the command line's words, cutting a batch's input into lines, and accept
 ## What's tested
 - On a simulated disk, a kill at every step of each split in three rounds, combined with a torn header, or with a second kill or a power cut at every step of its recovery (src/yard.tests). The whole command also runs under power cuts, torn writes, full disks and failed syncs, and beside a second command (src/main.tests).
 - Recovery after a sync that failed and lost new pages, the refusal of another yard's journal, and that readers and writers wait for each other (src/pager.tests).
-- On generated histories, no leftover journal of the yard's or of a copy's changes a record, even beside a torn header (src/yard.tests).
+- On generated histories, no leftover journal changes a record, even beside a torn header. Nor does a copy's, once the yard has changed since it was copied (src/yard.tests).
 - Real SIGKILLs of the built program (test/kill.py), and half a million codes from two writers at once (test/large.sh).
 - Pages, chains, the hash file and the command each agree with a simple model on generated steps.
 

@@ -70,6 +70,8 @@ pub fn create(folder: Path, hash_key: [u8; 16]) {
 // Waits until nobody else has the file open, and finishes any commit that was interrupted.
 pub fn open_to_change(folder: Path) -> Pager {
   // A recovery changes no page unless the file's own header shows that the journal is its own.
+  claim never uses io.File.write_at except [write_pages, write_header]
+  claim never uses io.File.resize except [write_pages]
   claim before write_pages(_, transaction) {
     any read_header(_) returned some(header) {
       header == transaction.before or header == transaction.after
@@ -229,6 +231,7 @@ pub fn Pager.commit(take self) {
   }
 
   claim before replay(_, _, transaction) { @is_held_by(transaction) }
+  claim never uses files except [io.save, replay]
 
   if not @has_changes() { return }
   after = Header { ..@header, stamp: Random.bytes(8).load_le64(0) }
