@@ -1,28 +1,33 @@
 # Notes
 
 ## Open questions
-- **Does a lockout belong to a code or to a unit?** The spec locks out codes, so that's what is built. If a unit has two codes, each has to be locked out, and a new code for that unit starts active.
-- **May a revoked code be used again?** Yes, but only by a new `grant`, which may name any unit.
-- **What does a code look like?** The spec doesn't say, so any word will do, and it's compared exactly: `0042` isn't `42`.
-- **Should a page that has gone back to an older version be noticed?** It isn't, since its checksum is still right, so a revoked code on it opens the gate and `verify` passes. No kill can cause that, but a disk that loses a synced write can, or a backup that's taken during a change. Noticing it needs a table of every page's checksum, which is a new format, and a check would have to read that beside its bucket and chain.
-- **Should the program keep its files private?** It leaves that to the folder's permissions. A journal is made afresh with the writer's umask, so restricting `codes` alone doesn't hide the codes. The alternative is files that only their owner can read, which would stop a gate that runs as another user.
+None.
 
 ## Rules that must always hold
 1. Once a change is acknowledged, it's never lost, whenever the process is killed: in a split, or in the recovery from an earlier kill.
 2. A change that wasn't acknowledged is either made whole or not made at all.
 3. A paying tenant's code never goes missing, and never comes to stand for another unit.
 4. A revoked code never comes back, unless someone grants it again.
-5. The gate opens only for a code whose latest committed record is active and not locked out.
+5. The gate opens only for a code whose latest committed record is active, and neither locked out nor overlocked.
 6. A check finds the record by reading just the code's bucket and its chain.
-7. A damaged file is reported, and never taken for an answer, apart from the older page in the question above.
+7. A damaged file is reported, and never taken for an answer, apart from a page that has gone back to an older version, which README.md states as a limit.
 8. A leftover journal never changes a record. Nor does a copy's, once the yard has changed since it was copied.
+9. No code of an overlocked unit opens the gate, whatever is done to its codes meanwhile.
+10. An overlock, release or vacate reaches all of the unit's codes or none, whenever the program is killed, and never changes another unit's codes.
+11. A release never lets in a code that's revoked or has its own lockout.
 
 ## Other rules
 - A code or a unit is 1 to 255 bytes of UTF-8, with no ASCII control characters. A code has no spaces, and a unit has none at either end. On the command line, put `--` before one that looks like an option, as in `check -- -x`.
+- Codes and units are compared exactly: `0042` isn't `42`, and `a1` isn't `A1`. A code that's spelled like a unit has nothing to do with it.
 - Only `init` makes a file, so that a mistyped folder is an error and not an empty yard. It never replaces one.
-- A grant is refused if the code is in use for another unit, or is locked out. To move a code, revoke it first.
-- Repeating a change succeeds and does nothing. So does restoring a code that isn't locked out.
+- A grant is refused if the code is in use for another unit, or is locked out. To move a code, revoke it first. A revoked code may be granted for any unit, and then belongs to that one alone.
+- Repeating a change succeeds and does nothing. So does restoring a code that isn't locked out, unless its unit is overlocked, and releasing a unit that isn't overlocked.
 - Revoking, locking out or restoring an unknown code is refused, and so is locking out or restoring a revoked one.
+- A lockout belongs to a code, and an overlock to a unit. An overlock lasts until the unit is released or vacated, even with no codes left. A vacate revokes all of the unit's codes, locked-out ones too.
+- While a unit is overlocked, a grant for it and a restore of one of its codes are refused, and its codes are denied. Any other reason for that is given first. `lockout` and `revoke` still work.
+- A unit is known if a line of `list` names it, or if it has ever been overlocked. `overlock`, `release`, `vacate` and `codes` refuse any other. So a unit that was never overlocked is forgotten once all its codes have been granted for other units.
+- `units` lists the known units in the order of their bytes, and counts their codes that aren't revoked. `verify` counts only codes as records.
+- A grant doesn't slow down as the yard grows. On a file of 100,000 codes, a batch that overlocks 5,000 units takes two seconds at most.
 - A revoked code keeps its record, and `list` shows it, so the file never loses buckets.
 - Replies name the unit, and never repeat the code.
 - `batch` carries on after a line that's refused or invalid, and exits with the highest of its lines' exit codes. A blank line is invalid, and so is a last line with no newline, which may have been cut off.

@@ -26,6 +26,10 @@ The printed line is the acknowledgment. `batch` prints one for each line that it
 
 The codes aren't encrypted, so restrict who can read the folder. Back up and restore the whole folder, while no command is changing it, and never delete its `journal`.
 
+## Limits
+- A page that has gone back to an older version isn't noticed, since its checksum is still right. A revoked or overlocked code on it may open the gate, and `verify` passes. No kill can cause that, but a disk that loses a synced write can, or a backup that's taken during a change.
+- The program leaves the files' permissions to the folder's. A journal is made afresh with the writer's umask, so restricting `codes` alone doesn't hide the codes.
+
 ## How it works
 - **Pages** (src/pages.stet, src/chains.stet). The file `codes` is made of 4 KB pages, each with a checksum: a header, a page for each bucket, and then the overflow pages. A check reads the header, which says how many buckets there are, and then one bucket's chain.
 - **Splits** (src/addressing.stet, src/hash_file.stet). When the records would fill more than 75% of the buckets, the next bucket in order is split, in the same commit as the change that caused it.
@@ -69,6 +73,6 @@ Reading the command line's words, cutting a batch's input into lines, and accept
 - Pages, chains, the hash file and the command each agree with a simple model on generated steps.
 
 ## What's checked as it runs
-Every page that's read has its checksum, its place and its bucket checked. Damage is reported, but not repaired. `verify` and `list` also check that each code is stored once, in the right bucket. Nothing can notice a disk that says it has synced a page and then returns an older version of it.
+Every page that's read has its checksum, its place and its bucket checked. Damage is reported, but not repaired. `verify` and `list` also check that each code is stored once, in the right bucket.
 
 A journal is replayed only on a file whose header is the one from just before or just after it, and each commit puts a random stamp in the header, so that no two are alike. If the header is unreadable, as after a power cut, the journal can only supply a new one. The file then has to hold all of the journal's pages already, and to add up to its totals.
