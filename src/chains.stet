@@ -9,7 +9,7 @@ part proofs/chains
 import ./addressing { Bucket }
 import ./pager { Pager, reads_agree }
 import ./pages { Damage, Item, Page, PageNumber, Sheet, as_items, item, no_sheet }
-import ./records { Code, Record }
+import ./records { Key, Record }
 
 pub data Link { number: PageNumber, page: Page }
 
@@ -111,22 +111,22 @@ pub fn read(file: Pager, bucket: Bucket) -> List<Link> {
 
 fn broken(bucket: Bucket) -> Damage { Damage { problem: "bucket {bucket}'s chain is broken" } }
 
-pub fn get(file: Pager, bucket: Bucket, code: Code) -> Record? {
+pub fn get(file: Pager, bucket: Bucket, key: Key) -> Record? {
   spec sheets = file.sheets()
   claim if succeeds and reads_agree(file.stored) and is_chained(sheets, bucket) {
     if result is some(record) {
-      copies(sheets, bucket, item(code, record)) > 0
+      copies(sheets, bucket, item(key, record)) > 0
     } else {
-      every record: Record { copies(sheets, bucket, item(code, record)) == 0 }
+      every record: Record { copies(sheets, bucket, item(key, record)) == 0 }
     }
   }
 
   chain = read(file, bucket)
   for link in chain {
-    if link.page.get(code) is some(record) { return record }
+    if link.page.get(key) is some(record) { return record }
   }
 
-  proof a_code_is_absent(sheets, bucket, chain, code)
+  proof a_key_is_absent(sheets, bucket, chain, key)
   none
 }
 
@@ -139,17 +139,17 @@ pub spec fn has_one_more(more: [Sheet], fewer: [Sheet], bucket: Int, added: Item
 }
 
 // Returns the record that was removed, if there was one.
-pub fn remove(edit file: Pager, bucket: Bucket, code: Code) -> Record? {
+pub fn remove(edit file: Pager, bucket: Bucket, key: Key) -> Record? {
   spec before = old file.sheets()
   spec buckets = old file.header.buckets
   spec was_sound = is_laid_out(before, buckets) and bucket < buckets
   claim if succeeds and was_sound and reads_agree(old file.stored) {
     is_laid_out(file.sheets(), buckets)
       and if result is some(record) {
-        has_one_more(before, file.sheets(), bucket, item(code, record))
+        has_one_more(before, file.sheets(), bucket, item(key, record))
       } else {
         file.sheets() == before
-          and every record: Record { copies(before, bucket, item(code, record)) == 0 }
+          and every record: Record { copies(before, bucket, item(key, record)) == 0 }
       }
   }
 
@@ -157,27 +157,27 @@ pub fn remove(edit file: Pager, bucket: Bucket, code: Code) -> Record? {
   spec found = chain
   for at, edit link in chain {
     invariant chain == found
-    invariant every earlier in found[..at] { earlier.page.sheet().lacks(code) }
+    invariant every earlier in found[..at] { earlier.page.sheet().lacks(key) }
 
-    if link.page.remove(code) is some(record) {
+    if link.page.remove(key) is some(record) {
       proof rewriting_a_page(before, buckets, link.number, link.page.sheet())
       file.write(link.number, link.page)
       return record
     }
   }
 
-  proof a_code_is_absent(before, bucket, found, code)
+  proof a_key_is_absent(before, bucket, found, key)
   none
 }
 
-// Adds a code that isn't in the bucket, to the first page that has room or else to a new one.
-pub fn add(edit file: Pager, bucket: Bucket, code: Code, record: Record) {
+// Adds a key that isn't in the bucket, to the first page that has room or else to a new one.
+pub fn add(edit file: Pager, bucket: Bucket, key: Key, record: Record) {
   spec before = old file.sheets()
   spec buckets = old file.header.buckets
   spec was_sound = is_laid_out(before, buckets) and bucket < buckets
   claim if succeeds and was_sound and reads_agree(old file.stored) {
     is_laid_out(file.sheets(), buckets)
-      and has_one_more(file.sheets(), before, bucket, item(code, record))
+      and has_one_more(file.sheets(), before, bucket, item(key, record))
   }
 
   var chain = read(file, bucket)
@@ -185,14 +185,14 @@ pub fn add(edit file: Pager, bucket: Bucket, code: Code, record: Record) {
   for edit link in chain {
     invariant chain == found
 
-    if link.page.add(code, record) {
+    if link.page.add(key, record) {
       proof rewriting_a_page(before, buckets, link.number, link.page.sheet())
       return file.write(link.number, link.page)
     }
   }
 
   var overflow = Page.empty(bucket)
-  if not overflow.add(code, record) { panic("any record fits in an empty page") }
+  if not overflow.add(key, record) { panic("any record fits in an empty page") }
   proof extending_a_chain(before, buckets, bucket, numbers_of(chain), overflow.sheet())
   edit last = chain[chain.size - 1]
   last.page.next = file.push(overflow)
@@ -200,7 +200,7 @@ pub fn add(edit file: Pager, bucket: Bucket, code: Code, record: Record) {
 }
 
 // Empties the bucket, frees its overflow pages, and returns the records that it had.
-pub fn drain(edit file: Pager, bucket: Bucket) -> List<(Code, Record)> {
+pub fn drain(edit file: Pager, bucket: Bucket) -> List<(Key, Record)> {
   spec before = old file.sheets()
   spec buckets = old file.header.buckets
   spec was_sound = is_laid_out(before, buckets) and bucket < buckets
@@ -258,14 +258,14 @@ fn sorted_overflow_pages(chain: [Link]) -> List<PageNumber> {
   chain[1..].map(link => link.number).sorted()
 }
 
-fn records_in(chain: [Link]) -> List<(Code, Record)> {
+fn records_in(chain: [Link]) -> List<(Key, Record)> {
   claim if succeeds {
     every wanted: Item {
       as_items(result).count_of(wanted) == copies_on(chain, wanted)
     }
   }
 
-  var found = List<(Code, Record)>()
+  var found = List<(Key, Record)>()
   for link in chain { found.append(link.page.records()) }
   found
 }

@@ -9,7 +9,7 @@ fn new_file() -> Pager {
 }
 
 // Seven of these fill a page.
-fn long_code(number: Int) -> Code { number.zero_pad(255) }
+fn long_code(number: Int) -> Key { :code(number.zero_pad(255)) }
 fn long_record() -> Record { Record { unit: "u".repeat(255), status: :active } }
 
 fn page_numbers(file: Pager, bucket: Bucket) -> List<Int> {
@@ -35,14 +35,14 @@ test "a chain that loops, or leads into another bucket or out of the file, is da
   add_bucket(edit file)
   page.next = each(1, 2, 3)
   file.write(1, page)
-  expect get(file, 0, "1234") fails Damage { .. }
+  expect get(file, 0, :code("1234")) fails Damage { .. }
 }
 
 type Count = Int where 0 <= it <= 16
 type Step = add_many(bucket: u8, Count) | remove_oldest(bucket: u8) | drain(bucket: u8) | add_bucket
 
 test "chains agree with a list of codes for each bucket" (steps: List<Step>) {
-  var file = new_file(), model: List<List<Text>> = [[]], added = 0
+  var file = new_file(), model: List<List<Key>> = [[]], added = 0
   for step in steps {
     match step {
       :add_many(n, count) => for _ in 0..count {
@@ -56,7 +56,7 @@ test "chains agree with a list of codes for each bucket" (steps: List<Step>) {
         expect get(file, n % model.size, code) is none
       }
       :drain(n) => {
-        expect drain(edit file, n % model.size).map(((code, _)) => "{code}").sorted()
+        expect drain(edit file, n % model.size).map(((key, _)) => key).sorted_by(key => key.name())
           == model[n % model.size]
         model[n % model.size].clear()
       }

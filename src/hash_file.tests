@@ -5,12 +5,12 @@ import ./records { Status }
 with Fs, Disk, FileInfo, FileControl = FakeDisk.new()
 
 // Long codes fill pages quickly, so a few dozen make the file overflow and split.
-fn long_code(number: Int) -> Code { number.zero_pad(255) }
+fn long_code(number: Int) -> Key { :code(number.zero_pad(255)) }
 fn long_record(status: Status) -> Record { Record { unit: "u".repeat(255), status } }
 
-fn contents(file: Pager) -> Map<Code, Record> {
-  var found = Map<Code, Record>()
-  scan(file, (code, record) => { found[code] = record })
+fn contents(file: Pager) -> Map<Key, Record> {
+  var found = Map<Key, Record>()
+  scan(file, (key, record) => { found[key] = record })
   found
 }
 
@@ -24,10 +24,10 @@ type Count = Int where 1 <= it <= 24
 type UnitSize = Int where 1 <= it <= 255
 type Step = put_many(first: u8, Count, UnitSize, Status) | commit | abandon
 
-test "the file agrees with a Map" (key: [u8; 16], steps: List<Step>) {
-  pager.create("yard", key)
+test "the file agrees with a Map" (hash_key: [u8; 16], steps: List<Step>) {
+  pager.create("yard", hash_key)
   var file = pager.open_to_change("yard")
-  var model = Map<Code, Record>(), committed = Map<Code, Record>()
+  var model = Map<Key, Record>(), committed = Map<Key, Record>()
   for step in steps {
     match step {
       :put_many(first, count, unit_size, status) => for number in Int(first)..Int(first) + count {
@@ -50,7 +50,7 @@ test "the file agrees with a Map" (key: [u8; 16], steps: List<Step>) {
   }
 
   expect contents(file) == model
-  for code, record in model { expect get(file, code) == record }
+  for key, record in model { expect get(file, key) == record }
 }
 
 test "the file grows one bucket at a time, and stays about three quarters full" {
@@ -63,6 +63,22 @@ test "the file grows one bucket at a time, and stays about three quarters full" 
 
   expect file.header.pages > file.header.buckets + 1  // Some buckets have overflowed.
   expect contents(file).size == 200
+}
+
+test "a code and a unit that are spelled alike keep their own records through splits" {
+  pager.create("yard", [u8(7); 16])
+  var file = pager.open_to_change("yard")
+  for number in 0..50 {
+    put(edit file, :unit(number.zero_pad(255)), long_record(:active))
+    expect get(file, long_code(number)) is none
+    put(edit file, long_code(number), long_record(:revoked))
+  }
+
+  expect file.header.buckets > 8 and contents(file).size == 100
+  for number in 0..50 {
+    expect get(file, :unit(number.zero_pad(255))) == long_record(:active)
+    expect get(file, long_code(number)) == long_record(:revoked)
+  }
 }
 
 test "a lookup reads its bucket's chain and nothing else" {

@@ -214,7 +214,7 @@ test "a torn header doesn't let in a journal that would undo a later commit" {
     }
     :add_elsewhere => {
       var page = marked(6)
-      expect page.add("1", records.Record { unit: "A1", status: :active })
+      expect page.add(:code("1"), records.Record { unit: "A1", status: :active })
       pager.write(2, page)
       pager.count_entry_bytes(page.entry_bytes())
     }
@@ -251,7 +251,7 @@ test "a journal from when there were `replaced` checksums is still replayed" {
       + "070707070707070707070280b683"
   )
   io.save("yard/journal", saved else panic("it's hex"))
-  expect open_to_read("yard").read(1).get("1")?.unit == "A1"
+  expect open_to_read("yard").read(1).get(:code("1"))?.unit == "A1"
 }
 
 test "a recovery saves the new pages that a failed sync lost" {

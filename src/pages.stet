@@ -3,7 +3,9 @@
 //   the header:      checksum (4), signature (12), hash key (16), stamp (8), buckets (8),
 //                    pages (8), size of all the entries (8)
 //   a bucket's page: checksum (4), bucket (8), next page or 0 (8), size of the entries (2), entries
-//   an entry:        size of the code (1), size of the unit (1), status (1), code, unit
+//   an entry:        size of the key (1), size of the unit (1), status (1), key, unit
+//
+// An entry's key is a code, unless 128 has been added to its status. Then it's a unit.
 must not panic
 
 part proofs/pages
@@ -11,7 +13,7 @@ part proofs/pages
 import bytes { Bytes }
 import crc
 import ./addressing { Bucket, BucketCount, max_buckets }
-import ./records { Code, Record, Status, Unit }
+import ./records { Code, Key, Record, Status, Unit }
 
 pub const page_size = 4096
 pub const max_pages = max_buckets
@@ -20,6 +22,7 @@ const signature = "gatecodes v1"
 const checksum_size = 4
 const entries_at = 22
 const entry_head_size = 3
+const unit_key_mark = 128
 
 // The room for entries in one page.
 pub const capacity = page_size - entries_at
@@ -38,11 +41,20 @@ pub type Page { pub bucket: Bucket, pub next: PageNumber?, entries: List<u8> }
 
 pub Page is Bytes
 
-// A code and its record, as claims see them in a page.
-pub spec data Item { code: [u8], unit: [u8], status: Int }
+// A key and its record, as claims see them in a page.
+pub spec data Item { is_unit: Bool, name: [u8], unit: [u8], status: Int }
 
-pub spec fn item(code: Code, record: Record) -> Item {
-  Item { code: code.bytes, unit: record.unit.bytes, status: Int(record.status) }
+pub spec fn item(key: Key, record: Record) -> Item {
+  Item {
+    is_unit: key is :unit(_),
+    name: key.name(),
+    unit: record.unit.bytes,
+    status: Int(record.status),
+  }
+}
+
+spec fn Item.has_key(self, key: Key) -> Bool {
+  @is_unit == (key is :unit(_)) and @name == key.name()
 }
 
 // The size of the entry that these bytes begin with, or none if they don't hold all of one.
@@ -56,8 +68,14 @@ spec fn items_in(entries: [u8]) -> [Item] {
 
   end = first_size(entries) else return []
   unit_at = 3 + entries[0]
-  [Item { code: entries[3..unit_at], unit: entries[unit_at..end], status: entries[2] }]
-    + items_in(entries[end..])
+  first = Item {
+    is_unit: entries[2] >= 128,
+    name: entries[3..unit_at],
+    unit: entries[unit_at..end],
+    status: entries[2] % 128,
+  }
+
+  [first] + items_in(entries[end..])
 }
 
 // Whether the bytes end where an entry does.
@@ -83,8 +101,8 @@ pub spec fn Page.sheet(self) -> Sheet {
   }
 }
 
-pub spec fn Sheet.lacks(self, code: Code) -> Bool {
-  every other in @items { other.code != code.bytes }
+pub spec fn Sheet.lacks(self, key: Key) -> Bool {
+  every other in @items { not other.has_key(key) }
 }
 
 pub fn Page.empty(bucket: Bucket) -> Page {
@@ -93,70 +111,69 @@ pub fn Page.empty(bucket: Bucket) -> Page {
   Page { bucket, next: none, entries: [] }
 }
 
-pub fn entry_size(code: Code, record: Record) -> Size {
-  entry_head_size + code.size + record.unit.size
+pub fn entry_size(key: Key, record: Record) -> Size {
+  entry_head_size + key.name().size + record.unit.size
 }
 
 pub fn Page.entry_bytes(self) -> Size { @entries.size }
 
-pub fn Page.get(self, code: Code) -> Record? {
+pub fn Page.get(self, key: Key) -> Record? {
   claim if succeeds {
-    if result is some(record) {
-      @sheet().items.has(item(code, record))
-    } else {
-      @sheet().lacks(code)
-    }
+    if result is some(record) { @sheet().items.has(item(key, record)) } else { @sheet().lacks(key) }
   }
 
-  entry = try @find(code)
+  entry = try @find(key)
   entry.record()
 }
 
-// Returns false if there's no room. The caller makes sure that the code isn't in the chain already.
-pub fn Page.add(edit self, code: Code, record: Record) -> Bool {
+// Returns false if there's no room. The caller makes sure that the key isn't in the chain already.
+pub fn Page.add(edit self, key: Key, record: Record) -> Bool {
   spec before = old @sheet()
   claim if not result { self == old self }
   claim if result and before.is_whole {
-    @sheet() == Sheet { ..before, items: before.items + [item(code, record)] }
+    @sheet() == Sheet { ..before, items: before.items + [item(key, record)] }
   }
 
-  if @entries.size + entry_size(code, record) > capacity { return false }
-  head: [u8; 3] = [u8(code.size), u8(record.unit.size), u8(Int(record.status))]
-  proof adding_an_entry(@entries, code, record)
-  @entries = concat([@entries, head, code, record.unit])
+  if @entries.size + entry_size(key, record) > capacity { return false }
+  head: [u8; 3] = [u8(key.name().size), u8(record.unit.size), status_byte(key, record)]
+  proof adding_an_entry(@entries, key, record)
+  @entries = concat([@entries, head, key.name(), record.unit])
   true
 }
 
-// Returns the record that was removed, if the code is in this page.
-pub fn Page.remove(edit self, code: Code) -> Record? {
+fn status_byte(key: Key, record: Record) -> u8 {
+  u8(Int(record.status) + if key is :unit(_) { unit_key_mark } else { 0 })
+}
+
+// Returns the record that was removed, if the key is in this page.
+pub fn Page.remove(edit self, key: Key) -> Record? {
   spec before = old @sheet()
-  claim if succeeds and result is none { self == old self and before.lacks(code) }
+  claim if succeeds and result is none { self == old self and before.lacks(key) }
   claim if succeeds and result is some(record) {
     @sheet() == Sheet { ..before, items: @sheet().items }
-      and is_permutation(@sheet().items + [item(code, record)], before.items)
+      and is_permutation(@sheet().items + [item(key, record)], before.items)
   }
 
-  entry = try @find(code)
+  entry = try @find(key)
   record = entry.record()
   proof removing_an_entry(@entries, entry.start, entry.end)
   @entries.remove_range(entry.start, entry.end)
   record
 }
 
-pub spec fn as_items(found: [(Code, Record)]) -> [Item] {
-  found.map(((code, record)) => item(code, record))
+pub spec fn as_items(found: [(Key, Record)]) -> [Item] {
+  found.map(((key, record)) => item(key, record))
 }
 
-pub fn Page.records(self) -> List<(Code, Record)> {
+pub fn Page.records(self) -> List<(Key, Record)> {
   claim if succeeds { as_items(result) == @sheet().items }
 
-  var found = List<(Code, Record)>(), at = 0
+  var found = List<(Key, Record)>(), at = 0
   while at < @entries.size {
     invariant as_items(found) + items_in(@entries[at..]) == items_in(@entries)
 
     entry = entry_at(@entries, at)
-    code = Code.of(entry.code.utf8() else fail malformed()) else fail malformed()
-    found.push((code, entry.record()))
+    found.push((entry.key(), entry.record()))
     at = entry.end
   }
 
@@ -164,13 +181,15 @@ pub fn Page.records(self) -> List<(Code, Record)> {
 }
 
 // An entry as it lies in a page, from `start` up to `end`.
-type Entry { start: Size, end: Size, code: [u8], unit: [u8], status: u8 }
+type Entry { start: Size, end: Size, is_unit: Bool, name: [u8], unit: [u8], status: u8 }
 
-spec fn Entry.item(self) -> Item { Item { code: @code, unit: @unit, status: @status } }
+spec fn Entry.item(self) -> Item {
+  Item { is_unit: @is_unit, name: @name, unit: @unit, status: @status }
+}
 
-fn Page.find(self, code: Code) -> Entry? {
+fn Page.find(self, key: Key) -> Entry? {
   claim if succeeds and result is some(entry) {
-    entry.code == code.bytes and entry.start <= entry.end <= @entries.size
+    entry.item().has_key(key) and entry.start <= entry.end <= @entries.size
   }
 
   claim if succeeds and result is some(entry) {
@@ -180,17 +199,18 @@ fn Page.find(self, code: Code) -> Entry? {
       and items_in(@entries).has(entry.item())
   }
 
-  claim if succeeds and result is none { @sheet().lacks(code) }
+  claim if succeeds and result is none { @sheet().lacks(key) }
 
+  (name, is_unit) = (key.name(), key is :unit(_))
   var at = 0
   while at < @entries.size {
-    // The search has passed whole entries, and none of them has the code.
+    // The search has passed whole entries, and none of them has the key.
     invariant 0 <= at <= @entries.size and is_whole(@entries[..at])
-    invariant every other in items_in(@entries[..at]) { other.code != code.bytes }
+    invariant every other in items_in(@entries[..at]) { not other.has_key(key) }
 
     entry = entry_at(@entries, at)
     proof passing_an_entry(@entries, at, entry.end)
-    if entry.code == code.bytes { return entry }
+    if entry.name == name and entry.is_unit == is_unit { return entry }
     at = entry.end
   }
 
@@ -198,18 +218,27 @@ fn Page.find(self, code: Code) -> Entry? {
 }
 
 inline fn entry_at(entries: [u8], start: Size) -> Entry {
-  code_at = start + entry_head_size
-  if code_at > entries.size { fail malformed() }
-  unit_at = code_at + entries[start]
+  name_at = start + entry_head_size
+  if name_at > entries.size { fail malformed() }
+  unit_at = name_at + entries[start]
   end = unit_at + entries[start + 1]
   if end > entries.size { fail malformed() }
   Entry {
     start,
     end,
-    code: entries[code_at..unit_at],
+    is_unit: entries[start + 2] >= unit_key_mark,
+    name: entries[name_at..unit_at],
     unit: entries[unit_at..end],
-    status: entries[start + 2],
+    status: entries[start + 2] % unit_key_mark,
   }
+}
+
+fn Entry.key(self) -> Key {
+  claim if succeeds { @item().has_key(result) }
+
+  name = @name.utf8() else fail malformed()
+  if @is_unit { return :unit(Unit.of(name) else fail malformed()) }
+  :code(Code.of(name) else fail malformed())
 }
 
 fn Entry.record(self) -> Record {

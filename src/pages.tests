@@ -1,8 +1,10 @@
-table Sample | code: Str {
-  short      | "1"
-  longer     | "12"
-  padded     | "012"
-  other      | "21"
+table Sample | key: Key {
+  short      | :code("1")
+  longer     | :code("12")
+  padded     | :code("012")
+  other      | :code("21")
+  namesake   | :unit("12")
+  spaced     | :unit("1 2")
 }
 
 type Step = put(Sample, Record) | remove(Sample)
@@ -13,22 +15,22 @@ test "a page agrees with a Map, and reads back as it was written" (
   next: PageNumber?,
   number: PageNumber,
 ) {
-  var page = Page.empty(bucket), model = Map<Text, Record>()
+  var page = Page.empty(bucket), model = Map<Key, Record>()
   page.next = next
   for step in steps {
     match step {
-      :put(sample, record) => if not model.has(sample.code) {
-        expect page.add(sample.code, record)
-        model[sample.code] = record
+      :put(sample, record) => if not model.has(sample.key) {
+        expect page.add(sample.key, record)
+        model[sample.key] = record
       }
-      :remove(sample) => expect page.remove(sample.code) == model.swap_remove(sample.code)
+      :remove(sample) => expect page.remove(sample.key) == model.swap_remove(sample.key)
     }
 
-    for sample in Sample.all { expect page.get(sample.code) == model.get(sample.code) }
+    for sample in Sample.all { expect page.get(sample.key) == model.get(sample.key) }
   }
 
   expect page.records().size == model.size
-  for (code, record) in page.records() { expect model.get(code) == record }
+  for (key, record) in page.records() { expect model.get(key) == record }
   expect Page.decode(page.encode(number), number) == page
 }
 
@@ -36,16 +38,19 @@ fn record_of_size(size: Size) -> Record { Record { unit: "u".repeat(size), statu
 
 test "a page fills to its last byte, and no further" {
   var page = Page.empty(0)
-  for i in 0..7 { expect page.add("{i}".repeat(255), record_of_size(255)) }
-  expect not page.add("9".repeat(255), record_of_size(226))
-  expect page.add("9".repeat(255), record_of_size(225))
+  for i in 0..7 {
+    expect page.add(:code("{i}".repeat(255)), record_of_size(255))
+  }
+
+  expect not page.add(:code("9".repeat(255)), record_of_size(226))
+  expect page.add(:code("9".repeat(255)), record_of_size(225))
   expect page.entries.size == capacity
   expect Page.decode(page.encode(1), 1) == page
 }
 
 test "a page is refused if any byte has changed, or if it's in the wrong place" {
   var page = Page.empty(3)
-  expect page.add("1234", record_of_size(2))
+  expect page.add(:code("1234"), record_of_size(2))
   var image = page.encode(4)
   expect Page.decode(image, 5) is none
   expect Page.decode(image[1..], 4) is none
@@ -59,7 +64,7 @@ test "a page is refused if any byte has changed, or if it's in the wrong place" 
 
 test "a malformed entry is damage, and not a missing code" {
   entries: List<u8> = each([1, 1], [1, 9, 0, '7', 'A'], [1, 1, 3, '7', 'A'], [1, 0, 0, '7'])
-  expect Page { bucket: 0, next: none, entries }.get("7") fails Damage { .. }
+  expect Page { bucket: 0, next: none, entries }.get(:code("7")) fails Damage { .. }
 }
 
 test "a header reads back as it was written, unless a byte has changed" (header: Header, at: u16) {

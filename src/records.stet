@@ -24,6 +24,18 @@ pub table Status | text: Str {
 
 pub data Record { unit: Unit, status: Status }
 
+// What a record is filed under. A code and a unit that are spelled alike are different keys.
+pub type Key = code(Code) | unit(Unit)
+
+pub fn Key.name(self) -> [u8] {
+  claim 1 <= result.size <= max_text_bytes
+
+  match self {
+    :code(code) => code.bytes
+    :unit(unit) => unit.bytes
+  }
+}
+
 pub type Change = grant(Unit) | revoke | lock_out | restore
 
 // Why a change is refused, or a code is turned away at the gate.

@@ -83,10 +83,12 @@ spec fn Request.code(self) -> Code {
 // Each code has its latest record, and each reply was the right one for the record at the time.
 spec fn has_followed(before: Pager, after: Pager, requests: [Request], replies: [Reply]) -> Bool {
   replies.size == requests.size and every code: Code, first: Record? {
-    if has_record(before, code, first) {
-      has_record(after, code, latest(code, first, requests)) and every at, request in requests {
-        request.code() != code or is_owed(replies[at], request, latest(code, first, requests[..at]))
-      }
+    if has_record(before, :code(code), first) {
+      has_record(after, :code(code), latest(code, first, requests))
+        and every at, request in requests {
+          request.code() != code
+            or is_owed(replies[at], request, latest(code, first, requests[..at]))
+        }
     }
   }
 }
@@ -107,8 +109,10 @@ fn answer_all(edit file: Pager, requests: [Request]) -> List<Reply> {
   // locked out.
   claim if succeeds and is_sound(before) and reads_agree(before.stored) {
     every code: Code, record: Record {
-      if holds(before, code, record) and record.status == :active and not suspends(requests, code) {
-        holds(file, code, record)
+      if holds(before, :code(code), record)
+          and record.status == :active
+          and not suspends(requests, code) {
+        holds(file, :code(code), record)
       }
     }
   }
@@ -116,8 +120,10 @@ fn answer_all(edit file: Pager, requests: [Request]) -> List<Reply> {
   // A revoked code stays revoked and opens no gate, unless it's that code that is granted again.
   claim if succeeds and is_sound(before) and reads_agree(before.stored) {
     every code: Code, record: Record {
-      if holds(before, code, record) and record.status == :revoked and not grants(requests, code) {
-        holds(file, code, record)
+      if holds(before, :code(code), record)
+          and record.status == :revoked
+          and not grants(requests, code) {
+        holds(file, :code(code), record)
           and every at, request in requests { request != :check(code) or result[at] is :denied(_) }
       }
     }
@@ -157,7 +163,7 @@ spec fn grants(requests: [Request], code: Code) -> Bool {
 fn check_code(file: Pager, code: Code) -> Reply {
   // The gate opens exactly when the record that was found is active, and for that record's unit.
   claim if succeeds {
-    last hash_file.get(_, asked) returned found and asked == code and match result {
+    last hash_file.get(_, asked) returned found and asked == :code(code) and match result {
       :admitted(unit) => found == Record { unit, status: :active }
       :denied(_) => found?.status != :active
       else => false
@@ -166,42 +172,45 @@ fn check_code(file: Pager, code: Code) -> Reply {
 
   claim if succeeds and is_sound(file) and reads_agree(file.stored) {
     every record: Record? {
-      if has_record(file, code, record) { is_owed(result, :check(code), record) }
+      if has_record(file, :code(code), record) { is_owed(result, :check(code), record) }
     }
   }
 
-  record = hash_file.get(file, code)
+  record = hash_file.get(file, :code(code))
   unit = records.admit(record) catch refusal { return :denied(refusal) }
   :admitted(unit)
 }
 
 fn change_code(edit file: Pager, code: Code, change: Change) -> Reply {
   // A request touches no other code's record, and one that's refused touches none.
-  claim before hash_file.put(_, written, _) { written == code }
+  claim before hash_file.put(_, written, _) { written == :code(code) }
   claim if succeeds and result is :refused(_) { hash_file.put never called }
   claim if succeeds and is_sound(old file) and reads_agree(old file.stored) {
     is_sound(file) and every other: Code, record: Record? {
-      if has_record(old file, other, record) {
+      if has_record(old file, :code(other), record) {
         if other == code {
-          has_record(file, code, applied(change, record) else record)
+          has_record(file, :code(code), applied(change, record) else record)
             and is_owed(result, :change(code, change), record)
         } else {
-          has_record(file, other, record)
+          has_record(file, :code(other), record)
         }
       }
     }
   }
 
-  before = hash_file.get(file, code)
+  before = hash_file.get(file, :code(code))
   after = records.apply(change, before) catch refusal { return :refused(refusal) }
-  if after != before { hash_file.put(edit file, code, after) }
+  if after != before { hash_file.put(edit file, :code(code), after) }
   :changed(change, after.unit)
 }
 
 // Returns every record, revoked ones too, in the order of their codes.
 pub fn list(folder: Path) -> List<(Code, Record)> {
   var found = List<(Code, Record)>()
-  hash_file.scan(pager.open_to_read(folder), (code, record) => found.push((code, record)))
+  hash_file.scan(pager.open_to_read(folder), (key, record) => {
+    if key is :code(code) { found.push((code, record)) }
+  })
+
   found.sort_by(((code, _)) => code[..])
   found
 }
@@ -212,7 +221,10 @@ pub data Summary { records: Int, buckets: Int, overflow_pages: Int }
 pub fn verify(folder: Path) -> Summary {
   file = pager.open_to_read(folder)
   var count = 0
-  hash_file.scan(file, (_, _) => { count += 1 })
+  hash_file.scan(file, (key, _) => {
+    if key is :code(_) { count += 1 }
+  })
+
   buckets = file.header.buckets
   Summary { records: count, buckets, overflow_pages: file.header.pages - 1 - buckets }
 }

@@ -92,10 +92,10 @@ proof fn extending_a_chain(
   }
 }
 
-proof fn a_code_is_absent(sheets: [Sheet], bucket: Int, chain: [Link], code: Code) {
+proof fn a_key_is_absent(sheets: [Sheet], bucket: Int, chain: [Link], key: Key) {
   claim if covers(sheets, bucket, numbers_of(chain))
-      and every link in chain { sheets.get(link.number) is some(sheet) and sheet.lacks(code) } {
-    every record: Record { copies(sheets, bucket, item(code, record)) == 0 }
+      and every link in chain { sheets.get(link.number) is some(sheet) and sheet.lacks(key) } {
+    every record: Record { copies(sheets, bucket, item(key, record)) == 0 }
   }
 }
 

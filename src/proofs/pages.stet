@@ -36,12 +36,13 @@ proof fn removing_an_entry(entries: [u8], start: Int, end: Int) {
   entries_join(entries[..start], entries[end..])
 }
 
-proof fn adding_an_entry(entries: [u8], code: Code, record: Record) {
-  spec added =
-    [u8(code.size), u8(record.unit.size), u8(Int(record.status))] + code.bytes + record.unit.bytes
+proof fn adding_an_entry(entries: [u8], key: Key, record: Record) {
+  spec added = [u8(key.name().size), u8(record.unit.size), status_byte(key, record)]
+    + key.name()
+    + record.unit.bytes
   claim if is_whole(entries) {
     is_whole(entries + added)
-      and items_in(entries + added) == items_in(entries) + [item(code, record)]
+      and items_in(entries + added) == items_in(entries) + [item(key, record)]
   }
 
   if is_whole(entries) { entries_join(entries, added) }
