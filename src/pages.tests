@@ -63,7 +63,7 @@ test "a page is refused if any byte has changed, or if it's in the wrong place" 
 }
 
 test "a malformed entry is damage, and not a missing code" {
-  entries: List<u8> = each([1, 1], [1, 9, 0, '7', 'A'], [1, 1, 3, '7', 'A'], [1, 0, 0, '7'])
+  entries: List<u8> = each([1, 1], [1, 9, 0, '7', 'A'], [1, 1, 4, '7', 'A'], [1, 0, 0, '7'])
   expect Page { bucket: 0, next: none, entries }.get(:code("7")) fails Damage { .. }
 }
 

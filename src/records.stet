@@ -16,10 +16,13 @@ fn is_visible(byte: u8) -> Bool { byte > ' ' and byte != 0x7f }
 
 // A revoked code keeps its record, so that a repeated revocation can be told from a mistyped one.
 // A page stores a status as its position here, so add new ones at the end.
+// A check reads only its code's record, so an overlock is written on each code that it shuts out:
+// `overlocked` stands in for `active` for as long as the unit is overlocked.
 pub table Status | text: Str {
   active         | "active"
   locked_out     | "locked-out"
   revoked        | "revoked"
+  overlocked     | "overlocked"
 }
 
 pub data Record { unit: Unit, status: Status }
@@ -37,6 +40,7 @@ pub fn Key.name(self) -> [u8] {
 }
 
 pub type Change = grant(Unit) | revoke | lock_out | restore
+pub type UnitChange = overlock | release | vacate
 
 // Why a change is refused, or a code is turned away at the gate.
 pub table Refusal | text: Str {
@@ -44,6 +48,7 @@ pub table Refusal | text: Str {
   locked_out      | "locked out"
   revoked         | "revoked"
   taken           | "in use for another unit"
+  overlocked      | "overlocked"
 }
 
 // Returns the unit that the holder of this record may enter.
@@ -56,19 +61,32 @@ pub fn admit(record: Record?) -> Unit fails Refusal {
     :active => found.unit
     :locked_out => fail Refusal.locked_out
     :revoked => fail Refusal.revoked
+    :overlocked => fail Refusal.overlocked
   }
 }
 
 // Whether a tenant has this code, paid up or not.
 spec fn is_held(record: Record?) -> Bool { record is some(found) and found.status != :revoked }
 
-// Returns the record that a code has after the change.
-pub fn apply(change: Change, record: Record?) -> Record fails Refusal {
+// Returns the unit that the change would let this code into, whose overlock would stop it.
+pub fn unit_to_enter(change: Change, record: Record?) -> Unit? {
+  match change {
+    :grant(unit) => unit
+    :restore => record?.unit
+    :revoke | :lock_out => none
+  }
+}
+
+// Returns the record that a code has after the change. `is_overlocked` is about `unit_to_enter`.
+pub fn apply(change: Change, record: Record?, is_overlocked: Bool) -> Record fails Refusal {
   // Each change has its effect, and is refused only in these cases.
   claim match change {
-    :grant(unit) => succeeds == (not is_held(record) or record == Record { unit, status: :active })
+    :grant(unit) => succeeds
+      == (not is_overlocked
+        and (not is_held(record) or (record?.unit == unit and record?.status != :locked_out)))
     :revoke => succeeds == (record is not none)
-    :lock_out | :restore => succeeds == is_held(record)
+    :lock_out => succeeds == is_held(record)
+    :restore => succeeds == (not is_overlocked and is_held(record))
   }
 
   claim if succeeds {
@@ -91,7 +109,7 @@ pub fn apply(change: Change, record: Record?) -> Record fails Refusal {
     change is :restore
   }
 
-  match change {
+  after: Record = match change {
     :grant(unit) => {
       if record is some(held) and held.status != :revoked {
         if held.unit != unit { fail Refusal.taken }
@@ -104,6 +122,10 @@ pub fn apply(change: Change, record: Record?) -> Record fails Refusal {
     :lock_out => Record { unit: held_unit(record), status: :locked_out }
     :restore => Record { unit: held_unit(record), status: :active }
   }
+
+  // This comes last, so that any other reason is given first.
+  if is_overlocked and after.status == :active { fail Refusal.overlocked }
+  after
 }
 
 fn held_unit(record: Record?) -> Unit fails Refusal {
@@ -113,7 +135,32 @@ fn held_unit(record: Record?) -> Unit fails Refusal {
 }
 
 // Someone who never saw the acknowledgment can safely make the same change again.
-pub proof fn repeating_is_harmless(change: Change, record: Record?) {
-  claim (apply(change, record) catch _ { none }) is not some(after)
-    or (apply(change, after) catch _ { none }) == after
+pub proof fn repeating_is_harmless(change: Change, record: Record?, is_overlocked: Bool) {
+  claim (apply(change, record, is_overlocked) catch _ { none }) is not some(after)
+    or (apply(change, after, is_overlocked) catch _ { none }) == after
+}
+
+// Returns the status that each of a unit's codes has after the change.
+pub table status_after(change: UnitChange, status: Status) -> Status {
+  :overlock | :active     => :overlocked
+  :release  | :overlocked => :active
+  :vacate   | _           => :revoked
+  _         | _           => status
+}
+
+// Nothing that's done to a unit lets in a code that's revoked or has its own lockout.
+claim every change: UnitChange {
+  status_after(change, :revoked) == :revoked
+    and status_after(change, :locked_out) is :locked_out | :revoked
+}
+
+// An overlock lets nobody in, and its release leaves each code as it was before.
+claim every status: Status {
+  shut = status_after(:overlock, status)
+  shut != :active and (status == :overlocked or status_after(:release, shut) == status)
+}
+
+// Repeating a unit's change does nothing.
+claim every change: UnitChange, status: Status {
+  status_after(change, status_after(change, status)) == status_after(change, status)
 }

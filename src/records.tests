@@ -4,21 +4,61 @@ test "only an active code is admitted" {
   expect admit(unit_a1(:active)) == "A1"
   expect admit(unit_a1(:locked_out)) fails :locked_out
   expect admit(unit_a1(:revoked)) fails :revoked
+  expect admit(unit_a1(:overlocked)) fails :overlocked
   expect admit(none) fails :unknown
 }
 
 test "a grant neither takes a tenant's code nor lifts a lockout" {
-  expect apply(:grant("B2"), unit_a1(each(:active, :locked_out))) fails :taken
-  expect apply(:grant("A1"), unit_a1(:locked_out)) fails :locked_out
+  expect apply(
+    :grant("B2"),
+    unit_a1(each(:active, :locked_out, :overlocked)),
+    is_overlocked: each(false, true),
+  ) fails :taken
+  expect apply(
+    :grant("A1"),
+    unit_a1(:locked_out),
+    is_overlocked: each(false, true),
+  ) fails :locked_out
 }
 
 test "a revoked code comes back only by a grant" {
-  expect apply(each(:restore, :lock_out), unit_a1(:revoked)) fails :revoked
-  expect apply(:grant("B2"), unit_a1(:revoked)) == Record { unit: "B2", status: :active }
+  expect apply(
+    each(:restore, :lock_out),
+    unit_a1(:revoked),
+    is_overlocked: each(false, true),
+  ) fails :revoked
+  expect apply(:grant("B2"), unit_a1(:revoked), is_overlocked: false)
+    == Record { unit: "B2", status: :active }
 }
 
 test "a change to an unknown code is refused" {
-  expect apply(each(:revoke, :lock_out, :restore), none) fails :unknown
+  expect apply(
+    each(:revoke, :lock_out, :restore),
+    none,
+    is_overlocked: each(false, true),
+  ) fails :unknown
+}
+
+test "an overlock stops a grant and a restore" {
+  for record in [none, unit_a1(:revoked), unit_a1(:overlocked)] {
+    expect apply(:grant("A1"), record, is_overlocked: true) fails :overlocked
+  }
+
+  expect apply(
+    :restore,
+    unit_a1(each(:locked_out, :overlocked)),
+    is_overlocked: true,
+  ) fails :overlocked
+}
+
+test "an overlock doesn't stop a lockout or a revocation" {
+  expect apply(:lock_out, unit_a1(:overlocked), is_overlocked: true) == unit_a1(:locked_out)
+  expect apply(:revoke, unit_a1(:overlocked), is_overlocked: true) == unit_a1(:revoked)
+}
+
+test "a code's own lockout outlasts an overlock, but not a vacate" {
+  expect status_after(each(:overlock, :release), :locked_out) == :locked_out
+  expect status_after(:vacate, each(Status.all)) == :revoked
 }
 
 test "codes are words, and units may have spaces inside" {

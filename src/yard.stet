@@ -59,7 +59,7 @@ spec fn latest(code: Code, first: Record?, requests: [Request]) -> Record? {
 
 // Returns none if the change is refused.
 fn applied(change: Change, record: Record?) -> Record? {
-  records.apply(change, record) catch _ { none }
+  records.apply(change, record, is_overlocked: false) catch _ { none }
 }
 
 // The reply that a request is owed, if its code has this record.
@@ -199,7 +199,10 @@ fn change_code(edit file: Pager, code: Code, change: Change) -> Reply {
   }
 
   before = hash_file.get(file, :code(code))
-  after = records.apply(change, before) catch refusal { return :refused(refusal) }
+  after = records.apply(change, before, is_overlocked: false) catch refusal {
+    return :refused(refusal)
+  }
+
   if after != before { hash_file.put(edit file, :code(code), after) }
   :changed(change, after.unit)
 }
