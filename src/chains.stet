@@ -130,6 +130,20 @@ pub fn get(file: Pager, bucket: Bucket, key: Key) -> Record? {
   none
 }
 
+// Returns all of the bucket's records.
+pub fn records_of(file: Pager, bucket: Bucket) -> List<(Key, Record)> {
+  spec sheets = file.sheets()
+  claim if succeeds and reads_agree(file.stored) and is_chained(sheets, bucket) {
+    every wanted: Item {
+      as_items(result).count_of(wanted) == copies(sheets, bucket, wanted)
+    }
+  }
+
+  chain = read(file, bucket)
+  proof counting_along_a_chain(sheets, bucket, chain)
+  records_in(chain)
+}
+
 // The only difference is that the bucket has one more copy of this item.
 pub spec fn has_one_more(more: [Sheet], fewer: [Sheet], bucket: Int, added: Item) -> Bool {
   every other: Int, wanted: Item {

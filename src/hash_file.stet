@@ -4,7 +4,7 @@ import ./addressing { Bucket }
 import ./chains { copies, is_laid_out }
 import ./pager { Pager, reads_agree }
 import ./pages { Damage, Header, Sheet, as_items, entry_size, item, no_sheet }
-import ./records { Key, Record }
+import ./records { Code, Key, Record, Unit }
 
 // A bucket is added whenever the entries would fill more of the buckets' first pages than this.
 const max_load_percent = 75
@@ -140,6 +140,15 @@ fn split(edit file: Pager) {
     }
 
     chains.add(edit file, bucket_for(file.header, key), key, record)
+  }
+}
+
+// Adds each code in the file to its unit's set, if that unit has one. This reads every page.
+pub fn find_codes(file: Pager, edit by_unit: Map<Unit, Set<Code>>) {
+  for bucket in 0..file.header.buckets {
+    for (key, record) in chains.records_of(file, bucket) {
+      if key is :code(code) and edit by_unit.get(record.unit) is some(codes) { codes.add(code) }
+    }
   }
 }
 

@@ -49,6 +49,7 @@ pub table Refusal | text: Str {
   revoked         | "revoked"
   taken           | "in use for another unit"
   overlocked      | "overlocked"
+  unknown_unit    | "unknown unit"
 }
 
 // Returns the unit that the holder of this record may enter.

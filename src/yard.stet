@@ -1,13 +1,17 @@
 // The engine's interface: answers requests about the codes that are kept in a folder.
-part proofs/yard
-
 import ./hash_file { has_record, holds, is_sound }
 import ./pager { Pager, reads_agree }
-import ./records { Change, Code, Record, Refusal, Unit }
+import ./records { Change, Code, Key, Record, Refusal, Unit, UnitChange }
+import ./units { is_known, is_shut }
 
-pub type Request = check(Code) | change(Code, Change)
+pub type Request = check(Code) | change(Code, Change) | change_unit(Unit, UnitChange)
 
-pub type Reply = admitted(Unit) | denied(Refusal) | changed(Change, Unit) | refused(Refusal)
+pub type Reply =
+  | admitted(Unit)
+  | denied(Refusal)
+  | changed(Change, Unit)
+  | changed_unit(UnitChange, Unit)
+  | refused(Refusal)
 
 // Answers the requests in order, as one transaction. Once this returns, their changes are durable.
 // If it fails, either all of them have been made or none has.
@@ -24,9 +28,18 @@ pub fn answer(folder: Path, requests: [Request]) -> List<Reply> {
   // A change that failed halfway, as in a split, is never committed.
   claim before Pager.commit(_) { hash_file.put never failed }
 
-  // Each request looks up one bucket, and only a change reads any other page after the header.
-  claim if succeeds { hash_file.get.calls.size == requests.size }
-  claim never uses Pager.read except [hash_file.get, hash_file.put]
+  // A check looks up one bucket, and a change to a code at most two. Only a change to a unit makes
+  // a pass over the file, and all of those share one.
+  spec changes_no_unit = every request in requests { request is not :change_unit(_, _) }
+  claim if succeeds and changes_no_unit {
+    requests.size
+      <= hash_file.get.calls.size
+      <= requests.size + requests.count(request => request is :change(_, _))
+  }
+
+  claim if changes_no_unit { hash_file.find_codes never called }
+  claim hash_file.find_codes.calls.size <= 1
+  claim never uses Pager.read except [hash_file.get, hash_file.put, hash_file.find_codes]
   claim never uses files except [pager.open_to_read, pager.open_to_change, Pager.read, Pager.commit]
 
   // What's committed is the file as the requests left it, and the replies are those that they got.
@@ -46,50 +59,67 @@ pub fn answer(folder: Path, requests: [Request]) -> List<Reply> {
   replies
 }
 
-// The record that a code has after these requests, by the rules in records.stet.
-spec fn latest(code: Code, first: Record?, requests: [Request]) -> Record? {
-  last = requests.last() else return first
-  before = latest(code, first, requests[..requests.size - 1])
-  if last is :change(changed, change) and changed == code {
-    applied(change, before) else before
-  } else {
-    before
+// The record that a code has after the change, by the rules in records.stet, or none if it's
+// refused.
+spec fn applied(file: Pager, change: Change, record: Record?) -> Record? {
+  unit = if change is :grant(granted) { granted } else { try record?.unit }
+  records.apply(change, record, is_shut(file, unit)) catch _ { none }
+}
+
+// The record that a key has after the request, if it had this one in `file`.
+spec fn next_record(file: Pager, request: Request, key: Key, record: Record?) -> Record? {
+  match request {
+    :change(code, change) if key == :code(code) => applied(file, change, record) else record
+    :change_unit(unit, change) if is_known(file, unit) =>
+      units.record_after(unit, change, key, record)
+    else => record
   }
 }
 
-// Returns none if the change is refused.
-fn applied(change: Change, record: Record?) -> Record? {
-  records.apply(change, record, is_overlocked: false) catch _ { none }
-}
-
-// The reply that a request is owed, if its code has this record.
-spec fn is_owed(reply: Reply, request: Request, record: Record?) -> Bool {
+// The reply that a request is owed, if its key has this record in `file`.
+spec fn is_owed(file: Pager, reply: Reply, request: Request, record: Record?) -> Bool {
   match (request, reply) {
     (:check(_), :admitted(unit)) => record == Record { unit, status: :active }
     (:check(_), :denied(_)) => record?.status != :active
     (:change(_, change), :changed(made, unit)) =>
-      made == change and applied(change, record)?.unit == unit
-    (:change(_, change), :refused(_)) => applied(change, record) is none
+      made == change and applied(file, change, record)?.unit == unit
+    (:change(_, change), :refused(_)) => applied(file, change, record) is none
+    (:change_unit(unit, change), :changed_unit(made, named)) =>
+      made == change and named == unit and is_known(file, unit)
+    (:change_unit(unit, _), :refused(:unknown_unit)) => not is_known(file, unit)
     else => false
   }
 }
 
-spec fn Request.code(self) -> Code {
+spec fn Request.key(self) -> Key {
   match self {
-    :check(code) | :change(code, _) => code
+    :check(code) | :change(code, _) => :code(code)
+    :change_unit(unit, _) => :unit(unit)
   }
 }
 
-// Each code has its latest record, and each reply was the right one for the record at the time.
-spec fn has_followed(before: Pager, after: Pager, requests: [Request], replies: [Reply]) -> Bool {
-  replies.size == requests.size and every code: Code, first: Record? {
-    if has_record(before, :code(code), first) {
-      has_record(after, :code(code), latest(code, first, requests))
-        and every at, request in requests {
-          request.code() != code
-            or is_owed(replies[at], request, latest(code, first, requests[..at]))
-        }
+// The request had just its effect on every record, and got the right reply.
+spec fn is_step(before: Pager, after: Pager, request: Request, reply: Reply) -> Bool {
+  every key: Key, record: Record? {
+    if has_record(before, key, record) {
+      has_record(after, key, next_record(before, request, key, record))
+        and (request.key() != key or is_owed(before, reply, request, record))
     }
+  }
+}
+
+// The requests lead from `before` to `after`, one step at a time. So each key has its latest
+// record, and each reply was the right one for the records at the time.
+spec fn has_followed(before: Pager, after: Pager, requests: [Request], replies: [Reply]) -> Bool {
+  decreases requests.size
+
+  if requests.size != replies.size { return false }
+  if requests.is_empty() { return identical(after, before) }
+  last = requests.size - 1
+  any middle: Pager {
+    is_sound(middle)
+      and has_followed(before, middle, requests[..last], replies[..last])
+      and is_step(middle, after, requests[last], replies[last])
   }
 }
 
@@ -106,12 +136,12 @@ fn answer_all(edit file: Pager, requests: [Request]) -> List<Reply> {
   }
 
   // A paying tenant's code stays, for the same unit, unless it's that code that is revoked or
-  // locked out.
+  // locked out, or its unit that is overlocked or vacated.
   claim if succeeds and is_sound(before) and reads_agree(before.stored) {
     every code: Code, record: Record {
       if holds(before, :code(code), record)
           and record.status == :active
-          and not suspends(requests, code) {
+          and not suspends(requests, code, record.unit) {
         holds(file, :code(code), record)
       }
     }
@@ -129,6 +159,7 @@ fn answer_all(edit file: Pager, requests: [Request]) -> List<Reply> {
     }
   }
 
+  candidates = candidates_for(file, requests)
   var replies = List<Reply>()
   for done, request in requests {
     // Each request so far has a reply of its own kind.
@@ -143,21 +174,42 @@ fn answer_all(edit file: Pager, requests: [Request]) -> List<Reply> {
     replies.push(match request {
       :check(code) => check_code(file, code)
       :change(code, change) => change_code(edit file, code, change)
+      :change_unit(unit, change) => change_unit(edit file, unit, change, candidates[unit])
     })
   }
 
-  proof only_its_own_changes_move_a_code(requests)
   replies
 }
 
-spec fn suspends(requests: [Request], code: Code) -> Bool {
+spec fn suspends(requests: [Request], code: Code, unit: Unit) -> Bool {
   any request in requests {
-    request is :change(changed, :revoke | :lock_out) and changed == code
+    (request is :change(changed, :revoke | :lock_out) and changed == code)
+      or (request is :change_unit(shut, :overlock | :vacate) and shut == unit)
   }
 }
 
 spec fn grants(requests: [Request], code: Code) -> Bool {
   any request in requests { request is :change(changed, :grant(_)) and changed == code }
+}
+
+// For each unit that the requests change, returns the codes that may be its own by then: those
+// that it has now, and those that they grant for it. The file has no index of units, so all of
+// them share one pass over it.
+fn candidates_for(file: Pager, requests: [Request]) -> Map<Unit, Set<Code>> {
+  var by_unit = Map<Unit, Set<Code>>()
+  for request in requests {
+    if request is :change_unit(unit, _) { by_unit[unit] = Set() }
+  }
+
+  if by_unit.is_empty() { return by_unit }
+  for request in requests {
+    if request is :change(code, :grant(unit)) and edit by_unit.get(unit) is some(codes) {
+      codes.add(code)
+    }
+  }
+
+  hash_file.find_codes(file, edit by_unit)
+  by_unit
 }
 
 fn check_code(file: Pager, code: Code) -> Reply {
@@ -172,7 +224,7 @@ fn check_code(file: Pager, code: Code) -> Reply {
 
   claim if succeeds and is_sound(file) and reads_agree(file.stored) {
     every record: Record? {
-      if has_record(file, :code(code), record) { is_owed(result, :check(code), record) }
+      if has_record(file, :code(code), record) { is_owed(file, result, :check(code), record) }
     }
   }
 
@@ -186,25 +238,21 @@ fn change_code(edit file: Pager, code: Code, change: Change) -> Reply {
   claim before hash_file.put(_, written, _) { written == :code(code) }
   claim if succeeds and result is :refused(_) { hash_file.put never called }
   claim if succeeds and is_sound(old file) and reads_agree(old file.stored) {
-    is_sound(file) and every other: Code, record: Record? {
-      if has_record(old file, :code(other), record) {
-        if other == code {
-          has_record(file, :code(code), applied(change, record) else record)
-            and is_owed(result, :change(code, change), record)
-        } else {
-          has_record(file, :code(other), record)
-        }
-      }
-    }
+    is_sound(file) and is_step(old file, file, :change(code, change), result)
   }
 
-  before = hash_file.get(file, :code(code))
-  after = records.apply(change, before, is_overlocked: false) catch refusal {
-    return :refused(refusal)
-  }
-
-  if after != before { hash_file.put(edit file, :code(code), after) }
+  key = Key.code(code)
+  before = hash_file.get(file, key)
+  is_overlocked =
+    records.unit_to_enter(change, before) is some(unit) and units.is_overlocked(file, unit)
+  after = records.apply(change, before, is_overlocked) catch refusal { return :refused(refusal) }
+  if after != before { hash_file.put(edit file, key, after) }
   :changed(change, after.unit)
+}
+
+fn change_unit(edit file: Pager, unit: Unit, change: UnitChange, candidates: Set<Code>) -> Reply {
+  if not units.apply(edit file, unit, change, candidates) { return :refused(:unknown_unit) }
+  :changed_unit(change, unit)
 }
 
 // Returns every record, revoked ones too, in the order of their codes.

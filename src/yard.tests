@@ -204,3 +204,45 @@ test "a torn header doesn't let an old grant's journal undo a revocation" {
   io.save("yard/journal", leftover)
   expect answer("yard", [:check(long_code(1))]) fails Damage { .. }
 }
+
+test "a unit's change reaches the codes that it has by then, in the same transaction" {
+  pager.create("yard", [u8(7); 16])
+  _ = answer("yard", [:change("1", :grant("A1")), :change("2", :grant("A1"))])
+  replies = answer("yard", [
+    :change("2", :revoke),
+    :change("2", :grant("B2")),
+    :change("3", :grant("A1")),
+    :change_unit("A1", :overlock),
+    :change("4", :grant("A1")),
+    :change_unit("C3", :vacate),
+    :change("5", :grant("C3")),
+  ])
+
+  expect replies[3..] == [
+    :changed_unit(:overlock, "A1"),
+    :refused(:overlocked),
+    :refused(:unknown_unit),
+    :changed(:grant("C3"), "C3"),
+  ]
+  expect list("yard").map(((code, record)) => "{code} {record.status.text} {record.unit}")
+    == ["1 overlocked A1", "2 active B2", "3 overlocked A1", "5 active C3"]
+  expect verify("yard").records == 4
+}
+
+// Returns how many pages the requests read.
+fn reads_for(requests: [Request]) -> Int {
+  earlier = Disk.read_at.calls.size
+  _ = answer("yard", requests)
+  Disk.read_at.calls.size - earlier
+}
+
+test "a grant reads a few pages of a large file, and changes to many units share one pass" {
+  pager.create("yard", [u8(7); 16])
+  _ = answer("yard", List.filled_by(600, number => grant(number)))
+  summary = verify("yard")
+  page_count = summary.buckets + summary.overflow_pages
+  expect page_count > 100
+  expect reads_for([grant(600)]) < 12
+  expect reads_for(List.filled_by(10, number => Request.change_unit(long_unit(number), :overlock)))
+    < 2 * page_count
+}
