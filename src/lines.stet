@@ -16,11 +16,18 @@ pub spec fn spelling(request: Request) -> [u8] {
   }
 }
 
-// Reads a line such as "check 0042". In a grant, the unit is the rest of the line.
+// Reads a line such as "check 0042". A unit is always the rest of the line.
 pub fn parse_request(line: [u8]) -> Request? {
   claim if result is some(request) { line == spelling(request) }
 
   (verb, some(operands)) = (try line.utf8()).cut(' ') else return none
+  match verb {
+    "overlock" => return :change_unit(try Unit.of(operands), :overlock)
+    "release" => return :change_unit(try Unit.of(operands), :release)
+    "vacate" => return :change_unit(try Unit.of(operands), :vacate)
+    else => {}
+  }
+
   (word, rest) = operands.cut(' ')
   code = try Code.of(word)
   match (verb, rest) {
@@ -38,6 +45,8 @@ expect parse_request("grant 0042 Row B 12") == :change("0042", :grant("Row B 12"
 expect parse_request(each("", "check", "check ", "check 1 2", "grant 1", "grant 1 ", "open 1"))
   is none
 
+expect parse_request("overlock Row B 12") == :change_unit("Row B 12", :overlock)
+expect parse_request(each("vacate", "vacate ", "release  A1", "overlock A1 ")) is none
 expect parse_request(concat(["check ", [0xff]])) is none
 
 // The line that stands for a reply, without its newline.

@@ -15,10 +15,13 @@ type Command =
   | init  // make an empty file of codes
   | grant(code: TypedCode, unit: TypedUnit)  // let a code open the gate for a unit
   | revoke(code: TypedCode)  // take a code away
-  | lockout(code: TypedCode)  // suspend a code, as for unpaid rent
+  | lockout(code: TypedCode)  // suspend one code
   | restore(code: TypedCode)  // lift a lockout
   | check(code: TypedCode)  // exit with 0 only if the gate should open
-  | batch  // answer the five commands above from standard input, one on each line
+  | overlock(unit: TypedUnit)  // shut a unit to all its codes, as for unpaid rent
+  | release(unit: TypedUnit)  // lift an overlock
+  | vacate(unit: TypedUnit)  // revoke all of a unit's codes, and lift any overlock
+  | batch  // answer the eight commands above from standard input, one on each line
   | list  // print every code, with its status and unit
   | verify  // read the whole file, and report any damage
 
@@ -58,7 +61,7 @@ spec fn has_answered(folder: Path, request: Request, exit_code: u8) -> Bool {
   }
 }
 
-// The request that a command stands for, if it's one of the five.
+// The request that a command stands for, if it's one of the eight.
 spec fn request_in(command: Command) -> Request? {
   match command {
     :grant(TypedCode { code }, TypedUnit { unit }) => :change(code, :grant(unit))
@@ -66,6 +69,9 @@ spec fn request_in(command: Command) -> Request? {
     :lockout(TypedCode { code }) => :change(code, :lock_out)
     :restore(TypedCode { code }) => :change(code, :restore)
     :check(TypedCode { code }) => :check(code)
+    :overlock(TypedUnit { unit }) => :change_unit(unit, :overlock)
+    :release(TypedUnit { unit }) => :change_unit(unit, :release)
+    :vacate(TypedUnit { unit }) => :change_unit(unit, :vacate)
     :init | :batch | :list | :verify => none
   }
 }
@@ -112,7 +118,9 @@ fn batch(folder: Path) -> u8 {
   exit_code
 }
 
-const invalid_line = "invalid: expected grant CODE UNIT, or revoke, lockout, restore or check CODE"
+const invalid_line =
+  "invalid: expected grant CODE UNIT, or revoke, lockout, restore or check CODE, "
+    + "or overlock, release or vacate UNIT"
 
 // The reply to the last of these lines, or none if that's invalid. Only valid lines have replies.
 spec fn last_reply(parsed: [Request?], replies: [Reply]) -> Reply? {
@@ -205,6 +213,9 @@ fn run(folder: Path, command: Command) -> u8 {
     :lockout(TypedCode { code }) => answer_one(folder, :change(code, :lock_out))
     :restore(TypedCode { code }) => answer_one(folder, :change(code, :restore))
     :check(TypedCode { code }) => answer_one(folder, :check(code))
+    :overlock(TypedUnit { unit }) => answer_one(folder, :change_unit(unit, :overlock))
+    :release(TypedUnit { unit }) => answer_one(folder, :change_unit(unit, :release))
+    :vacate(TypedUnit { unit }) => answer_one(folder, :change_unit(unit, :vacate))
     :batch => batch(folder)
     :list => list(folder)
     :verify => verify(folder)
@@ -212,7 +223,7 @@ fn run(folder: Path, command: Command) -> u8 {
 }
 
 fn main() -> u8 {
-  // One of the five commands exits with 3, or else with the code for the reply that it printed.
+  // One of the eight commands exits with 3, or else with the code for the reply that it printed.
   // A command line that isn't understood exits with 2, unless it's a single word like --help.
   claim result == 3
     or (any cli.read<Options>(_, _, _, _, _) returned options {

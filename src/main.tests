@@ -48,6 +48,94 @@ test "a code is granted, locked out, restored, revoked and used again" with scen
   })
 }
 
+const invalid = "invalid: expected grant CODE UNIT, or revoke, lockout, restore or check CODE, "
+  + "or overlock, release or vacate UNIT"
+
+// Sends the lines as one batch, and expects each to get the reply beside it.
+fn expect_batch(exit_code: u8, exchanges: [(Str, Str)]) {
+  input = exchanges.map(((line, _)) => "{line}\n").join("")
+  stdout = exchanges.map(((_, reply)) => "{reply}\n").join("")
+  expect run_command("yard batch", input: input) == CommandResult { exit_code, stdout }
+}
+
+test "units are overlocked, released and vacated" with scenarios {
+  with_yard(() => {
+    expect_batch(1, [
+      ("grant 11 A1", "granted A1"),
+      ("grant 12 A1", "granted A1"),
+      ("grant 13 A1", "granted A1"),
+      ("grant 21 RV 2", "granted RV 2"),
+      ("grant A1 C3", "granted C3"),
+      ("lockout 12", "locked out A1"),
+      ("revoke 13", "revoked A1"),
+      ("overlock A1", "overlocked A1"),
+      ("overlock A1", "overlocked A1"),
+      ("overlock a1", "refused: unknown unit"),
+      ("check 11", "denied: overlocked"),
+      ("check 12", "denied: locked out"),
+      ("check 13", "denied: revoked"),
+      ("check A1", "admitted C3"),
+      ("grant 14 A1", "refused: overlocked"),
+      ("grant 13 A1", "refused: overlocked"),
+      ("grant 11 A1", "refused: overlocked"),
+      ("grant 12 A1", "refused: locked out"),
+      ("grant 21 A1", "refused: in use for another unit"),
+      ("restore 11", "refused: overlocked"),
+      ("restore 12", "refused: overlocked"),
+      ("restore 13", "refused: revoked"),
+      ("check 14", "denied: unknown code"),
+    ])
+
+    expect run_command("yard release A1") == says("released A1")
+    expect_batch(2, [
+      ("check 11", "admitted A1"),
+      ("check 12", "denied: locked out"),
+      ("check 13", "denied: revoked"),
+      ("release C3", "released C3"),
+      ("overlock RV 2", "overlocked RV 2"),
+      ("revoke 21", "revoked RV 2"),
+      ("grant 21 C3", "granted C3"),
+      ("check 21", "admitted C3"),
+      ("grant 22 RV 2", "refused: overlocked"),
+      ("grant 13 D4", "granted D4"),
+      ("overlock A1", "overlocked A1"),
+      ("vacate A1", "vacated A1"),
+      ("vacate A1", "vacated A1"),
+      ("check 11", "denied: revoked"),
+      ("check 12", "denied: revoked"),
+      ("check 13", "admitted D4"),
+      ("grant 15 A1", "granted A1"),
+      ("check 15", "admitted A1"),
+      ("overlock C3", "overlocked C3"),
+      ("lockout 21", "locked out C3"),
+      ("release C3", "released C3"),
+      ("vacate D4", "vacated D4"),
+      ("vacate", invalid),
+    ])
+
+    expect run_command("yard list") == says(
+      "11 revoked A1\n12 revoked A1\n13 revoked D4\n15 active A1\n21 locked-out C3\nA1 active C3"
+    )
+    expect run_command("yard vacate B9") == refuses("refused: unknown unit")
+  })
+}
+
+test "a unit stays shut with no codes left, until it's released or vacated" with scenarios {
+  (verb, reply) = each(("release", "released RV 2"), ("vacate", "vacated RV 2"))
+  with_yard(() => {
+    expect run_command("yard grant 1 'RV 2'") == says("granted RV 2")
+    expect run_command("yard overlock 'RV 2'") == says("overlocked RV 2")
+    expect run_command("yard check 1") == refuses("denied: overlocked")
+    expect_batch(0, [("revoke 1", "revoked RV 2"), ("grant 1 A1", "granted A1")])
+    expect run_command("yard grant 2 'RV 2'") == refuses("refused: overlocked")
+    expect run_command("yard verify") == says("ok: 1 record, 1 bucket, 0 overflow pages")
+
+    for _ in 0..2 { expect run_command("yard {verb} 'RV 2'") == says(reply) }
+    expect run_command("yard grant 2 'RV 2'") == says("granted RV 2")
+    expect run_command("yard list") == says("1 active A1\n2 active RV 2")
+  })
+}
+
 test "list and verify cover every record" with scenarios {
   with_yard(() => {
     expect run_command("yard list") == CommandResult {}
@@ -90,7 +178,7 @@ test "a damaged file gives no answer" with scenarios {
     changed[4096 + 24] = 0  // The record's status now says that it's active.
     write_file("yard/codes", changed)
     expect run_command("yard check 1") == fails_with("damaged: page 1 is unreadable")
-    for command in ["grant 2 B2", "list", "verify"] {
+    for command in ["grant 2 B2", "overlock A1", "vacate B2", "list", "verify"] {
       expect run_command("yard {command}") == fails_with("damaged: page 1 is unreadable")
     }
 
@@ -110,7 +198,6 @@ test "a batch answers every line in order, and acts on none that's invalid or cu
     with scenarios {
   with_yard(() => {
     input = "grant 1 A 1\r\n\nlockout 1\ncheck 1\nrevoke 1 now\nrestore 1\nrevoke 1"
-    invalid = "invalid: expected grant CODE UNIT, or revoke, lockout, restore or check CODE"
     expect run_command("yard batch", input: input) == CommandResult {
       exit_code: 2,
       stdout: "granted A 1\n{invalid}\nlocked out A 1\ndenied: locked out\n{invalid}\nrestored A 1\n"
@@ -153,15 +240,41 @@ test "no two yards begin with the same header" with scenarios {
   })
 }
 
-type Verb = grant | revoke | lockout | restore | check
+type Verb = grant | revoke | lockout | restore | check | overlock | release | vacate
 type Few = Int where 0 <= it < 3
 
 // The yard as README.md describes it, with no files or hashing.
-type Model { units: Map<Int, Text> = Map(), locked: Set<Int> = Set(), revoked: Set<Int> = Set() }
+type Model {
+  units: Map<Int, Text> = Map(),
+  locked: Set<Int> = Set(),
+  revoked: Set<Int> = Set(),
+  overlocked: Set<Text> = Set(),
+  ever_overlocked: Set<Text> = Set(),
+}
+
+fn Model.knows(self, unit: Text) -> Bool { @ever_overlocked.has(unit) or @units.values().has(unit) }
+
+fn Model.unit_reply(edit self, verb: Verb, unit: Text) -> Text {
+  if not @knows(unit) { return "refused: unknown unit" }
+  if verb == :overlock {
+    @overlocked.add(unit)
+    @ever_overlocked.add(unit)
+    return "overlocked {unit}"
+  }
+
+  _ = @overlocked.swap_remove(unit)
+  if verb == :release { return "released {unit}" }
+  for code, owner in @units {
+    if owner == unit { @revoked.add(code) }
+  }
+
+  "vacated {unit}"
+}
 
 fn Model.reply(edit self, verb: Verb, code: Int, new_unit: Text) -> Text {
   no = if verb == :check { "denied" } else { "refused" }
   if verb == :grant and (not @units.has(code) or @revoked.has(code)) {
+    if @overlocked.has(new_unit) { return "refused: overlocked" }
     @units[code] = new_unit
     _ = @revoked.swap_remove(code)
     _ = @locked.swap_remove(code)
@@ -171,6 +284,7 @@ fn Model.reply(edit self, verb: Verb, code: Int, new_unit: Text) -> Text {
   if verb != :revoke and @revoked.has(code) { return "{no}: revoked" }
   if verb == :grant and unit != new_unit { return "{no}: in use for another unit" }
   if verb is :grant | :check and @locked.has(code) { return "{no}: locked out" }
+  if verb is :grant | :check | :restore and @overlocked.has(unit) { return "{no}: overlocked" }
   match verb {
     :grant => "granted {unit}"
     :check => "admitted {unit}"
@@ -186,6 +300,7 @@ fn Model.reply(edit self, verb: Verb, code: Int, new_unit: Text) -> Text {
       _ = @locked.swap_remove(code)
       "restored {unit}"
     }
+    :overlock | :release | :vacate => panic("that's for unit_reply")
   }
 }
 
@@ -195,8 +310,14 @@ test "batches agree with a simple model" (batches: List<List<(Verb, Few, Few)>>)
     for steps in batches {
       var input = "", expected = ""
       for (verb, code, unit) in steps {
-        input.add(if verb == :grant { "grant {code} U{unit}\n" } else { "{verb.name} {code}\n" })
-        expected.add("{model.reply(verb, code, "U{unit}")}\n")
+        // The units are spelled like the codes, which must make no difference.
+        if verb is :overlock | :release | :vacate {
+          input.add("{verb.name} {unit}\n")
+          expected.add("{model.unit_reply(verb, "{unit}")}\n")
+        } else {
+          input.add(if verb == :grant { "grant {code} {unit}\n" } else { "{verb.name} {code}\n" })
+          expected.add("{model.reply(verb, code, "{unit}")}\n")
+        }
       }
 
       expect run_command("yard batch", input: input)
@@ -368,6 +489,11 @@ test "a command line and a batch take the same bytes for the same code and unit"
     for verb in ["check", "lockout", "restore", "revoke"] {
       expect run_command("yard {verb} {as_argument(code)}").exit_code
         == run_command("other batch", input: concat([verb, " ", code, "\n"])).exit_code
+    }
+
+    for verb in ["overlock", "release", "vacate"] {
+      expect run_command("yard {verb} {as_argument(unit)}").exit_code
+        == run_command("other batch", input: concat([verb, " ", unit, "\n"])).exit_code
     }
   })
 }
