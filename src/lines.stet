@@ -1,6 +1,6 @@
 // Requests and answers as lines of text.
 import ./records { Code, Record, Unit }
-import ./yard { Reply, Request, Summary }
+import ./yard { Reply, Request, Summary, UnitSummary }
 
 // The line that asks for a request.
 pub spec fn spelling(request: Request) -> [u8] {
@@ -90,6 +90,18 @@ pub fn reply_text(reply: Reply) -> Text {
 
 pub fn record_text(code: Code, record: Record) -> Text {
   "{code} {record.status.text} {record.unit}"
+}
+
+pub fn unit_text(unit: Unit, summary: UnitSummary) -> Text {
+  state = if summary.is_overlocked {
+    "overlocked"
+  } else if summary.held_codes > 0 {
+    "occupied"
+  } else {
+    "vacant"
+  }
+
+  "{state} {summary.held_codes} {unit}"
 }
 
 pub fn summary_text(summary: Summary) -> Text {

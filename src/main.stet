@@ -6,6 +6,7 @@ import ./lines
 import ./operands { TypedCode, TypedUnit }
 import ./pager
 import ./pages { Damage }
+import ./records { Code, Record, Unit }
 import ./yard { Reply, Request }
 
 // Keeps a storage yard's gate codes in FOLDER.
@@ -23,6 +24,8 @@ type Command =
   | vacate(unit: TypedUnit)  // revoke all of a unit's codes, and lift any overlock
   | batch  // answer the eight commands above from standard input, one on each line
   | list  // print every code, with its status and unit
+  | codes(unit: TypedUnit)  // print one unit's lines of the list
+  | units  // print every unit, with its state and how many of its codes aren't revoked
   | verify  // read the whole file, and report any damage
 
 Options is cli.Cli { folder as "FOLDER", command as "COMMAND" }
@@ -72,7 +75,7 @@ spec fn request_in(command: Command) -> Request? {
     :overlock(TypedUnit { unit }) => :change_unit(unit, :overlock)
     :release(TypedUnit { unit }) => :change_unit(unit, :release)
     :vacate(TypedUnit { unit }) => :change_unit(unit, :vacate)
-    :init | :batch | :list | :verify => none
+    :init | :batch | :list | :codes(_) | :units | :verify => none
   }
 }
 
@@ -187,10 +190,26 @@ fn answer_lines(folder: Path, input: [[u8]]) -> u8 {
   exit_code
 }
 
-fn list(folder: Path) -> u8 {
-  // All are read before any is printed, so that a stalled pipe can't hold the file's lock.
+// All are read before any is printed, so that a stalled pipe can't hold the file's lock.
+fn print_records(found: [(Code, Record)]) -> u8 {
   var output = ""
-  for (code, record) in yard.list(folder) { output.add("{lines.record_text(code, record)}\n") }
+  for (code, record) in found { output.add("{lines.record_text(code, record)}\n") }
+  io.write_stdout(output)
+  exit_ok
+}
+
+fn list_codes(folder: Path, unit: Unit) -> u8 {
+  if yard.codes_of(folder, unit) is some(found) { return print_records(found) }
+  io.write_stdout("{lines.reply_text(:refused(:unknown_unit))}\n")
+  exit_refused
+}
+
+fn list_units(folder: Path) -> u8 {
+  var output = ""
+  for (unit, summary) in yard.list_units(folder) {
+    output.add("{lines.unit_text(unit, summary)}\n")
+  }
+
   io.write_stdout(output)
   exit_ok
 }
@@ -217,7 +236,9 @@ fn run(folder: Path, command: Command) -> u8 {
     :release(TypedUnit { unit }) => answer_one(folder, :change_unit(unit, :release))
     :vacate(TypedUnit { unit }) => answer_one(folder, :change_unit(unit, :vacate))
     :batch => batch(folder)
-    :list => list(folder)
+    :list => print_records(yard.list(folder))
+    :codes(TypedUnit { unit }) => list_codes(folder, unit)
+    :units => list_units(folder)
     :verify => verify(folder)
   }
 }

@@ -86,6 +86,7 @@ test "units are overlocked, released and vacated" with scenarios {
       ("check 14", "denied: unknown code"),
     ])
 
+    expect run_command("yard codes A1") == says("11 overlocked A1\n12 locked-out A1\n13 revoked A1")
     expect run_command("yard release A1") == says("released A1")
     expect_batch(2, [
       ("check 11", "admitted A1"),
@@ -113,6 +114,8 @@ test "units are overlocked, released and vacated" with scenarios {
       ("vacate", invalid),
     ])
 
+    expect run_command("yard units")
+      == says("occupied 1 A1\noccupied 2 C3\nvacant 0 D4\noverlocked 0 RV 2")
     expect run_command("yard list") == says(
       "11 revoked A1\n12 revoked A1\n13 revoked D4\n15 active A1\n21 locked-out C3\nA1 active C3"
     )
@@ -133,6 +136,34 @@ test "a unit stays shut with no codes left, until it's released or vacated" with
     for _ in 0..2 { expect run_command("yard {verb} 'RV 2'") == says(reply) }
     expect run_command("yard grant 2 'RV 2'") == says("granted RV 2")
     expect run_command("yard list") == says("1 active A1\n2 active RV 2")
+  })
+}
+
+test "a unit whose codes have all moved is known only if it has ever been overlocked"
+    with scenarios {
+  with_yard(() => {
+    expect run_command("yard units") == CommandResult {}
+    input = "grant 1 A1\ngrant 2 B2\noverlock A1\nrelease B2\nvacate A1\nvacate B2\n"
+    expect run_command("yard batch", input: input + "grant 1 C3\ngrant 2 C3\n").exit_code == 0
+    expect run_command("yard units") == says("vacant 0 A1\noccupied 2 C3")
+    expect run_command("yard codes A1") == CommandResult {}
+    for verb in ["codes", "overlock", "release", "vacate"] {
+      expect run_command("yard {verb} B2") == refuses("refused: unknown unit")
+    }
+
+    expect_batch(2, [("codes A1", invalid), ("units", invalid)])
+  })
+}
+
+test "units come in the order of their bytes, with counts in plain digits" with scenarios {
+  with_yard(() => {
+    names = ["Ä1", "a1", "B2", "B10", "B 1", "B"]
+    input = names.map(unit => "grant {unit.replace(" ", "_")} {unit}\n")
+      + List.filled_by(1000, code => "grant {code} B\n")
+    expect run_command("yard batch", input: input.join("")).exit_code == 0
+    expect run_command("yard units") == says(
+      "occupied 1001 B\noccupied 1 B 1\noccupied 1 B10\noccupied 1 B2\noccupied 1 a1\noccupied 1 Ä1"
+    )
   })
 }
 
@@ -178,7 +209,9 @@ test "a damaged file gives no answer" with scenarios {
     changed[4096 + 24] = 0  // The record's status now says that it's active.
     write_file("yard/codes", changed)
     expect run_command("yard check 1") == fails_with("damaged: page 1 is unreadable")
-    for command in ["grant 2 B2", "overlock A1", "vacate B2", "list", "verify"] {
+    for command in [
+      "grant 2 B2", "overlock A1", "vacate B2", "list", "codes A1", "units", "verify",
+    ] {
       expect run_command("yard {command}") == fails_with("damaged: page 1 is unreadable")
     }
 
@@ -304,6 +337,32 @@ fn Model.reply(edit self, verb: Verb, code: Int, new_unit: Text) -> Text {
   }
 }
 
+// The lines that `codes` prints for a known unit.
+fn Model.codes(self, unit: Text) -> List<Text> {
+  @units.keys().sorted().filter(code => @units[code] == unit).map(code => {
+    if @revoked.has(code) { return "{code} revoked {unit}\n" }
+    if @locked.has(code) { return "{code} locked-out {unit}\n" }
+    if @overlocked.has(unit) { "{code} overlocked {unit}\n" } else { "{code} active {unit}\n" }
+  })
+}
+
+fn expect_reports_of(model: Model) {
+  var units = ""
+  for unit in ["0", "1", "2"] {
+    if not model.knows(unit) {
+      expect run_command("yard codes {unit}") == refuses("refused: unknown unit")
+      continue
+    }
+
+    expect run_command("yard codes {unit}") == CommandResult { stdout: model.codes(unit).join("") }
+    count = model.codes(unit).count(line => not line.contains("revoked"))
+    state = if count > 0 { "occupied" } else { "vacant" }
+    units.add("{if model.overlocked.has(unit) { "overlocked" } else { state }} {count} {unit}\n")
+  }
+
+  expect run_command("yard units") == CommandResult { stdout: units }
+}
+
 test "batches agree with a simple model" (batches: List<List<(Verb, Few, Few)>>) with scenarios {
   with_yard(() => {
     var model = Model {}
@@ -323,6 +382,8 @@ test "batches agree with a simple model" (batches: List<List<(Verb, Few, Few)>>)
       expect run_command("yard batch", input: input)
         == CommandResult { exit_code: Int(expected.contains(":")), stdout: expected }
     }
+
+    expect_reports_of(model)
   })
 }
 
