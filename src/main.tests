@@ -404,13 +404,14 @@ fn with_full_yard(scene: fn()) {
   })
 }
 
-type Job = splitting_grant | revoke | lockout | restore | check
+type Job = splitting_grant | revoke | lockout | restore | check | overlock | release | vacate
 
 fn Job.arguments(self) -> Text {
   match self {
     :splitting_grant => "yard {long_grant(17)}"
     :restore => "yard restore {long_code(1)}"
     :revoke | :lockout | :check => "yard {@name} {long_code(2)}"
+    :overlock | :release | :vacate => "yard {@name} {"u".repeat(255)}"
   }
 }
 
@@ -434,6 +435,36 @@ test "a split spreads an overflowing bucket over two" with scenarios {
   })
 }
 
+// The test of the format shows that this is a file from before units had records, byte for byte.
+test "a file from before overlocks has none, and a unit's change reaches all its codes"
+    with scenarios {
+  unit = "u".repeat(255)
+  with_full_yard(() => {
+    before = run_command("yard list")
+    expect run_command("yard units") == says("occupied 16 {unit}")
+    expect run_command(Job.overlock.arguments()) == says("overlocked {unit}")
+    expect run_command("yard list").stdout == before.stdout.replace("active", "overlocked")
+
+    // The unit's own record has split a bucket, but isn't counted.
+    expect run_command("yard verify") == says("ok: 17 records, 4 buckets, 0 overflow pages")
+    expect run_command(Job.release.arguments()) == says("released {unit}")
+    expect run_command("yard list") == before
+    expect run_command(Job.vacate.arguments()) == says("vacated {unit}")
+    expect run_command("yard units") == says("vacant 0 {unit}")
+  })
+}
+
+test "repeating a unit's change leaves the file as it is" with scenarios {
+  job = each(Job.overlock, Job.release, Job.vacate)
+  was_overlocked = each(false, true)
+  with_full_yard(() => {
+    if was_overlocked { expect run_command(Job.overlock.arguments()).exit_code == 0 }
+    first = run_command(job.arguments())
+    file = read_file_bytes("yard/codes")
+    expect run_command(job.arguments()) == first and read_file_bytes("yard/codes") == file
+  })
+}
+
 // Returns the pages that a check of this code may read: the header, and then its bucket's chain.
 fn pages_for(code: Text) -> List<Int> {
   file = read_file_bytes("yard/codes") else panic("init made it")
@@ -449,7 +480,14 @@ fn pages_for(code: Text) -> List<Int> {
 
 test "a check reads the header and its bucket's chain, and nothing else" with scenarios {
   is_batch = each(false, true)
+  is_overlocked = each(false, true)
   with_full_yard(() => {
+    if is_overlocked {
+      // A unit with a short name doesn't split the bucket that has the overflow page.
+      input = "revoke {long_code(2)}\ngrant {long_code(2)} A1\noverlock A1\n"
+      expect run_command("yard batch", input: input).exit_code == 0
+    }
+
     var longest = 0
     for number in 0..20 {
       code = long_code(number)
@@ -461,7 +499,8 @@ test "a check reads the header and its bucket's chain, and nothing else" with sc
         run_command("yard check {code}")
       }
 
-      expect checked.exit_code == if 2 <= number < 17 { 0 } else { 1 }
+      expect checked.exit_code
+        == if (number == 2 and not is_overlocked) or 3 <= number < 17 { 0 } else { 1 }
       reads = Disk.read_at.calls[earlier..]
       expect reads.map(read => Int(read.args.at)) == expected.map(page => page * page_size)
       expect reads.all(read => read.result is some(:ok(size)) and size == page_size)
@@ -480,6 +519,25 @@ test "through kills, power cuts and disk errors, a change is made whole or not a
   set_time_limit(120s)
   job = each(Job.splitting_grant, Job.revoke)
   with_full_yard(() => check_all_or_nothing(job.arguments(), reads: ["yard list", "yard verify"]))
+}
+
+test "through kills, power cuts and disk errors, a unit's change reaches all its codes or none"
+    with scenarios {
+  set_time_limit(120s)
+  job = each(Job.overlock, Job.release, Job.vacate)
+  with_full_yard(() => {
+    if job != :overlock { expect run_command(Job.overlock.arguments()).exit_code == 0 }
+    check_all_or_nothing(job.arguments(), reads: ["yard list", "yard units"])
+  })
+}
+
+test "a grant or a restore that races an overlock leaves no code that opens the gate"
+    with scenarios {
+  set_time_limit(120s)
+  job = each(Job.splitting_grant, Job.restore)
+  with_full_yard(() => {
+    check_concurrent(job.arguments(), Job.overlock.arguments(), reads: ["yard list", "yard units"])
+  })
 }
 
 test "whatever fails, what was acknowledged or seen at the gate stays" with scenarios {

@@ -113,6 +113,64 @@ test "a kill anywhere in a split, and anywhere in its recovery, loses and revive
   expect kills > 500 and splits_past_overflow > 0
 }
 
+// Returns the yard's records, and whether A1 refuses a grant. If so, none of its codes gets in.
+fn state_of_a1(start: FakeDisk) -> (List<(Code, Record)>, Bool) {
+  var disk = copy_of(start)
+  with Fs, Disk, FileInfo, FileControl = edit disk {
+    found = list("yard")
+    is_refused = answer("yard", [:change("new", :grant("A1"))]) == [:refused(:overlocked)]
+    replies = answer("yard", found.map(((code, _)) => Request.check(code)))
+    expect not (is_refused and replies.has(:admitted("A1")))
+    (found, is_refused)
+  }
+}
+
+test "a kill anywhere in a unit's change, or in its recovery, reaches all its codes or none" {
+  set_time_limit(120s)
+  change = each(UnitChange.all)
+  var disk = FakeDisk.new()
+  with Fs, Disk, FileInfo, FileControl = edit disk {
+    pager.create("yard", [u8(7); 16])
+    _ = answer("yard", List.filled_by(60, number => {
+      Request.change(long_code(number), :grant(if number % 2 == 0 { "A1" } else { "B2" }))
+    }))
+
+    _ = answer("yard", [:change(long_code(0), :revoke), :change(long_code(2), :lock_out)])
+    if change != :overlock { _ = answer("yard", [:change_unit("A1", :overlock)]) }
+    expect verify("yard").buckets > 4
+  }
+
+  before = state_of_a1(disk)
+  records_after = before.0.map(((code, record)) => {
+    if record.unit == "B2" or (code <= long_code(2) and change != :vacate) { return (code, record) }
+    status: Status = match change {
+      :overlock => :overlocked
+      :release => :active
+      :vacate => :revoked
+    }
+
+    (code, Record { unit: "A1", status })
+  })
+
+  after = (records_after, change == :overlock)
+  var steps = 0, times_done = 0
+  while killed_after(disk, steps, [:change_unit("A1", change)]) is some(killed) {
+    outcome = state_of_a1(killed)
+    expect outcome == before or outcome == after
+    if outcome == after { times_done += 1 }
+
+    var recovery_steps = 0
+    while killed_after(killed, recovery_steps, [:check("0")]) is some(killed_again) {
+      expect state_of_a1(killed_again) == outcome
+      recovery_steps += 1
+    }
+
+    steps += 1
+  }
+
+  expect 0 < times_done < steps
+}
+
 // Makes the changes, of which one has to have an effect, and returns a copy of their journal.
 fn journal_of(folder: Path, requests: [Request]) -> List<u8> {
   Disk.resize.answer_next(:failed(:full))
