@@ -49,6 +49,11 @@ expect parse_request("overlock Row B 12") == :change_unit("Row B 12", :overlock)
 expect parse_request(each("vacate", "vacate ", "release  A1", "overlock A1 ")) is none
 expect parse_request(concat(["check ", [0xff]])) is none
 
+// Returns true if any of these lines changes a unit, and seldom otherwise. It doesn't parse them.
+pub fn may_change_a_unit(input: [u8]) -> Bool {
+  ["overlock ", "release ", "vacate "].any(verb => input.contains(verb))
+}
+
 // The line that stands for a reply, without its newline.
 pub spec fn wording(reply: Reply) -> [u8] {
   match reply {

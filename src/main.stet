@@ -2,6 +2,7 @@
 import cli
 import io
 import system
+import tasks
 import ./lines
 import ./operands { TypedCode, TypedUnit }
 import ./pager
@@ -90,6 +91,40 @@ fn answer_one(folder: Path, request: Request) -> u8 {
   exit_code_for(reply)
 }
 
+// A smaller chunk means that the batch is keeping up with its input.
+const large_chunk_bytes = 16 * 1024
+
+// About as many as a chunk holds when they're short, so the gate waits no longer for long ones.
+const lines_to_gather = 5000
+const time_to_gather = 100ms
+
+// Each commit that changes a unit reads the whole file, and long names fit only a few hundred lines
+// in a chunk. So this adds the input that's right behind such a chunk, to share its commit.
+fn with_following_input(take chunk: List<u8>) -> List<u8> {
+  claim if succeeds {
+    every Stdin.read(_) returned answer { answer is not :failed(_) | :malformed }
+  }
+
+  if chunk.size < large_chunk_bytes or not lines.may_change_a_unit(chunk) { return chunk }
+  var input = chunk, line_count = input.count(byte => byte == '\n')
+  tasks.limit_waits(
+    time_to_gather,
+    () => while line_count < lines_to_gather {
+      match Stdin.read(64 * 1024) {
+        :ok(more) => {
+          line_count += more.count(byte => byte == '\n')
+          input.extend(more)
+        }
+        :closed | :timed_out | :canceled => break  // A read that times out has taken nothing.
+        :failed(reason) => fail io.Error { path: "standard input", reason }
+        :malformed => fail io.Error { path: "standard input", reason: :other }
+      }
+    },
+  )
+
+  input
+}
+
 // Lines that arrive together share one commit. The file isn't locked while this waits for input
 // or prints, so the gate keeps working meanwhile.
 fn batch(folder: Path) -> u8 {
@@ -98,10 +133,13 @@ fn batch(folder: Path) -> u8 {
   }
 
   // Input that can't be read is never taken for its end.
-  claim if succeeds { io.read_stdin_chunk never failed }
+  claim if succeeds {
+    io.read_stdin_chunk never failed and with_following_input never failed
+  }
 
   var pending = List<u8>(), exit_code = exit_ok
-  while io.read_stdin_chunk() is some(chunk) {
+  while io.read_stdin_chunk() is some(first) {
+    chunk = with_following_input(first)
     last_newline = chunk.find_last('\n') else {
       pending.extend(chunk)
       continue

@@ -265,6 +265,41 @@ test "a batch joins a line that arrives a byte at a time" with scenarios {
   })
 }
 
+fn long_overlocks(count: Int) -> Text { "overlock {"u".repeat(255)}\n".repeat(count) }
+
+test "long lines that change units share a commit, however many chunks they fill" with scenarios {
+  with_yard(() => {
+    expect run_command("yard {long_grant(1)}").exit_code == 0
+    earlier = Disk.read_at.calls.count(read => read.args.at == 0)
+    expect run_command("yard batch", input: long_overlocks(1000))
+      == CommandResult { stdout: "overlocked {"u".repeat(255)}\n".repeat(1000) }
+
+    // Each transaction reads the header once.
+    expect Disk.read_at.calls.count(read => read.args.at == 0) == earlier + 1
+  })
+}
+
+test "a batch that looks for more lines answers those that it has, and loses none that come later"
+    with scenarios {
+  with_yard(() => {
+    expect run_command("yard {long_grant(1)}").exit_code == 0
+    clerk = start_command("yard batch")
+    clerk.type_text("{long_overlocks(100)}che")
+    expect becomes_true(1s, () => clerk.stdout().lines().size == 100)
+    clerk.type_text("ck {long_code(1)}\n")
+    clerk.close_input()
+    expect clerk.wait_for_exit(1s) == 1 and clerk.stdout().lines()[100..] == ["denied: overlocked"]
+  })
+}
+
+test "input that fails behind a chunk isn't taken for its end" {
+  Stdin.read.answer_next(:failed(:other))
+  expect with_following_input(long_overlocks(100).into_bytes()) fails io.Error {
+    reason: :other,
+    ..,
+  }
+}
+
 // Without its own key, a yard couldn't tell another's journal from its own.
 test "no two yards begin with the same header" with scenarios {
   with_yard(() => {
