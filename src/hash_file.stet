@@ -37,6 +37,20 @@ pub spec fn has_record(file: Pager, key: Key, found: Record?) -> Bool {
   every record: Record { holds(file, key, record) == (found == record) }
 }
 
+pub proof fn a_key_has_one_record_or_none(file: Pager, key: Key) {
+  claim if is_sound(file) {
+    any found: Record? { has_record(file, key, found) }
+  }
+
+  prove if is_sound(file) {
+    every record: Record {
+      if holds(file, key, record) { has_record(file, key, record) }
+    }
+  }
+
+  prove has_record(file, key, none) or any record: Record { holds(file, key, record) }
+}
+
 // A file as `pager.create` makes it, with one empty bucket, is sound and has no records.
 pub proof fn a_new_file_is_sound(file: Pager) {
   require file.header.buckets == 1
@@ -145,10 +159,53 @@ fn split(edit file: Pager) {
 
 // Adds each code in the file to its unit's set, if that unit has one. This reads every page.
 pub fn find_codes(file: Pager, edit by_unit: Map<Unit, Set<Code>>) {
-  for bucket in 0..file.header.buckets {
-    for (key, record) in chains.records_of(file, bucket) {
-      if key is :code(code) and edit by_unit.get(record.unit) is some(codes) { codes.add(code) }
+  claim only_grows(old by_unit, by_unit)
+  claim if succeeds and is_sound(file) and reads_agree(file.stored) {
+    every code: Code, record: Record {
+      if holds(file, :code(code), record) { is_filed(by_unit, record.unit, code) }
     }
+  }
+
+  for bucket in 0..file.header.buckets {
+    invariant only_grows(old by_unit, by_unit)
+    invariant if is_sound(file) and reads_agree(file.stored) {
+      every code: Code, record: Record {
+        if holds(file, :code(code), record) and bucket_for(file.header, :code(code)) < bucket {
+          is_filed(by_unit, record.unit, code)
+        }
+      }
+    }
+
+    file_codes(edit by_unit, chains.records_of(file, bucket))
+  }
+}
+
+// The code is in the unit's set, if the unit has one.
+pub spec fn is_filed(by_unit: Map<Unit, Set<Code>>, unit: Unit, code: Code) -> Bool {
+  by_unit.get(unit) is not some(codes) or codes.has(code)
+}
+
+spec fn only_grows(before: Map<Unit, Set<Code>>, after: Map<Unit, Set<Code>>) -> Bool {
+  (every unit: Unit { after.has(unit) == before.has(unit) }) and every unit: Unit, code: Code {
+    if is_filed(before, unit, code) { is_filed(after, unit, code) }
+  }
+}
+
+fn file_codes(edit by_unit: Map<Unit, Set<Code>>, found: [(Key, Record)]) {
+  claim only_grows(old by_unit, by_unit)
+  claim every code: Code, record: Record {
+    if as_items(found).count_of(item(:code(code), record)) > 0 {
+      is_filed(by_unit, record.unit, code)
+    }
+  }
+
+  for done, (key, record) in found {
+    invariant only_grows(old by_unit, by_unit)
+    invariant every earlier in found[..done] {
+      earlier.0 is not :code(filed) or is_filed(by_unit, earlier.1.unit, filed)
+    }
+
+    if key is :code(code) and edit by_unit.get(record.unit) is some(codes) { codes.add(code) }
   }
 }
 

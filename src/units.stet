@@ -11,10 +11,13 @@ pub spec fn is_shut(file: Pager, unit: Unit) -> Bool {
   holds(file, :unit(unit), Record { unit, status: :overlocked })
 }
 
+spec fn belongs_to(file: Pager, code: Code, unit: Unit) -> Bool {
+  any record: Record { holds(file, :code(code), record) and record.unit == unit }
+}
+
 // A code's record names the unit, or it has been overlocked.
 pub spec fn is_known(file: Pager, unit: Unit) -> Bool {
-  (any code: Code, record: Record { holds(file, :code(code), record) and record.unit == unit })
-    or not has_record(file, :unit(unit), none)
+  (any code: Code { belongs_to(file, code, unit) }) or not has_record(file, :unit(unit), none)
 }
 
 pub fn is_overlocked(file: Pager, unit: Unit) -> Bool {
@@ -40,13 +43,17 @@ pub spec fn record_after(unit: Unit, change: UnitChange, key: Key, record: Recor
   }
 }
 
+pub spec fn are_among(file: Pager, unit: Unit, candidates: Set<Code>) -> Bool {
+  every code: Code, record: Record {
+    if holds(file, :code(code), record) and record.unit == unit { candidates.has(code) }
+  }
+}
+
 // Returns false, with nothing changed, if the unit is unknown. `candidates` has to include all of
 // the unit's codes, and any others in it are left alone.
 pub fn apply(edit file: Pager, unit: Unit, change: UnitChange, candidates: Set<Code>) -> Bool {
   spec before = old file
-  spec is_ready = is_sound(before) and every code: Code, record: Record {
-    if holds(before, :code(code), record) and record.unit == unit { candidates.has(code) }
-  }
+  spec is_ready = is_sound(before) and are_among(before, unit, candidates)
 
   claim if succeeds and is_ready and reads_agree(before.stored) {
     is_sound(file) and result == is_known(before, unit) and every key: Key, record: Record? {
@@ -56,12 +63,14 @@ pub fn apply(edit file: Pager, unit: Unit, change: UnitChange, candidates: Set<C
     }
   }
 
-  var has_codes = false
-  for code in candidates {
-    if apply_to_code(edit file, unit, change, code) { has_codes = true }
+  has_codes = apply_to_codes(edit file, unit, change, candidates)
+  own = hash_file.get(file, :unit(unit))
+  proof hash_file.a_key_has_one_record_or_none(before, :unit(unit))
+  prove if is_ready and reads_agree(before.stored) { has_record(before, :unit(unit), own) }
+  prove if is_ready and reads_agree(before.stored) {
+    has_codes == any code: Code { belongs_to(before, code, unit) }
   }
 
-  own = hash_file.get(file, :unit(unit))
   if own is none and not has_codes { return false }
   was_overlocked = own == Record { unit, status: :overlocked }
   if change == :overlock and not was_overlocked {
@@ -73,8 +82,67 @@ pub fn apply(edit file: Pager, unit: Unit, change: UnitChange, candidates: Set<C
   true
 }
 
+// Returns whether any of the candidates was this unit's.
+fn apply_to_codes(edit file: Pager, unit: Unit, change: UnitChange, candidates: Set<Code>) -> Bool {
+  spec before = old file
+  claim if succeeds and is_sound(before) and reads_agree(before.stored) {
+    is_sound(file)
+      and result == (any code: Code { candidates.has(code) and belongs_to(before, code, unit) })
+      and every key: Key, record: Record? {
+        if has_record(before, key, record) {
+          is_done = key is :code(code) and candidates.has(code)
+          has_record(
+            file,
+            key,
+            if is_done { record_after(unit, change, key, record) } else { record },
+          )
+        }
+      }
+  }
+
+  var has_codes = false
+  for code in candidates {
+    invariant if is_sound(before) and reads_agree(before.stored) {
+      is_sound(file)
+        and has_codes == (any other: Code {
+          candidates.has(other) and not _rest.has(other) and belongs_to(before, other, unit)
+        })
+        and every key: Key, record: Record? {
+          if has_record(before, key, record) {
+            is_done = key is :code(other) and candidates.has(other) and not _rest.has(other)
+            has_record(
+              file,
+              key,
+              if is_done { record_after(unit, change, key, record) } else { record },
+            )
+          }
+        }
+    }
+
+    proof hash_file.a_key_has_one_record_or_none(before, :code(code))
+    if apply_to_code(edit file, unit, change, code) { has_codes = true }
+  }
+
+  has_codes
+}
+
 // Returns false, with nothing changed, if the code isn't this unit's.
 fn apply_to_code(edit file: Pager, unit: Unit, change: UnitChange, code: Code) -> Bool {
+  spec before = old file
+  claim if succeeds and is_sound(before) and reads_agree(before.stored) {
+    is_sound(file)
+      and result == belongs_to(before, code, unit)
+      and every key: Key, record: Record? {
+        if has_record(before, key, record) {
+          has_record(
+            file,
+            key,
+            if key == :code(code) { record_after(unit, change, key, record) } else { record },
+          )
+        }
+      }
+  }
+
   key = Key.code(code)
   found = hash_file.get(file, key) else return false
   if found.unit != unit { return false }

@@ -1,5 +1,7 @@
 // The engine's interface: answers requests about the codes that are kept in a folder.
-import ./hash_file { has_record, holds, is_sound }
+part proofs/yard
+
+import ./hash_file { has_record, holds, is_filed, is_sound }
 import ./pager { Pager, reads_agree }
 import ./records { Change, Code, Key, Record, Refusal, Unit, UnitChange }
 import ./units { is_known, is_shut }
@@ -13,14 +15,25 @@ pub type Reply =
   | changed_unit(UnitChange, Unit)
   | refused(Refusal)
 
+// The reply is of a kind that this request can get.
+pub spec fn Reply.suits(self, request: Request) -> Bool {
+  match request {
+    :check(_) => self is :admitted(_) | :denied(_)
+    :change(_, _) => self is :changed(_, _) | :refused(_)
+    :change_unit(_, _) => self is :changed_unit(_, _) | :refused(_)
+  }
+}
+
+spec fn changes_no_unit(requests: [Request]) -> Bool {
+  every request in requests { request is not :change_unit(_, _) }
+}
+
 // Answers the requests in order, as one transaction. Once this returns, their changes are durable.
 // If it fails, either all of them have been made or none has.
 pub fn answer(folder: Path, requests: [Request]) -> List<Reply> {
   claim if succeeds { result.size == requests.size and Pager.commit returned _ }
   claim if succeeds {
-    every i, reply in result {
-      (reply is :admitted(_) | :denied(_)) == (requests[i] is :check(_))
-    }
+    every i, reply in result { reply.suits(requests[i]) }
   }
 
   claim before hash_file.put(_, _, _) { Pager.commit never called }
@@ -30,14 +43,13 @@ pub fn answer(folder: Path, requests: [Request]) -> List<Reply> {
 
   // A check looks up one bucket, and a change to a code at most two. Only a change to a unit makes
   // a pass over the file, and all of those share one.
-  spec changes_no_unit = every request in requests { request is not :change_unit(_, _) }
-  claim if succeeds and changes_no_unit {
+  claim if succeeds and changes_no_unit(requests) {
     requests.size
       <= hash_file.get.calls.size
       <= requests.size + requests.count(request => request is :change(_, _))
   }
 
-  claim if changes_no_unit { hash_file.find_codes never called }
+  claim if changes_no_unit(requests) { hash_file.find_codes never called }
   claim hash_file.find_codes.calls.size <= 1
   claim never uses Pager.read except [hash_file.get, hash_file.put, hash_file.find_codes]
   claim never uses files except [pager.open_to_read, pager.open_to_change, Pager.read, Pager.commit]
@@ -100,6 +112,8 @@ spec fn Request.key(self) -> Key {
 
 // The request had just its effect on every record, and got the right reply.
 spec fn is_step(before: Pager, after: Pager, request: Request, reply: Reply) -> Bool {
+  opaque
+
   every key: Key, record: Record? {
     if has_record(before, key, record) {
       has_record(after, key, next_record(before, request, key, record))
@@ -108,27 +122,42 @@ spec fn is_step(before: Pager, after: Pager, request: Request, reply: Reply) -> 
   }
 }
 
+// The file before each request, and after the last.
+spec data History { files: [Pager] }
+
+spec fn History.follows(self, requests: [Request], replies: [Reply]) -> Bool {
+  replies.size == requests.size
+    and @files.size == requests.size + 1
+    and (every file in @files { is_sound(file) })
+    and every at in 0..requests.size {
+      is_step(@files[at], @files[at + 1], requests[at], replies[at])
+    }
+}
+
+spec fn History.leads(self, from: Pager, to: Pager) -> Bool {
+  @files.size > 0 and identical(@files[0], from) and identical(@files[@files.size - 1], to)
+}
+
 // The requests lead from `before` to `after`, one step at a time. So each key has its latest
 // record, and each reply was the right one for the records at the time.
 spec fn has_followed(before: Pager, after: Pager, requests: [Request], replies: [Reply]) -> Bool {
-  decreases requests.size
-
-  if requests.size != replies.size { return false }
-  if requests.is_empty() { return identical(after, before) }
-  last = requests.size - 1
-  any middle: Pager {
-    is_sound(middle)
-      and has_followed(before, middle, requests[..last], replies[..last])
-      and is_step(middle, after, requests[last], replies[last])
+  any history: History {
+    history.follows(requests, replies) and history.leads(before, after)
   }
 }
 
 fn answer_all(edit file: Pager, requests: [Request]) -> List<Reply> {
   claim if succeeds {
-    result.size == requests.size and every i, reply in result {
-      (reply is :admitted(_) | :denied(_)) == (requests[i] is :check(_))
-    }
+    result.size == requests.size and every i, reply in result { reply.suits(requests[i]) }
   }
+
+  claim if succeeds and changes_no_unit(requests) {
+    requests.size
+      <= hash_file.get.calls.size
+      <= requests.size + requests.count(request => request is :change(_, _))
+  }
+
+  claim if succeeds { hash_file.put never failed }
 
   spec before = old file
   claim if succeeds and is_sound(before) and reads_agree(before.stored) {
@@ -160,25 +189,56 @@ fn answer_all(edit file: Pager, requests: [Request]) -> List<Reply> {
   }
 
   candidates = candidates_for(file, requests)
+  spec var history = History { files: [file] }
   var replies = List<Reply>()
   for done, request in requests {
     // Each request so far has a reply of its own kind.
-    invariant replies.size == done and every i, reply in replies {
-      (reply is :admitted(_) | :denied(_)) == (requests[i] is :check(_))
+    invariant replies.size == done and every i, reply in replies { reply.suits(requests[i]) }
+    invariant if changes_no_unit(requests) {
+      done
+        <= hash_file.get.calls.size
+        <= done + requests[..done].count(earlier => earlier is :change(_, _))
     }
 
     invariant if is_sound(before) and reads_agree(before.stored) {
-      is_sound(file) and has_followed(before, file, requests[..done], replies)
+      is_sound(file)
+        and history.follows(requests[..done], replies)
+        and history.leads(before, file)
+        and are_complete(candidates, file, requests)
     }
 
-    replies.push(match request {
-      :check(code) => check_code(file, code)
-      :change(code, change) => change_code(edit file, code, change)
-      :change_unit(unit, change) => change_unit(edit file, unit, change, candidates[unit])
-    })
+    spec middle = file
+    reply = answer_one(edit file, request, candidates)
+    proof candidates_stay_complete(middle, file, requests, request, reply, candidates)
+    proof extending_a_history(history, middle, file, requests, replies, reply)
+    spec history = History { files: history.files + [file] }
+    replies.push(reply)
   }
 
+  proof tenants_stay(history, requests, replies, requests.size)
+  proof revoked_codes_stay(history, requests, replies, requests.size)
   replies
+}
+
+fn answer_one(edit file: Pager, request: Request, candidates: Map<Unit, Set<Code>>) -> Reply {
+  claim if succeeds { result.suits(request) and hash_file.put never failed }
+  claim if succeeds and request is :check(_) { hash_file.get.calls.size == 1 }
+  claim if succeeds and request is :change(_, _) { 1 <= hash_file.get.calls.size <= 2 }
+  claim if succeeds
+      and is_sound(old file)
+      and reads_agree(old file.stored)
+      and has_every_code(candidates, old file) {
+    is_sound(file) and is_step(old file, file, request, result)
+  }
+
+  match request {
+    :check(code) => check_code(file, code)
+    :change(code, change) => change_code(edit file, code, change)
+    :change_unit(unit, change) => {
+      was_known = units.apply(edit file, unit, change, candidates[unit])
+      if was_known { :changed_unit(change, unit) } else { :refused(:unknown_unit) }
+    }
+  }
 }
 
 spec fn suspends(requests: [Request], code: Code, unit: Unit) -> Bool {
@@ -192,17 +252,45 @@ spec fn grants(requests: [Request], code: Code) -> Bool {
   any request in requests { request is :change(changed, :grant(_)) and changed == code }
 }
 
+spec fn has_every_code(candidates: Map<Unit, Set<Code>>, file: Pager) -> Bool {
+  every code: Code, record: Record {
+    if holds(file, :code(code), record) { is_filed(candidates, record.unit, code) }
+  }
+}
+
+spec fn are_complete(candidates: Map<Unit, Set<Code>>, file: Pager, requests: [Request]) -> Bool {
+  has_every_code(candidates, file) and every request in requests {
+    request is not :change(code, :grant(unit)) or is_filed(candidates, unit, code)
+  }
+}
+
 // For each unit that the requests change, returns the codes that may be its own by then: those
 // that it has now, and those that they grant for it. The file has no index of units, so all of
 // them share one pass over it.
 fn candidates_for(file: Pager, requests: [Request]) -> Map<Unit, Set<Code>> {
+  claim if succeeds and is_sound(file) and reads_agree(file.stored) {
+    are_complete(result, file, requests)
+  }
+
+  claim if succeeds {
+    every request in requests { request is not :change_unit(unit, _) or result.has(unit) }
+  }
+
   var by_unit = Map<Unit, Set<Code>>()
   for request in requests {
     if request is :change_unit(unit, _) { by_unit[unit] = Set() }
   }
 
   if by_unit.is_empty() { return by_unit }
-  for request in requests {
+  for done, request in requests {
+    invariant every other in requests {
+      other is not :change_unit(changed, _) or by_unit.has(changed)
+    }
+
+    invariant every earlier in requests[..done] {
+      earlier is not :change(granted, :grant(owner)) or is_filed(by_unit, owner, granted)
+    }
+
     if request is :change(code, :grant(unit)) and edit by_unit.get(unit) is some(codes) {
       codes.add(code)
     }
@@ -248,11 +336,6 @@ fn change_code(edit file: Pager, code: Code, change: Change) -> Reply {
   after = records.apply(change, before, is_overlocked) catch refusal { return :refused(refusal) }
   if after != before { hash_file.put(edit file, key, after) }
   :changed(change, after.unit)
-}
-
-fn change_unit(edit file: Pager, unit: Unit, change: UnitChange, candidates: Set<Code>) -> Reply {
-  if not units.apply(edit file, unit, change, candidates) { return :refused(:unknown_unit) }
-  :changed_unit(change, unit)
 }
 
 // Returns every record, revoked ones too, in the order of their codes.

@@ -1,0 +1,114 @@
+// Lemmas about a series of requests.
+part of yard
+
+proof fn a_code_enters_a_unit_only_by_a_grant(
+  before: Pager,
+  after: Pager,
+  request: Request,
+  reply: Reply,
+  code: Code,
+  record: Record,
+) {
+  require is_sound(before),
+    is_step(before, after, request, reply),
+    holds(after, :code(code), record)
+
+  claim request == :change(code, :grant(record.unit)) or any earlier: Record {
+    holds(before, :code(code), earlier) and earlier.unit == record.unit
+  }
+
+  hash_file.a_key_has_one_record_or_none(before, :code(code))
+}
+
+proof fn candidates_stay_complete(
+  before: Pager,
+  after: Pager,
+  requests: [Request],
+  request: Request,
+  reply: Reply,
+  candidates: Map<Unit, Set<Code>>,
+) {
+  require requests.has(request)
+
+  claim if is_sound(before)
+      and are_complete(candidates, before, requests)
+      and is_step(before, after, request, reply) {
+    are_complete(candidates, after, requests)
+  } by {
+    prove every code: Code, record: Record {
+      if holds(after, :code(code), record) { is_filed(candidates, record.unit, code) }
+    } by {
+      a_code_enters_a_unit_only_by_a_grant(before, after, request, reply, code, record)
+    }
+  }
+}
+
+proof fn extending_a_history(
+  history: History,
+  middle: Pager,
+  after: Pager,
+  requests: [Request],
+  replies: [Reply],
+  reply: Reply,
+) {
+  require replies.size < requests.size
+
+  spec done = replies.size
+  claim if history.follows(requests[..done], replies)
+      and identical(history.files[done], middle)
+      and is_sound(after)
+      and is_step(middle, after, requests[done], reply) {
+    History { files: history.files + [after] }.follows(requests[..done + 1], replies + [reply])
+  }
+}
+
+proof fn tenants_stay(history: History, requests: [Request], replies: [Reply], done: Int) {
+  require 0 <= done <= requests.size
+  decreases done
+
+  claim if history.follows(requests, replies) {
+    every code: Code, record: Record {
+      if holds(history.files[0], :code(code), record)
+          and record.status == :active
+          and not suspends(requests, code, record.unit) {
+        has_record(history.files[done], :code(code), record)
+      }
+    }
+  }
+
+  if done > 0 and history.follows(requests, replies) {
+    tenants_stay(history, requests, replies, done - 1)
+    prove is_step(
+      history.files[done - 1],
+      history.files[done],
+      requests[done - 1],
+      replies[done - 1],
+    )
+  }
+}
+
+proof fn revoked_codes_stay(history: History, requests: [Request], replies: [Reply], done: Int) {
+  require 0 <= done <= requests.size
+  decreases done
+
+  claim if history.follows(requests, replies) {
+    every code: Code, record: Record {
+      if holds(history.files[0], :code(code), record)
+          and record.status == :revoked
+          and not grants(requests, code) {
+        has_record(history.files[done], :code(code), record)
+          and every at in 0..done { requests[at] != :check(code) or replies[at] is :denied(_) }
+      }
+    }
+  }
+
+  if done > 0 and history.follows(requests, replies) {
+    revoked_codes_stay(history, requests, replies, done - 1)
+    prove is_step(
+      history.files[done - 1],
+      history.files[done],
+      requests[done - 1],
+      replies[done - 1],
+    )
+  }
+}
