@@ -161,6 +161,9 @@ claim every status: Status {
   shut != :active and (status == :overlocked or status_after(:release, shut) == status)
 }
 
+// A vacate leaves the unit no codes.
+claim every status: Status { status_after(:vacate, status) == :revoked }
+
 // Repeating a unit's change does nothing.
 claim every change: UnitChange, status: Status {
   status_after(change, status_after(change, status)) == status_after(change, status)

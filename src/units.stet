@@ -5,10 +5,20 @@
 // since each change to a unit also rewrites its codes' records, in the same transaction.
 import ./hash_file { has_record, holds, is_sound }
 import ./pager { Pager, reads_agree }
-import ./records { Code, Key, Record, Unit, UnitChange }
+import ./records { Code, Key, Record, Status, Unit, UnitChange }
 
 pub spec fn is_shut(file: Pager, unit: Unit) -> Bool {
   holds(file, :unit(unit), Record { unit, status: :overlocked })
+}
+
+// No overlocked unit has an active code, and no other unit has an overlocked one. That's so in any
+// file where nothing has ever been overlocked.
+pub spec fn overlocks_agree(file: Pager) -> Bool {
+  every code: Code, record: Record {
+    if holds(file, :code(code), record) {
+      record.status != if is_shut(file, record.unit) { Status.active } else { Status.overlocked }
+    }
+  }
 }
 
 spec fn belongs_to(file: Pager, code: Code, unit: Unit) -> Bool {

@@ -4,7 +4,7 @@ part proofs/yard
 import ./hash_file { has_record, holds, is_filed, is_sound }
 import ./pager { Pager, reads_agree }
 import ./records { Change, Code, Key, Record, Refusal, Unit, UnitChange }
-import ./units { is_known, is_shut }
+import ./units { is_known, is_shut, overlocks_agree }
 
 pub type Request = check(Code) | change(Code, Change) | change_unit(Unit, UnitChange)
 
@@ -188,6 +188,40 @@ fn answer_all(edit file: Pager, requests: [Request]) -> List<Reply> {
     }
   }
 
+  // Nobody is admitted to a unit from when it's overlocked until it's released or vacated.
+  claim if succeeds
+      and is_sound(before)
+      and reads_agree(before.stored)
+      and overlocks_agree(before) {
+    overlocks_agree(file) and every unit: Unit {
+      is_shut(file, unit) == is_left_shut(before, unit, result, result.size)
+        and every at, reply in result {
+          reply != :admitted(unit) or not is_left_shut(before, unit, result, at)
+        }
+    }
+  }
+
+  // A code with its own lockout opens no gate, unless it's that code that is restored or granted.
+  claim if succeeds and is_sound(before) and reads_agree(before.stored) {
+    every code: Code, record: Record {
+      if holds(before, :code(code), record)
+          and record.status == :locked_out
+          and not lets_in(requests, code) {
+        is_barred(file, code, record.unit)
+          and every at, request in requests { request != :check(code) or result[at] is :denied(_) }
+      }
+    }
+  }
+
+  // A code's record is left alone, unless a change names that very code or its unit.
+  claim if succeeds and is_sound(before) and reads_agree(before.stored) {
+    every code: Code, record: Record {
+      if holds(before, :code(code), record) and not touches(requests, code, record.unit) {
+        holds(file, :code(code), record)
+      }
+    }
+  }
+
   candidates = candidates_for(file, requests)
   spec var history = History { files: [file] }
   var replies = List<Reply>()
@@ -217,6 +251,9 @@ fn answer_all(edit file: Pager, requests: [Request]) -> List<Reply> {
 
   proof tenants_stay(history, requests, replies, requests.size)
   proof revoked_codes_stay(history, requests, replies, requests.size)
+  proof shut_units_admit_nobody(history, requests, replies, requests.size)
+  proof lockouts_stay(history, requests, replies, requests.size)
+  proof other_codes_stay(history, requests, replies, requests.size)
   replies
 }
 
@@ -250,6 +287,36 @@ spec fn suspends(requests: [Request], code: Code, unit: Unit) -> Bool {
 
 spec fn grants(requests: [Request], code: Code) -> Bool {
   any request in requests { request is :change(changed, :grant(_)) and changed == code }
+}
+
+spec fn lets_in(requests: [Request], code: Code) -> Bool {
+  any request in requests {
+    request is :change(changed, :grant(_) | :restore) and changed == code
+  }
+}
+
+spec fn touches(requests: [Request], code: Code, unit: Unit) -> Bool {
+  any request in requests {
+    (request is :change(changed, _) and changed == code)
+      or (request is :change_unit(named, _) and named == unit)
+  }
+}
+
+spec fn is_barred(file: Pager, code: Code, unit: Unit) -> Bool {
+  has_record(file, :code(code), Record { unit, status: :locked_out })
+    or has_record(file, :code(code), Record { unit, status: :revoked })
+}
+
+// Whether a clerk who has seen the first `seen` replies would take the unit to be overlocked.
+spec fn is_left_shut(start: Pager, unit: Unit, replies: [Reply], seen: Int) -> Bool {
+  decreases seen
+
+  if seen <= 0 { return is_shut(start, unit) }
+  if replies.get(seen - 1) is some(:changed_unit(change, named)) and named == unit {
+    return change == :overlock
+  }
+
+  is_left_shut(start, unit, replies, seen - 1)
 }
 
 spec fn has_every_code(candidates: Map<Unit, Set<Code>>, file: Pager) -> Bool {

@@ -112,3 +112,129 @@ proof fn revoked_codes_stay(history: History, requests: [Request], replies: [Rep
     )
   }
 }
+
+proof fn lockouts_stay(history: History, requests: [Request], replies: [Reply], done: Int) {
+  require 0 <= done <= requests.size
+  decreases done
+
+  claim if history.follows(requests, replies) {
+    every code: Code, record: Record {
+      if holds(history.files[0], :code(code), record)
+          and record.status == :locked_out
+          and not lets_in(requests, code) {
+        is_barred(history.files[done], code, record.unit)
+          and every at in 0..done { requests[at] != :check(code) or replies[at] is :denied(_) }
+      }
+    }
+  }
+
+  if done > 0 and history.follows(requests, replies) {
+    lockouts_stay(history, requests, replies, done - 1)
+    prove is_step(
+      history.files[done - 1],
+      history.files[done],
+      requests[done - 1],
+      replies[done - 1],
+    )
+  }
+}
+
+proof fn other_codes_stay(history: History, requests: [Request], replies: [Reply], done: Int) {
+  require 0 <= done <= requests.size
+  decreases done
+
+  claim if history.follows(requests, replies) {
+    every code: Code, record: Record {
+      if holds(history.files[0], :code(code), record) and not touches(requests, code, record.unit) {
+        has_record(history.files[done], :code(code), record)
+      }
+    }
+  }
+
+  if done > 0 and history.follows(requests, replies) {
+    other_codes_stay(history, requests, replies, done - 1)
+    prove is_step(
+      history.files[done - 1],
+      history.files[done],
+      requests[done - 1],
+      replies[done - 1],
+    )
+  }
+}
+
+proof fn only_its_own_change_moves_a_unit(
+  before: Pager,
+  after: Pager,
+  request: Request,
+  reply: Reply,
+  unit: Unit,
+) {
+  require is_sound(before), is_step(before, after, request, reply)
+
+  claim is_shut(after, unit)
+    == if reply is :changed_unit(change, named) and named == unit {
+      change == :overlock
+    } else {
+      is_shut(before, unit)
+    }
+
+  hash_file.a_key_has_one_record_or_none(before, :unit(unit))
+  hash_file.a_key_has_one_record_or_none(before, request.key())
+}
+
+proof fn a_step_keeps_overlocks(before: Pager, after: Pager, request: Request, reply: Reply) {
+  require is_sound(before), is_step(before, after, request, reply), overlocks_agree(before)
+
+  claim overlocks_agree(after)
+  claim if reply is :admitted(unit) { not is_shut(before, unit) }
+
+  hash_file.a_key_has_one_record_or_none(before, request.key())
+  prove every code: Code, record: Record {
+    if holds(after, :code(code), record) {
+      if is_shut(after, record.unit) {
+        record.status != :active
+      } else {
+        record.status != :overlocked
+      }
+    }
+  } by {
+    hash_file.a_key_has_one_record_or_none(before, :code(code))
+    only_its_own_change_moves_a_unit(before, after, request, reply, record.unit)
+  }
+}
+
+proof fn shut_units_admit_nobody(
+  history: History,
+  requests: [Request],
+  replies: [Reply],
+  done: Int,
+) {
+  require 0 <= done <= requests.size
+  decreases done
+
+  claim if history.follows(requests, replies) and overlocks_agree(history.files[0]) {
+    overlocks_agree(history.files[done]) and every unit: Unit {
+      is_shut(history.files[done], unit) == is_left_shut(history.files[0], unit, replies, done)
+        and every at in 0..done {
+          replies[at] != :admitted(unit) or not is_left_shut(history.files[0], unit, replies, at)
+        }
+    }
+  }
+
+  if done > 0 and history.follows(requests, replies) and overlocks_agree(history.files[0]) {
+    shut_units_admit_nobody(history, requests, replies, done - 1)
+    prove is_step(
+      history.files[done - 1],
+      history.files[done],
+      requests[done - 1],
+      replies[done - 1],
+    )
+    (before, after) = (history.files[done - 1], history.files[done])
+    a_step_keeps_overlocks(before, after, requests[done - 1], replies[done - 1])
+    prove every unit: Unit {
+      is_shut(after, unit) == is_left_shut(history.files[0], unit, replies, done)
+    } by {
+      only_its_own_change_moves_a_unit(before, after, requests[done - 1], replies[done - 1], unit)
+    }
+  }
+}
