@@ -167,7 +167,6 @@ pub fn find_codes(file: Pager, edit by_unit: Map<Unit, Set<Code>>) {
   }
 
   for bucket in 0..file.header.buckets {
-    invariant only_grows(old by_unit, by_unit)
     invariant if is_sound(file) and reads_agree(file.stored) {
       every code: Code, record: Record {
         if holds(file, :code(code), record) and bucket_for(file.header, :code(code)) < bucket {

@@ -400,6 +400,12 @@ fn change_code(edit file: Pager, code: Code, change: Change) -> Reply {
   before = hash_file.get(file, key)
   is_overlocked =
     records.unit_to_enter(change, before) is some(unit) and units.is_overlocked(file, unit)
+
+  // The unit that was looked up is the only one whose overlock matters.
+  prove if is_sound(file) and reads_agree(file.stored) {
+    applied(file, change, before) == (records.apply(change, before, is_overlocked) catch _ { none })
+  }
+
   after = records.apply(change, before, is_overlocked) catch refusal { return :refused(refusal) }
   if after != before { hash_file.put(edit file, key, after) }
   :changed(change, after.unit)

@@ -331,7 +331,6 @@ proof fn filling_a_gap(
   } by {
     vacated = filled.with_item_at(last, no_sheet())
     after = filled[..last]
-    prove vacated == after + [no_sheet()]
     prove every other in 0..buckets { other == bucket or is_chained(after, other) } by {
       a_chain_is_left_alone(if gap == last { now } else { vacated }, after, other)
     }

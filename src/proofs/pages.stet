@@ -45,5 +45,6 @@ proof fn adding_an_entry(entries: [u8], key: Key, record: Record) {
       and items_in(entries + added) == items_in(entries) + [item(key, record)]
   }
 
+  // The new entry is read by itself, since the others end where it begins.
   if is_whole(entries) { entries_join(entries, added) }
 }

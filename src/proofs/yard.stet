@@ -223,12 +223,6 @@ proof fn shut_units_admit_nobody(
 
   if done > 0 and history.follows(requests, replies) and overlocks_agree(history.files[0]) {
     shut_units_admit_nobody(history, requests, replies, done - 1)
-    prove is_step(
-      history.files[done - 1],
-      history.files[done],
-      requests[done - 1],
-      replies[done - 1],
-    )
     (before, after) = (history.files[done - 1], history.files[done])
     a_step_keeps_overlocks(before, after, requests[done - 1], replies[done - 1])
     prove every unit: Unit {
