@@ -27,6 +27,7 @@ None.
 - While a unit is overlocked, a grant for it and a restore of one of its codes are refused, and its codes are denied. Any other reason for that is given first. `lockout` and `revoke` still work.
 - A unit is known if a line of `list` names it, or if it has ever been overlocked. `overlock`, `release`, `vacate` and `codes` refuse any other. So a unit that was never overlocked is forgotten once all its codes have been granted for other units.
 - `units` lists the known units in the order of their bytes, and counts their codes that aren't revoked. `verify` counts only codes as records.
+- A file from before overlocks opens as it is. After its first overlock, a program from before then refuses it as damaged, since that one would grant codes for a unit that's shut.
 - A grant doesn't slow down as the yard grows. On a file of 100,000 codes, a batch that overlocks 5,000 units takes two seconds at most.
 - A revoked code keeps its record, and `list` shows it, so the file never loses buckets.
 - Replies name the unit, and never repeat the code.

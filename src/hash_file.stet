@@ -91,6 +91,7 @@ pub fn put(edit file: Pager, key: Key, record: Record) {
 
   chains.add(edit file, bucket, key, record)
   file.count_entry_bytes(entry_size(key, record))
+  if key is :unit(_) { file.note_unit_key() }
 
   prove if is_sound(old file) and reads_agree(file.stored) {
     every anywhere: Int, other: Key, found: Record {

@@ -489,6 +489,26 @@ test "a file from before overlocks has none, and a unit's change reaches all its
   })
 }
 
+fn signature() -> List<u8> {
+  (read_file_bytes("yard/codes") else panic("init made it"))[4..16]
+}
+
+test "the first overlock gives the file a signature that older programs refuse" with scenarios {
+  with_yard(() => {
+    expect run_command("yard batch", input: "grant 1 A1\nrelease A1\nvacate A1\n").exit_code == 0
+    expect signature() == "gatecodes v1".bytes
+    expect run_command("yard overlock A1") == says("overlocked A1")
+    expect run_command("yard grant 2 B2") == says("granted B2")
+    expect signature() == "gatecodes v2".bytes
+
+    // This pins the layout of a unit's entry, and of an overlocked code's.
+    expect run_command("yard overlock B2") == says("overlocked B2")
+    file = read_file_bytes("yard/codes") else panic("init made it")
+    expect file.contains(concat([[2, 2, 131], "B2B2"]))
+      and file.contains(concat([[1, 2, 3], "2B2"]))
+  })
+}
+
 test "repeating a unit's change leaves the file as it is" with scenarios {
   job = each(Job.overlock, Job.release, Job.vacate)
   was_overlocked = each(false, true)

@@ -192,6 +192,14 @@ pub fn Pager.count_entry_bytes(edit self, added: Int) {
   @header.entry_bytes += added
 }
 
+// Records in the header that some unit has a record of its own.
+pub fn Pager.note_unit_key(edit self) {
+  require @can_change
+  claim @sheets() == old @sheets()
+
+  @header.has_unit_keys = true
+}
+
 fn Pager.has_changes(self) -> Bool {
   // So a commit is skipped only if the file on the disk is already as the transaction sees it.
   claim if @can_change and not result {

@@ -18,7 +18,11 @@ import ./records { Code, Key, Record, Status, Unit }
 pub const page_size = 4096
 pub const max_pages = max_buckets
 
-const signature = "gatecodes v1"
+// A file gets the second with its first overlock. A program from before overlocks then refuses it,
+// and can't grant a code for a unit that's shut.
+const signature_without_units = "gatecodes v1"
+const signature_with_units = "gatecodes v2"
+
 const checksum_size = 4
 const entries_at = 22
 const entry_head_size = 3
@@ -283,6 +287,7 @@ pub data Header {
   buckets: BucketCount,
   pages: PageCount,
   entry_bytes: Size,
+  has_unit_keys: Bool = false,
 } where buckets < pages
 
 pub Header is Bytes { stamp as "commits" }
@@ -299,7 +304,9 @@ pub fn Header.encode(self) -> List<u8> {
   claim result.size == page_size
 
   var image = List.filled(page_size, u8(0))
-  image[4..16].copy_from(signature)
+  image[4..16].copy_from(
+    if @has_unit_keys { signature_with_units } else { signature_without_units }
+  )
   image[16..32].copy_from(@hash_key)
   image.store_le64(32, @stamp)
   image.store_le64(40, u64(@buckets))
@@ -309,9 +316,11 @@ pub fn Header.encode(self) -> List<u8> {
   image
 }
 
-// Returns none unless `image` is an intact header of this version.
+// Returns none unless `image` is an intact header of a known version.
 pub fn Header.decode(image: [u8]) -> Header? {
-  if not is_sealed(image, 0) or image[4..16] != signature.bytes { return none }
+  if not is_sealed(image, 0) { return none }
+  has_unit_keys = image[4..16] == signature_with_units.bytes
+  if not has_unit_keys and image[4..16] != signature_without_units.bytes { return none }
   buckets = try BucketCount.of(try image.le_i64(40))
   pages = try PageCount.of(try image.le_i64(48))
   if buckets >= pages { return none }
@@ -321,6 +330,7 @@ pub fn Header.decode(image: [u8]) -> Header? {
     buckets,
     pages,
     entry_bytes: try Size.of(try image.le_i64(56)),
+    has_unit_keys,
   }
 }
 
