@@ -406,8 +406,13 @@ fn change_code(edit file: Pager, code: Code, change: Change) -> Reply {
     applied(file, change, before) == (records.apply(change, before, is_overlocked) catch _ { none })
   }
 
-  after = records.apply(change, before, is_overlocked) catch refusal { return :refused(refusal) }
+  after = records.apply(change, before, is_overlocked) catch refusal {
+    proof changing_one_code(file, file, code, change, before, :refused(refusal))
+    return :refused(refusal)
+  }
+
   if after != before { hash_file.put(edit file, key, after) }
+  proof changing_one_code(old file, file, code, change, before, :changed(change, after.unit))
   :changed(change, after.unit)
 }
 

@@ -1,6 +1,39 @@
 // Lemmas about a series of requests.
 part of yard
 
+// Without this, change_code's proof takes a long search.
+proof fn changing_one_code(
+  before: Pager,
+  after: Pager,
+  code: Code,
+  change: Change,
+  had: Record?,
+  reply: Reply,
+) {
+  spec next = applied(before, change, had) else had
+  claim if has_record(before, :code(code), had)
+      and is_owed(before, reply, :change(code, change), had)
+      and every key: Key, record: Record {
+        holds(after, key, record)
+          == if key == :code(code) { next == record } else { holds(before, key, record) }
+      } {
+    is_step(before, after, :change(code, change), reply)
+  } by {
+    // Only the code's own record needs the rules.
+    prove every key: Key, record: Record? {
+      if has_record(before, key, record) {
+        if key == :code(code) {
+          record == had and has_record(after, key, next)
+        } else {
+          has_record(after, key, record)
+        }
+      }
+    }
+
+    unfold is_step(before, after, :change(code, change), reply)
+  }
+}
+
 proof fn a_code_enters_a_unit_only_by_a_grant(
   before: Pager,
   after: Pager,
