@@ -29,8 +29,6 @@ proof fn changing_one_code(
         }
       }
     }
-
-    unfold is_step(before, after, :change(code, change), reply)
   }
 }
 
