@@ -1,13 +1,16 @@
 # Notes
 
 ## Open questions
-None.
+The ticket for `replace` says that NEW opens the gate at once unless OLD was locked out. These cases can't do that, or may not be meant to:
+- Should a replacement be refused while the unit is overlocked, as a grant is? Today it's made, so that a code that was seen is dead by the release, and NEW is denied until then (rule 9).
+- Should NEW be refused whenever it's in use, even for the same unit? Today that's refused only if it would take another unit's code (rule 3) or lift NEW's own lockout (rule 13). So replacing a locked-out code with another of the unit's codes locks that one out too.
+- Is `replace 11 11` a mistake? Today it's refused, since `replaced` would tell the clerk that a code that was seen no longer works.
 
 ## Rules that must always hold
 1. Once a change is acknowledged, it's never lost, whenever the process is killed: in a split, or in the recovery from an earlier kill.
 2. A change that wasn't acknowledged is either made whole or not made at all.
 3. A paying tenant's code never goes missing, and never comes to stand for another unit.
-4. A revoked code never comes back, unless someone grants it again.
+4. A revoked code never comes back, unless someone grants it again. Picking it as the new code in a replacement counts as that.
 5. The gate opens only for a code whose latest committed record is active, and neither locked out nor overlocked.
 6. A check finds the record by reading just the code's bucket and its chain.
 7. A damaged file is reported, and never taken for an answer, apart from a page that has gone back to an older version, which README.md states as a limit.
@@ -15,20 +18,25 @@ None.
 9. No code of an overlocked unit opens the gate, whatever is done to its codes meanwhile.
 10. An overlock, release or vacate reaches all of the unit's codes or none, whenever the program is killed, and never changes another unit's codes.
 11. A release never lets in a code that's revoked or has its own lockout.
+12. A replacement is made whole or not at all, whenever the program is killed.
+13. Replacing a locked-out code never lets its holder in: the new code is locked out until it's restored, and no replacement lifts a lockout.
 
 ## Other rules
 - A code or a unit is 1 to 255 bytes of UTF-8, with no ASCII control characters. A code has no spaces, and a unit has none at either end. On the command line, put `--` before one that looks like an option, as in `check -- -x`.
 - Codes and units are compared exactly: `0042` isn't `42`, and `a1` isn't `A1`. A code that's spelled like a unit has nothing to do with it.
 - Only `init` makes a file, so that a mistyped folder is an error and not an empty yard. It never replaces one.
 - A grant is refused if the code is in use for another unit, or is locked out. To move a code, revoke it first. A revoked code may be granted for any unit, and then belongs to that one alone.
+- `replace OLD NEW` revokes OLD, and gives NEW the unit and the status that OLD had. NEW may be a revoked code of any unit, or one that OLD's unit has already.
+- A replacement is refused, for the first of these reasons: OLD is unknown (`unknown code`) or revoked (`revoked`), NEW is OLD (`same code`), NEW is `in use for another unit`, or NEW is `locked out` and OLD isn't.
+- If OLD is revoked, and NEW is a code of the same unit that isn't, the replacement counts as a repeat, even if NEW is locked out or overlocked.
 - Repeating a change succeeds and does nothing. So does restoring a code that isn't locked out, unless its unit is overlocked, and releasing a unit that isn't overlocked.
 - Revoking, locking out or restoring an unknown code is refused, and so is locking out or restoring a revoked one.
 - A lockout belongs to a code, and an overlock to a unit. An overlock lasts until the unit is released or vacated, even with no codes left. A vacate revokes all of the unit's codes, locked-out ones too.
-- While a unit is overlocked, a grant for it and a restore of one of its codes are refused, and its codes are denied. Any other reason for that is given first. `lockout` and `revoke` still work.
-- A unit is known if a line of `list` names it, or if it has ever been overlocked. `overlock`, `release`, `vacate` and `codes` refuse any other. So a unit that was never overlocked is forgotten once all its codes have been granted for other units.
+- While a unit is overlocked, a grant for it and a restore of one of its codes are refused, and its codes are denied. Any other reason for that is given first. `lockout`, `revoke` and `replace` still work.
+- A unit is known if a line of `list` names it, or if it has ever been overlocked. `overlock`, `release`, `vacate` and `codes` refuse any other. So a unit that was never overlocked is forgotten once all its codes have been granted or picked as replacements for other units.
 - `units` lists the known units in the order of their bytes, and counts their codes that aren't revoked. `verify` counts only codes as records.
 - A file from before overlocks opens as it is. After its first overlock, a program from before then refuses it as damaged, since that one would grant codes for a unit that's shut.
-- A grant doesn't slow down as the yard grows. On a file of 100,000 codes, a batch that overlocks 5,000 units takes two seconds at most.
+- Neither a grant nor a replacement slows down as the yard grows. On a file of 100,000 codes, a batch that overlocks 5,000 units takes two seconds at most.
 - A revoked code keeps its record, and `list` shows it, so the file never loses buckets.
 - Replies name the unit, and never repeat the code.
 - `batch` carries on after a line that's refused or invalid, and exits with the highest of its lines' exit codes. A blank line is invalid, and so is a last line with no newline, which may have been cut off.
