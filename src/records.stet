@@ -50,6 +50,7 @@ pub table Refusal | text: Str {
   taken           | "in use for another unit"
   overlocked      | "overlocked"
   unknown_unit    | "unknown unit"
+  same_code       | "same code"
 }
 
 // Returns the unit that the holder of this record may enter.
@@ -139,6 +140,57 @@ fn held_unit(record: Record?) -> Unit fails Refusal {
 pub proof fn repeating_is_harmless(change: Change, record: Record?, is_overlocked: Bool) {
   claim (apply(change, record, is_overlocked) catch _ { none }) is not some(after)
     or (apply(change, after, is_overlocked) catch _ { none }) == after
+}
+
+// Returns the record that a new code has after it replaces an old one, which is then revoked.
+// `replaced` is the old code's record, and `reused` is any that the new code has already.
+pub fn replacement(replaced: Record?, reused: Record?, is_same_code: Bool) -> Record fails Refusal {
+  // A tenant's code hands on its unit and its status, unless the new code can't take them.
+  claim if is_held(replaced) {
+    succeeds
+      == (not is_same_code
+        and (not is_held(reused)
+          or (reused?.unit == replaced?.unit
+            and (reused?.status != :locked_out or replaced?.status == :locked_out))))
+  }
+
+  claim if succeeds and is_held(replaced) { result == replaced }
+
+  // Any other is refused, unless it's a repeat, which changes nothing.
+  claim if not is_held(replaced) {
+    succeeds == (is_held(reused) and reused?.unit == replaced?.unit)
+  }
+
+  claim if succeeds and not is_held(replaced) { result == reused }
+
+  // A tenant's code never comes to stand for another unit.
+  claim if succeeds and is_held(reused) { reused?.unit == result.unit }
+
+  // Neither code's lockout is lifted.
+  claim if succeeds and (replaced?.status == :locked_out or reused?.status == :locked_out) {
+    result.status == :locked_out
+  }
+
+  found = replaced else fail Refusal.unknown
+  held = if reused?.status == :revoked { none } else { reused }
+  if found.status == :revoked {
+    if held is some(successor) and successor.unit == found.unit { return successor }
+    fail Refusal.revoked
+  }
+
+  if is_same_code { fail Refusal.same_code }
+  if held is some(other) {
+    if other.unit != found.unit { fail Refusal.taken }
+    if other.status == :locked_out and found.status != :locked_out { fail Refusal.locked_out }
+  }
+
+  found
+}
+
+// Someone who never saw the acknowledgment can safely make the same replacement again.
+pub proof fn replacing_again_is_harmless(replaced: Record?, reused: Record?) {
+  claim (replacement(replaced, reused, false) catch _ { none }) is not some(after)
+    or (replacement(Record { ..after, status: :revoked }, after, false) catch _ { none }) == after
 }
 
 // Returns the status that each of a unit's codes has after the change.

@@ -56,6 +56,43 @@ test "an overlock doesn't stop a lockout or a revocation" {
   expect apply(:revoke, unit_a1(:overlocked), is_overlocked: true) == unit_a1(:revoked)
 }
 
+fn unit_b2(status: Status) -> Record { Record { unit: "B2", status } }
+
+test "a new code takes over the old one's unit and status, even if it was revoked before" {
+  replaced = unit_a1(each(:active, :locked_out, :overlocked))
+  for reused in [none, unit_a1(:revoked), unit_b2(:revoked), replaced] {
+    expect replacement(replaced, reused, is_same_code: false) == replaced
+  }
+}
+
+test "a replacement neither takes another unit's code nor lifts a lockout" {
+  expect replacement(
+    unit_a1(each(:active, :locked_out, :overlocked)),
+    unit_b2(each(:active, :locked_out, :overlocked)),
+    is_same_code: false,
+  ) fails :taken
+
+  unbarred = unit_a1(each(:active, :overlocked))
+  expect replacement(unbarred, unit_a1(:locked_out), is_same_code: false) fails :locked_out
+  expect replacement(unit_a1(:locked_out), unbarred, is_same_code: false) == unit_a1(:locked_out)
+}
+
+test "a revoked code can't be replaced, unless that's a repeat" {
+  held = each(Status.active, Status.locked_out, Status.overlocked)
+  expect replacement(unit_a1(:revoked), unit_a1(held), is_same_code: false) == unit_a1(held)
+  for reused in [none, unit_a1(:revoked), unit_b2(held)] {
+    expect replacement(unit_a1(:revoked), reused, is_same_code: false) fails :revoked
+    expect replacement(none, reused, is_same_code: false) fails :unknown
+  }
+}
+
+test "a code can't replace itself" {
+  held = unit_a1(each(:active, :locked_out, :overlocked))
+  expect replacement(held, held, is_same_code: true) fails :same_code
+  expect replacement(unit_a1(:revoked), unit_a1(:revoked), is_same_code: true) fails :revoked
+  expect replacement(none, none, is_same_code: true) fails :unknown
+}
+
 test "a code's own lockout outlasts an overlock, but not a vacate" {
   expect status_after(each(:overlock, :release), :locked_out) == :locked_out
   expect status_after(:vacate, each(Status.all)) == :revoked
