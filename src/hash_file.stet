@@ -185,7 +185,7 @@ pub spec fn is_filed(by_unit: Map<Unit, Set<Code>>, unit: Unit, code: Code) -> B
   by_unit.get(unit) is not some(codes) or codes.has(code)
 }
 
-spec fn only_grows(before: Map<Unit, Set<Code>>, after: Map<Unit, Set<Code>>) -> Bool {
+pub spec fn only_grows(before: Map<Unit, Set<Code>>, after: Map<Unit, Set<Code>>) -> Bool {
   (every unit: Unit { after.has(unit) == before.has(unit) }) and every unit: Unit, code: Code {
     if is_filed(before, unit, code) { is_filed(after, unit, code) }
   }

@@ -222,7 +222,7 @@ fn answer_all(edit file: Pager, requests: [Request]) -> List<Reply> {
     }
   }
 
-  candidates = candidates_for(file, requests)
+  var candidates = candidates_for(file, requests)
   spec var history = History { files: [file] }
   var replies = List<Reply>()
   for done, request in requests {
@@ -238,12 +238,14 @@ fn answer_all(edit file: Pager, requests: [Request]) -> List<Reply> {
       is_sound(file)
         and history.follows(requests[..done], replies)
         and history.leads(before, file)
-        and are_complete(candidates, file, requests)
+        and has_every_code(candidates, file)
     }
 
     spec middle = file
+    spec known = candidates
     reply = answer_one(edit file, request, candidates)
-    proof candidates_stay_complete(middle, file, requests, request, reply, candidates)
+    note_new_code(edit candidates, request, reply)
+    proof candidates_stay_complete(middle, file, request, reply, known, candidates)
     proof extending_a_history(history, middle, file, requests, replies, reply)
     spec history = History { files: history.files + [file] }
     replies.push(reply)
@@ -325,20 +327,10 @@ spec fn has_every_code(candidates: Map<Unit, Set<Code>>, file: Pager) -> Bool {
   }
 }
 
-spec fn are_complete(candidates: Map<Unit, Set<Code>>, file: Pager, requests: [Request]) -> Bool {
-  has_every_code(candidates, file) and every request in requests {
-    request is not :change(code, :grant(unit)) or is_filed(candidates, unit, code)
-  }
-}
-
-// For each unit that the requests change, returns the codes that may be its own by then: those
-// that it has now, and those that they grant for it. The file has no index of units, so all of
-// them share one pass over it.
+// For each unit that the requests change, returns the codes that it has now. The file has no index
+// of units, so all of them share one pass over it.
 fn candidates_for(file: Pager, requests: [Request]) -> Map<Unit, Set<Code>> {
-  claim if succeeds and is_sound(file) and reads_agree(file.stored) {
-    are_complete(result, file, requests)
-  }
-
+  claim if succeeds and is_sound(file) and reads_agree(file.stored) { has_every_code(result, file) }
   claim if succeeds {
     every request in requests { request is not :change_unit(unit, _) or result.has(unit) }
   }
@@ -348,23 +340,24 @@ fn candidates_for(file: Pager, requests: [Request]) -> Map<Unit, Set<Code>> {
     if request is :change_unit(unit, _) { by_unit[unit] = Set() }
   }
 
-  if by_unit.is_empty() { return by_unit }
-  for done, request in requests {
-    invariant every other in requests {
-      other is not :change_unit(changed, _) or by_unit.has(changed)
-    }
-
-    invariant every earlier in requests[..done] {
-      earlier is not :change(granted, :grant(owner)) or is_filed(by_unit, owner, granted)
-    }
-
-    if request is :change(code, :grant(unit)) and edit by_unit.get(unit) is some(codes) {
-      codes.add(code)
-    }
-  }
-
-  hash_file.find_codes(file, edit by_unit)
+  if not by_unit.is_empty() { hash_file.find_codes(file, edit by_unit) }
   by_unit
+}
+
+// Adds any code that the request gave to a unit, so that a later change to that unit reaches it.
+fn note_new_code(edit candidates: Map<Unit, Set<Code>>, request: Request, reply: Reply) {
+  claim hash_file.only_grows(old candidates, candidates)
+  claim if new_code(request, reply) is some((code, unit)) { is_filed(candidates, unit, code) }
+
+  (code, unit) = new_code(request, reply) else return
+  if edit candidates.get(unit) is some(codes) { codes.add(code) }
+}
+
+fn new_code(request: Request, reply: Reply) -> (Code, Unit)? {
+  match (request, reply) {
+    (:change(code, :grant(_)), :changed(_, unit)) => (code, unit)
+    else => none
+  }
 }
 
 fn check_code(file: Pager, code: Code) -> Reply {

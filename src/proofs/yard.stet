@@ -32,7 +32,7 @@ proof fn changing_one_code(
   }
 }
 
-proof fn a_code_enters_a_unit_only_by_a_grant(
+proof fn only_a_new_code_enters_a_unit(
   before: Pager,
   after: Pager,
   request: Request,
@@ -44,7 +44,7 @@ proof fn a_code_enters_a_unit_only_by_a_grant(
     is_step(before, after, request, reply),
     holds(after, :code(code), record)
 
-  claim request == :change(code, :grant(record.unit)) or any earlier: Record {
+  claim new_code(request, reply) == (code, record.unit) or any earlier: Record {
     holds(before, :code(code), earlier) and earlier.unit == record.unit
   }
 
@@ -54,22 +54,23 @@ proof fn a_code_enters_a_unit_only_by_a_grant(
 proof fn candidates_stay_complete(
   before: Pager,
   after: Pager,
-  requests: [Request],
   request: Request,
   reply: Reply,
+  known: Map<Unit, Set<Code>>,
   candidates: Map<Unit, Set<Code>>,
 ) {
-  require requests.has(request)
+  require hash_file.only_grows(known, candidates)
+  require new_code(request, reply) is not some((added, unit)) or is_filed(candidates, unit, added)
 
   claim if is_sound(before)
-      and are_complete(candidates, before, requests)
+      and has_every_code(known, before)
       and is_step(before, after, request, reply) {
-    are_complete(candidates, after, requests)
+    has_every_code(candidates, after)
   } by {
     prove every code: Code, record: Record {
       if holds(after, :code(code), record) { is_filed(candidates, record.unit, code) }
     } by {
-      a_code_enters_a_unit_only_by_a_grant(before, after, request, reply, code, record)
+      only_a_new_code_enters_a_unit(before, after, request, reply, code, record)
     }
   }
 }
