@@ -10,6 +10,7 @@ pub spec fn spelling(request: Request) -> [u8] {
     :change(code, :revoke) => "revoke ".bytes + code.bytes
     :change(code, :lock_out) => "lockout ".bytes + code.bytes
     :change(code, :restore) => "restore ".bytes + code.bytes
+    :replace(old_code, new_code) => "replace ".bytes + old_code.bytes + [' '] + new_code.bytes
     :change_unit(unit, :overlock) => "overlock ".bytes + unit.bytes
     :change_unit(unit, :release) => "release ".bytes + unit.bytes
     :change_unit(unit, :vacate) => "vacate ".bytes + unit.bytes
@@ -63,6 +64,7 @@ pub spec fn wording(reply: Reply) -> [u8] {
     :changed(:revoke, unit) => "revoked ".bytes + unit.bytes
     :changed(:lock_out, unit) => "locked out ".bytes + unit.bytes
     :changed(:restore, unit) => "restored ".bytes + unit.bytes
+    :replaced(unit) => "replaced ".bytes + unit.bytes
     :changed_unit(:overlock, unit) => "overlocked ".bytes + unit.bytes
     :changed_unit(:release, unit) => "released ".bytes + unit.bytes
     :changed_unit(:vacate, unit) => "vacated ".bytes + unit.bytes
@@ -86,6 +88,7 @@ pub fn reply_text(reply: Reply) -> Text {
     :changed(:revoke, unit) => "revoked {unit}"
     :changed(:lock_out, unit) => "locked out {unit}"
     :changed(:restore, unit) => "restored {unit}"
+    :replaced(unit) => "replaced {unit}"
     :changed_unit(:overlock, unit) => "overlocked {unit}"
     :changed_unit(:release, unit) => "released {unit}"
     :changed_unit(:vacate, unit) => "vacated {unit}"

@@ -37,10 +37,15 @@ const exit_usage: u8 = 2
 const exit_failed: u8 = 3
 
 fn exit_code_for(reply: Reply) -> u8 {
-  claim result == if reply is :admitted(_) | :changed(_, _) | :changed_unit(_, _) { 0 } else { 1 }
+  claim result
+    == if reply is :admitted(_) | :changed(_, _) | :replaced(_) | :changed_unit(_, _) {
+      0
+    } else {
+      1
+    }
 
   match reply {
-    :admitted(_) | :changed(_, _) | :changed_unit(_, _) => exit_ok
+    :admitted(_) | :changed(_, _) | :replaced(_) | :changed_unit(_, _) => exit_ok
     :denied(_) | :refused(_) => exit_refused
   }
 }
@@ -60,6 +65,7 @@ spec fn has_answered(folder: Path, request: Request, exit_code: u8) -> Bool {
       and exit_code == match request {
         :check(_) => if reply is :admitted(_) { 0 } else { 1 }
         :change(_, _) => if reply is :changed(_, _) { 0 } else { 1 }
+        :replace(_, _) => if reply is :replaced(_) { 0 } else { 1 }
         :change_unit(_, _) => if reply is :changed_unit(_, _) { 0 } else { 1 }
       }
   }

@@ -6,12 +6,17 @@ import ./pager { Pager, reads_agree }
 import ./records { Change, Code, Key, Record, Refusal, Unit, UnitChange }
 import ./units { is_known, is_shut, overlocks_agree }
 
-pub type Request = check(Code) | change(Code, Change) | change_unit(Unit, UnitChange)
+pub type Request =
+  | check(Code)
+  | change(Code, Change)
+  | replace(old_code: Code, new_code: Code)
+  | change_unit(Unit, UnitChange)
 
 pub type Reply =
   | admitted(Unit)
   | denied(Refusal)
   | changed(Change, Unit)
+  | replaced(Unit)
   | changed_unit(UnitChange, Unit)
   | refused(Refusal)
 
@@ -20,6 +25,7 @@ pub spec fn Reply.suits(self, request: Request) -> Bool {
   match request {
     :check(_) => self is :admitted(_) | :denied(_)
     :change(_, _) => self is :changed(_, _) | :refused(_)
+    :replace(_, _) => self is :replaced(_) | :refused(_)
     :change_unit(_, _) => self is :changed_unit(_, _) | :refused(_)
   }
 }
@@ -41,12 +47,12 @@ pub fn answer(folder: Path, requests: [Request]) -> List<Reply> {
   // A change that failed halfway, as in a split, is never committed.
   claim before Pager.commit(_) { hash_file.put never failed }
 
-  // A check looks up one bucket, and a change to a code at most two. Only a change to a unit makes
-  // a pass over the file, and all of those share one.
+  // A check looks up one bucket, and a change to a code or a replacement at most two. Only a change
+  // to a unit makes a pass over the file, and all of those share one.
   claim if succeeds and changes_no_unit(requests) {
     requests.size
       <= hash_file.get.calls.size
-      <= requests.size + requests.count(request => request is :change(_, _))
+      <= requests.size + requests.count(request => request is not :check(_))
   }
 
   claim if changes_no_unit(requests) { hash_file.find_codes never called }
@@ -105,14 +111,49 @@ spec fn is_owed(file: Pager, reply: Reply, request: Request, record: Record?) ->
 
 spec fn Request.key(self) -> Key {
   match self {
-    :check(code) | :change(code, _) => :code(code)
+    :check(code) | :change(code, _) | :replace(code, _) => :code(code)
     :change_unit(unit, _) => :unit(unit)
+  }
+}
+
+// By the rule in records.stet, either the old code was revoked and the new one got its record, or
+// neither changed. No other record did, and the reply says which it was.
+spec fn is_replacement(
+  before: Pager,
+  after: Pager,
+  old_code: Code,
+  new_code: Code,
+  reply: Reply,
+) -> Bool {
+  any replaced: Record?, reused: Record? {
+    made: Record? = records.replacement(replaced, reused, old_code == new_code) catch _ { none }
+    has_record(before, :code(old_code), replaced)
+      and has_record(before, :code(new_code), reused)
+      and (if made is some(record) {
+        reply == :replaced(record.unit)
+      } else {
+        reply is :refused(_)
+      })
+      and every key: Key, record: Record {
+        holds(after, key, record)
+          == if made is some(successor) and key == :code(new_code) {
+            record == successor
+          } else if made is some(successor) and key == :code(old_code) {
+            record == Record { unit: successor.unit, status: :revoked }
+          } else {
+            holds(before, key, record)
+          }
+      }
   }
 }
 
 // The request had just its effect on every record, and got the right reply.
 spec fn is_step(before: Pager, after: Pager, request: Request, reply: Reply) -> Bool {
   opaque
+
+  if request is :replace(old_code, new_code) {
+    return is_replacement(before, after, old_code, new_code, reply)
+  }
 
   every key: Key, record: Record? {
     if has_record(before, key, record) {
@@ -154,7 +195,7 @@ fn answer_all(edit file: Pager, requests: [Request]) -> List<Reply> {
   claim if succeeds and changes_no_unit(requests) {
     requests.size
       <= hash_file.get.calls.size
-      <= requests.size + requests.count(request => request is :change(_, _))
+      <= requests.size + requests.count(request => request is not :check(_))
   }
 
   claim if succeeds { hash_file.put never failed }
@@ -164,8 +205,8 @@ fn answer_all(edit file: Pager, requests: [Request]) -> List<Reply> {
     is_sound(file) and has_followed(before, file, requests, result)
   }
 
-  // A paying tenant's code stays, for the same unit, unless it's that code that is revoked or
-  // locked out, or its unit that is overlocked or vacated.
+  // A paying tenant's code stays, for the same unit, unless it's that code that is revoked, locked
+  // out or named in a replacement, or its unit that is overlocked or vacated.
   claim if succeeds and is_sound(before) and reads_agree(before.stored) {
     every code: Code, record: Record {
       if holds(before, :code(code), record)
@@ -231,7 +272,7 @@ fn answer_all(edit file: Pager, requests: [Request]) -> List<Reply> {
     invariant if changes_no_unit(requests) {
       done
         <= hash_file.get.calls.size
-        <= done + requests[..done].count(earlier => earlier is :change(_, _))
+        <= done + requests[..done].count(earlier => earlier is not :check(_))
     }
 
     invariant if is_sound(before) and reads_agree(before.stored) {
@@ -262,7 +303,10 @@ fn answer_all(edit file: Pager, requests: [Request]) -> List<Reply> {
 fn answer_one(edit file: Pager, request: Request, candidates: Map<Unit, Set<Code>>) -> Reply {
   claim if succeeds { result.suits(request) and hash_file.put never failed }
   claim if succeeds and request is :check(_) { hash_file.get.calls.size == 1 }
-  claim if succeeds and request is :change(_, _) { 1 <= hash_file.get.calls.size <= 2 }
+  claim if succeeds and request is :change(_, _) | :replace(_, _) {
+    1 <= hash_file.get.calls.size <= 2
+  }
+
   claim if succeeds
       and is_sound(old file)
       and reads_agree(old file.stored)
@@ -273,6 +317,7 @@ fn answer_one(edit file: Pager, request: Request, candidates: Map<Unit, Set<Code
   match request {
     :check(code) => check_code(file, code)
     :change(code, change) => change_code(edit file, code, change)
+    :replace(old_code, new_code) => replace_code(edit file, old_code, new_code)
     :change_unit(unit, change) => {
       was_known = units.apply(edit file, unit, change, candidates[unit])
       if was_known { :changed_unit(change, unit) } else { :refused(:unknown_unit) }
@@ -283,23 +328,28 @@ fn answer_one(edit file: Pager, request: Request, candidates: Map<Unit, Set<Code
 spec fn suspends(requests: [Request], code: Code, unit: Unit) -> Bool {
   any request in requests {
     (request is :change(changed, :revoke | :lock_out) and changed == code)
+      or (request is :replace(old_code, new_code) and (old_code == code or new_code == code))
       or (request is :change_unit(shut, :overlock | :vacate) and shut == unit)
   }
 }
 
+// Being picked as the new code in a replacement counts as a grant.
 spec fn grants(requests: [Request], code: Code) -> Bool {
-  any request in requests { request is :change(changed, :grant(_)) and changed == code }
+  any request in requests {
+    request is :change(changed, :grant(_)) | :replace(_, changed) and changed == code
+  }
 }
 
 spec fn lets_in(requests: [Request], code: Code) -> Bool {
   any request in requests {
-    request is :change(changed, :grant(_) | :restore) and changed == code
+    request is :change(changed, :grant(_) | :restore) | :replace(_, changed) and changed == code
   }
 }
 
 spec fn touches(requests: [Request], code: Code, unit: Unit) -> Bool {
   any request in requests {
     (request is :change(changed, _) and changed == code)
+      or (request is :replace(old_code, new_code) and (old_code == code or new_code == code))
       or (request is :change_unit(named, _) and named == unit)
   }
 }
@@ -347,15 +397,16 @@ fn candidates_for(file: Pager, requests: [Request]) -> Map<Unit, Set<Code>> {
 // Adds any code that the request gave to a unit, so that a later change to that unit reaches it.
 fn note_new_code(edit candidates: Map<Unit, Set<Code>>, request: Request, reply: Reply) {
   claim hash_file.only_grows(old candidates, candidates)
-  claim if new_code(request, reply) is some((code, unit)) { is_filed(candidates, unit, code) }
+  claim if code_given(request, reply) is some((code, unit)) { is_filed(candidates, unit, code) }
 
-  (code, unit) = new_code(request, reply) else return
+  (code, unit) = code_given(request, reply) else return
   if edit candidates.get(unit) is some(codes) { codes.add(code) }
 }
 
-fn new_code(request: Request, reply: Reply) -> (Code, Unit)? {
+fn code_given(request: Request, reply: Reply) -> (Code, Unit)? {
   match (request, reply) {
     (:change(code, :grant(_)), :changed(_, unit)) => (code, unit)
+    (:replace(_, code), :replaced(unit)) => (code, unit)
     else => none
   }
 }
@@ -407,6 +458,25 @@ fn change_code(edit file: Pager, code: Code, change: Change) -> Reply {
   if after != before { hash_file.put(edit file, key, after) }
   proof changing_one_code(old file, file, code, change, before, :changed(change, after.unit))
   :changed(change, after.unit)
+}
+
+// The old code's record already shows any overlock, so this needn't look up the unit's.
+fn replace_code(edit file: Pager, old_code: Code, new_code: Code) -> Reply {
+  claim if succeeds and result is :refused(_) { hash_file.put never called }
+  claim if succeeds and is_sound(old file) and reads_agree(old file.stored) {
+    is_sound(file) and is_step(old file, file, :replace(old_code, new_code), result)
+  }
+
+  replaced = hash_file.get(file, :code(old_code))
+  reused = hash_file.get(file, :code(new_code))
+  successor = records.replacement(replaced, reused, old_code == new_code) catch refusal {
+    return :refused(refusal)
+  }
+
+  revoked = Record { unit: successor.unit, status: :revoked }
+  if revoked != replaced { hash_file.put(edit file, :code(old_code), revoked) }
+  if successor != reused { hash_file.put(edit file, :code(new_code), successor) }
+  :replaced(successor.unit)
 }
 
 // Returns every record, revoked ones too, in the order of their codes.

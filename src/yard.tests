@@ -287,6 +287,27 @@ test "a unit's change reaches the codes that it has by then, in the same transac
   expect verify("yard").records == 4
 }
 
+test "a unit's change reaches the codes that replacements gave it, in the same transaction" {
+  (change, status) = each((UnitChange.overlock, "overlocked"), (UnitChange.vacate, "revoked"))
+  pager.create("yard", [u8(7); 16])
+  _ = answer("yard", [
+    :change("1", :grant("A1")),
+    :change("2", :grant("B2")),
+    :change("2", :revoke),
+  ])
+  replies = answer("yard", [
+    :replace("1", "3"),
+    :replace("3", "2"),
+    :change_unit("A1", change),
+    :change_unit("B2", :overlock),
+  ])
+
+  expect replies
+    == [:replaced("A1"), :replaced("A1"), :changed_unit(change, "A1"), :refused(:unknown_unit)]
+  expect list("yard").map(((code, record)) => "{code} {record.status.text} {record.unit}")
+    == ["1 revoked A1", "2 {status} A1", "3 revoked A1"]
+}
+
 // Returns how many pages the requests read.
 fn reads_for(requests: [Request]) -> Int {
   earlier = Disk.read_at.calls.size
@@ -294,13 +315,14 @@ fn reads_for(requests: [Request]) -> Int {
   Disk.read_at.calls.size - earlier
 }
 
-test "a grant reads a few pages of a large file, and changes to many units share one pass" {
+test "a grant or a replacement reads a few pages of a large file, and units share one pass" {
   pager.create("yard", [u8(7); 16])
   _ = answer("yard", List.filled_by(600, number => grant(number)))
   summary = verify("yard")
   page_count = summary.buckets + summary.overflow_pages
   expect page_count > 100
   expect reads_for([grant(600)]) < 12
+  expect reads_for([:replace(long_code(600), long_code(601))]) < 2 * 12  // It writes two records.
   expect reads_for(List.filled_by(10, number => Request.change_unit(long_unit(number), :overlock)))
     < 2 * page_count
 }

@@ -44,7 +44,7 @@ proof fn only_a_new_code_enters_a_unit(
     is_step(before, after, request, reply),
     holds(after, :code(code), record)
 
-  claim new_code(request, reply) == (code, record.unit) or any earlier: Record {
+  claim code_given(request, reply) == (code, record.unit) or any earlier: Record {
     holds(before, :code(code), earlier) and earlier.unit == record.unit
   }
 
@@ -60,7 +60,7 @@ proof fn candidates_stay_complete(
   candidates: Map<Unit, Set<Code>>,
 ) {
   require hash_file.only_grows(known, candidates)
-  require new_code(request, reply) is not some((added, unit)) or is_filed(candidates, unit, added)
+  require code_given(request, reply) is not some((added, unit)) or is_filed(candidates, unit, added)
 
   claim if is_sound(before)
       and has_every_code(known, before)
