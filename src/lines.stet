@@ -33,6 +33,7 @@ pub fn parse_request(line: [u8]) -> Request? {
   code = try Code.of(word)
   match (verb, rest) {
     ("grant", some(unit)) => :change(code, :grant(try Unit.of(unit)))
+    ("replace", some(new_code)) => :replace(code, try Code.of(new_code))
     ("revoke", none) => :change(code, :revoke)
     ("lockout", none) => :change(code, :lock_out)
     ("restore", none) => :change(code, :restore)
@@ -46,6 +47,8 @@ expect parse_request("grant 0042 Row B 12") == :change("0042", :grant("Row B 12"
 expect parse_request(each("", "check", "check ", "check 1 2", "grant 1", "grant 1 ", "open 1"))
   is none
 
+expect parse_request("replace 11 0042") == :replace("11", "0042")
+expect parse_request(each("replace 1", "replace 1 ", "replace 1  2", "replace 1 2 3")) is none
 expect parse_request("overlock Row B 12") == :change_unit("Row B 12", :overlock)
 expect parse_request(each("vacate", "vacate ", "release  A1", "overlock A1 ")) is none
 expect parse_request(concat(["check ", [0xff]])) is none

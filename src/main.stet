@@ -16,6 +16,7 @@ data Options { folder: cli.File, command: Command }
 type Command =
   | init  // make an empty file of codes
   | grant(code: TypedCode, unit: TypedUnit)  // let a code open the gate for a unit
+  | replace(old_code: TypedCode, new_code: TypedCode)  // swap a code for a new one
   | revoke(code: TypedCode)  // take a code away
   | lockout(code: TypedCode)  // suspend one code
   | restore(code: TypedCode)  // lift a lockout
@@ -23,7 +24,7 @@ type Command =
   | overlock(unit: TypedUnit)  // shut a unit to all its codes, as for unpaid rent
   | release(unit: TypedUnit)  // lift an overlock
   | vacate(unit: TypedUnit)  // revoke all of a unit's codes, and lift any overlock
-  | batch  // answer the eight commands above from standard input, one on each line
+  | batch  // answer the nine commands above from standard input, one on each line
   | list  // print every code, with its status and unit
   | codes(unit: TypedUnit)  // print one unit's lines of the list
   | units  // print every unit, with its state and how many of its codes aren't revoked
@@ -71,10 +72,11 @@ spec fn has_answered(folder: Path, request: Request, exit_code: u8) -> Bool {
   }
 }
 
-// The request that a command stands for, if it's one of the eight.
+// The request that a command stands for, if it's one of the nine.
 spec fn request_in(command: Command) -> Request? {
   match command {
     :grant(TypedCode { code }, TypedUnit { unit }) => :change(code, :grant(unit))
+    :replace(replaced, successor) => :replace(replaced.code, successor.code)
     :revoke(TypedCode { code }) => :change(code, :revoke)
     :lockout(TypedCode { code }) => :change(code, :lock_out)
     :restore(TypedCode { code }) => :change(code, :restore)
@@ -165,9 +167,8 @@ fn batch(folder: Path) -> u8 {
   exit_code
 }
 
-const invalid_line =
-  "invalid: expected grant CODE UNIT, or revoke, lockout, restore or check CODE, "
-    + "or overlock, release or vacate UNIT"
+const invalid_line = "invalid: expected grant CODE UNIT, or replace OLD NEW, or revoke, lockout, restore or check CODE, "
+  + "or overlock, release or vacate UNIT"
 
 // The reply to the last of these lines, or none if that's invalid. Only valid lines have replies.
 spec fn last_reply(parsed: [Request?], replies: [Reply]) -> Reply? {
@@ -272,6 +273,7 @@ fn run(folder: Path, command: Command) -> u8 {
     :init => init(folder)
     :grant(TypedCode { code }, TypedUnit { unit }) =>
       answer_one(folder, :change(code, :grant(unit)))
+    :replace(replaced, successor) => answer_one(folder, :replace(replaced.code, successor.code))
     :revoke(TypedCode { code }) => answer_one(folder, :change(code, :revoke))
     :lockout(TypedCode { code }) => answer_one(folder, :change(code, :lock_out))
     :restore(TypedCode { code }) => answer_one(folder, :change(code, :restore))
@@ -288,7 +290,7 @@ fn run(folder: Path, command: Command) -> u8 {
 }
 
 fn main() -> u8 {
-  // One of the eight commands exits with 3, or else with the code for the reply that it printed.
+  // One of the nine commands exits with 3, or else with the code for the reply that it printed.
   // A command line that isn't understood exits with 2, unless it's a single word like --help.
   claim result == 3
     or (any cli.read<Options>(_, _, _, _, _) returned options {

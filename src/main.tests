@@ -48,8 +48,8 @@ test "a code is granted, locked out, restored, revoked and used again" with scen
   })
 }
 
-const invalid = "invalid: expected grant CODE UNIT, or revoke, lockout, restore or check CODE, "
-  + "or overlock, release or vacate UNIT"
+const invalid = "invalid: expected grant CODE UNIT, or replace OLD NEW, "
+  + "or revoke, lockout, restore or check CODE, or overlock, release or vacate UNIT"
 
 // Sends the lines as one batch, and expects each to get the reply beside it.
 fn expect_batch(exit_code: u8, exchanges: [(Str, Str)]) {
@@ -167,6 +167,97 @@ test "units come in the order of their bytes, with counts in plain digits" with 
   })
 }
 
+test "codes are replaced, and keep their lockouts" with scenarios {
+  with_yard(() => {
+    expect_batch(0, [
+      ("grant 11 A1", "granted A1"),
+      ("grant 12 A1", "granted A1"),
+      ("grant 21 RV 2", "granted RV 2"),
+      ("grant 31 C3", "granted C3"),
+      ("revoke 31", "revoked C3"),
+      ("lockout 21", "locked out RV 2"),
+    ])
+
+    expect run_command("yard replace 11 0042") == says("replaced A1")
+    expect_batch(1, [
+      ("check 11", "denied: revoked"),
+      ("check 0042", "admitted A1"),
+      ("check 12", "admitted A1"),
+      ("replace 11 0042", "replaced A1"),
+      ("replace 11 13", "refused: revoked"),
+      ("replace 42 13", "refused: unknown code"),
+      ("check 13", "denied: unknown code"),
+      ("replace 21 22", "replaced RV 2"),
+      ("check 21", "denied: revoked"),
+      ("check 22", "denied: locked out"),
+      ("replace 21 22", "replaced RV 2"),
+      ("check 22", "denied: locked out"),
+      ("restore 22", "restored RV 2"),
+      ("replace 21 22", "replaced RV 2"),
+      ("check 22", "admitted RV 2"),
+    ])
+
+    expect_batch(2, [
+      ("replace 12 31", "replaced A1"),
+      ("check 31", "admitted A1"),
+      ("replace 31 32", "replaced A1"),
+      ("replace 12 31", "refused: revoked"),
+      ("replace 22 23", "replaced RV 2"),
+      ("vacate RV 2", "vacated RV 2"),
+      ("check 23", "denied: revoked"),
+      ("replace 32", invalid),
+      ("replace 32 33 34", invalid),
+      ("check 32", "admitted A1"),
+    ])
+
+    expect run_command("yard replace 99 98") == refuses("refused: unknown code")
+    expect run_command("yard list") == says(
+      "0042 active A1\n11 revoked A1\n12 revoked A1\n21 revoked RV 2\n22 revoked RV 2\n"
+        + "23 revoked RV 2\n31 revoked A1\n32 active A1"
+    )
+    expect run_command("yard units") == says("occupied 2 A1\nvacant 0 RV 2")
+  })
+}
+
+test "a replacement takes nobody's code, and gets around no lockout or overlock" with scenarios {
+  with_yard(() => {
+    expect_batch(1, [
+      ("grant 11 A1", "granted A1"),
+      ("grant 12 A1", "granted A1"),
+      ("grant 13 A1", "granted A1"),
+      ("grant 21 B2", "granted B2"),
+      ("lockout 12", "locked out A1"),
+      ("replace 11 21", "refused: in use for another unit"),
+      ("replace 11 12", "refused: locked out"),
+      ("replace 11 11", "refused: same code"),
+      ("replace 12 12", "refused: same code"),
+      ("replace 12 13", "replaced A1"),
+      ("check 13", "denied: locked out"),
+      ("overlock A1", "overlocked A1"),
+      ("replace 11 14", "replaced A1"),
+      ("replace 11 14", "replaced A1"),
+      ("replace 13 15", "replaced A1"),
+      ("check 14", "denied: overlocked"),
+      ("release A1", "released A1"),
+    ])
+
+    expect run_command("yard list") == says(
+      "11 revoked A1\n12 revoked A1\n13 revoked A1\n14 active A1\n15 locked-out A1\n21 active B2"
+    )
+  })
+}
+
+test "a replacement needs exactly two valid codes" with scenarios {
+  with_yard(() => {
+    expect run_command("yard grant 1 A1") == says("granted A1")
+    for typed in ["", "1", "1 2 3", "1 ''", "1 '2 3'", "'' 2", "1 --help", "1 {"7".repeat(256)}"] {
+      expect run_command("yard replace {typed}").exit_code == 2
+    }
+
+    expect run_command("yard list") == says("1 active A1")
+  })
+}
+
 test "list and verify cover every record" with scenarios {
   with_yard(() => {
     expect run_command("yard list") == CommandResult {}
@@ -210,7 +301,8 @@ test "a damaged file gives no answer" with scenarios {
     write_file("yard/codes", changed)
     expect run_command("yard check 1") == fails_with("damaged: page 1 is unreadable")
     for command in [
-      "grant 2 B2", "overlock A1", "vacate B2", "list", "codes A1", "units", "verify",
+      "grant 2 B2", "replace 1 2", "overlock A1", "vacate B2", "list", "codes A1", "units",
+      "verify",
     ] {
       expect run_command("yard {command}") == fails_with("damaged: page 1 is unreadable")
     }
@@ -308,7 +400,7 @@ test "no two yards begin with the same header" with scenarios {
   })
 }
 
-type Verb = grant | revoke | lockout | restore | check | overlock | release | vacate
+type Verb = grant | replace | revoke | lockout | restore | check | overlock | release | vacate
 type Few = Int where 0 <= it < 3
 
 // The yard as README.md describes it, with no files or hashing.
@@ -337,6 +429,28 @@ fn Model.unit_reply(edit self, verb: Verb, unit: Text) -> Text {
   }
 
   "vacated {unit}"
+}
+
+fn Model.holds(self, code: Int) -> Bool { @units.has(code) and not @revoked.has(code) }
+
+fn Model.replace_reply(edit self, old_code: Int, new_code: Int) -> Text {
+  unit = copy @units.get(old_code) else return "refused: unknown code"
+  if @revoked.has(old_code) {
+    is_repeat = @holds(new_code) and @units[new_code] == unit
+    return if is_repeat { "replaced {unit}" } else { "refused: revoked" }
+  }
+
+  if new_code == old_code { return "refused: same code" }
+  if @holds(new_code) {
+    if @units[new_code] != unit { return "refused: in use for another unit" }
+    if @locked.has(new_code) and not @locked.has(old_code) { return "refused: locked out" }
+  }
+
+  @revoked.add(old_code)
+  @units[new_code] = unit
+  _ = @revoked.swap_remove(new_code)
+  if @locked.has(old_code) { @locked.add(new_code) } else { _ = @locked.swap_remove(new_code) }
+  "replaced {unit}"
 }
 
 fn Model.reply(edit self, verb: Verb, code: Int, new_unit: Text) -> Text {
@@ -368,6 +482,7 @@ fn Model.reply(edit self, verb: Verb, code: Int, new_unit: Text) -> Text {
       _ = @locked.swap_remove(code)
       "restored {unit}"
     }
+    :replace => panic("that's for replace_reply")
     :overlock | :release | :vacate => panic("that's for unit_reply")
   }
 }
@@ -408,6 +523,10 @@ test "batches agree with a simple model" (batches: List<List<(Verb, Few, Few)>>)
         if verb is :overlock | :release | :vacate {
           input.add("{verb.name} {unit}\n")
           expected.add("{model.unit_reply(verb, "{unit}")}\n")
+        } else if verb == :replace {
+          new_code = unit
+          input.add("replace {code} {new_code}\n")
+          expected.add("{model.replace_reply(code, new_code)}\n")
         } else {
           input.add(if verb == :grant { "grant {code} {unit}\n" } else { "{verb.name} {code}\n" })
           expected.add("{model.reply(verb, code, "{unit}")}\n")
@@ -669,5 +788,12 @@ test "a command line and a batch take the same bytes for the same code and unit"
       expect run_command("yard {verb} {as_argument(unit)}").exit_code
         == run_command("other batch", input: concat([verb, " ", unit, "\n"])).exit_code
     }
+
+    for folder in ["yard", "other"] { expect run_command("{folder} grant 1 A1").exit_code == 0 }
+    expect run_command("yard replace 1 {as_argument(code)}").exit_code
+      == run_command("other batch", input: concat(["replace 1 ", code, "\n"])).exit_code
+    expect run_command("yard replace {as_argument(code)} 2").exit_code
+      == run_command("other batch", input: concat(["replace ", code, " 2\n"])).exit_code
+    expect run_command("yard list") == run_command("other list")
   })
 }
