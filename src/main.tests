@@ -558,11 +558,21 @@ fn with_full_yard(scene: fn()) {
   })
 }
 
-type Job = splitting_grant | revoke | lockout | restore | check | overlock | release | vacate
+type Job =
+  | splitting_grant
+  | replace
+  | revoke
+  | lockout
+  | restore
+  | check
+  | overlock
+  | release
+  | vacate
 
 fn Job.arguments(self) -> Text {
   match self {
     :splitting_grant => "yard {long_grant(17)}"
+    :replace => "yard replace {long_code(2)} {long_code(17)}"
     :restore => "yard restore {long_code(1)}"
     :revoke | :lockout | :check => "yard {@name} {long_code(2)}"
     :overlock | :release | :vacate => "yard {@name} {"u".repeat(255)}"
@@ -628,8 +638,8 @@ test "the first overlock gives the file a signature that older programs refuse" 
   })
 }
 
-test "repeating a unit's change leaves the file as it is" with scenarios {
-  job = each(Job.overlock, Job.release, Job.vacate)
+test "repeating a replacement or a unit's change leaves the file as it is" with scenarios {
+  job = each(Job.replace, Job.overlock, Job.release, Job.vacate)
   was_overlocked = each(false, true)
   with_full_yard(() => {
     if was_overlocked { expect run_command(Job.overlock.arguments()).exit_code == 0 }
@@ -691,7 +701,7 @@ test "a check reads the header and its bucket's chain, and nothing else" with sc
 test "through kills, power cuts and disk errors, a change is made whole or not at all"
     with scenarios {
   set_time_limit(120s)
-  job = each(Job.splitting_grant, Job.revoke)
+  job = each(Job.splitting_grant, Job.replace, Job.revoke)
   with_full_yard(() => check_all_or_nothing(job.arguments(), reads: ["yard list", "yard verify"]))
 }
 
@@ -712,6 +722,13 @@ test "a grant or a restore that races an overlock leaves no code that opens the 
   with_full_yard(() => {
     check_concurrent(job.arguments(), Job.overlock.arguments(), reads: ["yard list", "yard units"])
   })
+}
+
+test "a replacement that races a lockout, an overlock or a grant of its new code takes its turn"
+    with scenarios {
+  set_time_limit(120s)
+  rival = each(Job.lockout.arguments(), Job.overlock.arguments(), "yard grant {long_code(17)} B2")
+  with_full_yard(() => check_concurrent(Job.replace.arguments(), rival, reads: ["yard list"]))
 }
 
 test "whatever fails, what was acknowledged or seen at the gate stays" with scenarios {

@@ -171,6 +171,53 @@ test "a kill anywhere in a unit's change, or in its recovery, reaches all its co
   expect 0 < times_done < steps
 }
 
+fn records_on(start: FakeDisk) -> List<(Code, Record)> {
+  var disk = copy_of(start)
+  with Fs, Disk, FileInfo, FileControl = edit disk { list("yard") }
+}
+
+test "a kill anywhere in a replacement, or in its recovery, leaves just one of the two codes" {
+  set_time_limit(120s)
+  status = each(Status.active, Status.locked_out)
+  (old_code, new_code) = (long_code(0), long_code(17))
+  replacement = Request.replace(old_code, new_code)
+  var disk = FakeDisk.new()
+  with Fs, Disk, FileInfo, FileControl = edit disk {
+    pager.create("yard", [u8(7); 16])
+    _ = answer("yard", List.filled_by(17, number => grant(number)))
+    if status == :locked_out { _ = answer("yard", [:change(old_code, :lock_out)]) }
+    expect verify("yard").buckets == 3
+  }
+
+  before = records_on(disk)
+  after = [(old_code, Record { unit: long_unit(0), status: :revoked })]
+    + before[1..]
+    + [(new_code, Record { unit: long_unit(0), status })]
+  var steps = 0, times_done = 0
+  while killed_after(disk, steps, [replacement]) is some(killed) {
+    outcome = records_on(killed)
+    expect outcome == before or outcome == after
+    if outcome == after { times_done += 1 }
+
+    var recovery_steps = 0
+    while killed_after(killed, recovery_steps, [:check("0")]) is some(killed_again) {
+      expect records_on(killed_again) == outcome
+      recovery_steps += 1
+    }
+
+    // The clerk missed the reply, and sends the command again.
+    var retried = copy_of(killed)
+    with Fs, Disk, FileInfo, FileControl = edit retried {
+      expect answer("yard", [replacement]) == [:replaced(long_unit(0))]
+      expect list("yard") == after and verify("yard").buckets == 4
+    }
+
+    steps += 1
+  }
+
+  expect 0 < times_done < steps
+}
+
 // Makes the changes, of which one has to have an effect, and returns a copy of their journal.
 fn journal_of(folder: Path, requests: [Request]) -> List<u8> {
   Disk.resize.answer_next(:failed(:full))

@@ -24,8 +24,15 @@ seq 500000 | sed 's/.*/check &/' | "$PROGRAM" yard batch > answers || test $? = 
 seq 500000 | sed 's/.*00$/denied: revoked/; s/^[0-9]/admitted U&/' | cmp - answers
 "$PROGRAM" yard verify | grep -q '^ok: 500,001 records'
 
+# A tenth of the tenants pick new codes.
+seq 1 10 500000 | sed 's/.*/replace & new&/' | "$PROGRAM" yard batch > /dev/null
+seq 1 10 500000 | sed 's/.*/check &\ncheck new&/' | "$PROGRAM" yard batch > answers || test $? = 1
+seq 1 10 500000 | sed 's/.*/denied: revoked\nadmitted U&/' | cmp - answers
+"$PROGRAM" yard verify | grep -q '^ok: 550,001 records'
+
 # The longest code and unit fit, and one byte more is refused.
 longest=$(printf '%0255d' 7)
 "$PROGRAM" yard grant "$longest" "$longest" > /dev/null
 test "$("$PROGRAM" yard check "$longest")" = "admitted $longest"
+test "$("$PROGRAM" yard replace "$longest" "$(printf '%0255d' 8)")" = "replaced $longest"
 echo "grant ${longest}7 A1" | "$PROGRAM" yard batch | grep -q '^invalid'
