@@ -467,6 +467,32 @@ fn replace_code(edit file: Pager, old_code: Code, new_code: Code) -> Reply {
     is_sound(file) and is_step(old file, file, :replace(old_code, new_code), result)
   }
 
+  // No tenant's code comes to stand for another unit, and nobody's lockout is lifted.
+  claim if succeeds and is_sound(old file) and reads_agree(old file.stored) {
+    every code: Code, had: Record, has: Record {
+      if holds(old file, :code(code), had) and holds(file, :code(code), has) {
+        had.status == :revoked
+          or (has.unit == had.unit
+            and (had.status != :locked_out or has.status is :locked_out | :revoked))
+      }
+    }
+  }
+
+  // Replacing a locked-out code makes no code active, and its successor is locked out.
+  claim if succeeds and is_sound(old file) and reads_agree(old file.stored) {
+    every unit: Unit {
+      barred = Record { unit, status: :locked_out }
+      if holds(old file, :code(old_code), barred) {
+        (result is :refused(_) or has_record(file, :code(new_code), barred))
+          and every code: Code, record: Record {
+            if holds(file, :code(code), record) and record.status == :active {
+              holds(old file, :code(code), record)
+            }
+          }
+      }
+    }
+  }
+
   replaced = hash_file.get(file, :code(old_code))
   reused = hash_file.get(file, :code(new_code))
   successor = records.replacement(replaced, reused, old_code == new_code) catch refusal {

@@ -32,6 +32,37 @@ proof fn changing_one_code(
   }
 }
 
+proof fn a_replacement_moves_only_its_new_code(
+  before: Pager,
+  after: Pager,
+  old_code: Code,
+  new_code: Code,
+  reply: Reply,
+  code: Code,
+  record: Record,
+) {
+  require is_replacement(before, after, old_code, new_code, reply),
+    holds(after, :code(code), record)
+
+  claim (code == new_code and reply == :replaced(record.unit)) or any earlier: Record {
+    holds(before, :code(code), earlier) and earlier.unit == record.unit
+  }
+}
+
+// A replacement leaves every code but its new one as it was, or revokes it.
+proof fn a_replacement_only_revokes(before: Pager, after: Pager, request: Request, reply: Reply) {
+  require is_step(before, after, request, reply)
+
+  claim if request is :replace(_, new_code) {
+    every code: Code, record: Record {
+      if has_record(before, :code(code), record) and code != new_code {
+        has_record(after, :code(code), record)
+          or has_record(after, :code(code), Record { unit: record.unit, status: :revoked })
+      }
+    }
+  }
+}
+
 proof fn only_a_new_code_enters_a_unit(
   before: Pager,
   after: Pager,
@@ -48,7 +79,11 @@ proof fn only_a_new_code_enters_a_unit(
     holds(before, :code(code), earlier) and earlier.unit == record.unit
   }
 
-  hash_file.a_key_has_one_record_or_none(before, :code(code))
+  if request is :replace(old_code, new_code) {
+    a_replacement_moves_only_its_new_code(before, after, old_code, new_code, reply, code, record)
+  } else {
+    hash_file.a_key_has_one_record_or_none(before, :code(code))
+  }
 }
 
 proof fn candidates_stay_complete(
@@ -136,7 +171,7 @@ proof fn revoked_codes_stay(history: History, requests: [Request], replies: [Rep
 
   if done > 0 and history.follows(requests, replies) {
     revoked_codes_stay(history, requests, replies, done - 1)
-    prove is_step(
+    a_replacement_only_revokes(
       history.files[done - 1],
       history.files[done],
       requests[done - 1],
@@ -162,7 +197,7 @@ proof fn lockouts_stay(history: History, requests: [Request], replies: [Reply], 
 
   if done > 0 and history.follows(requests, replies) {
     lockouts_stay(history, requests, replies, done - 1)
-    prove is_step(
+    a_replacement_only_revokes(
       history.files[done - 1],
       history.files[done],
       requests[done - 1],
