@@ -15,15 +15,20 @@ Keeps a self-storage yard's gate codes, units, lockouts and overlocks in a linea
     tmp/gatecodes tmp/yard list             # 0042 revoked A1, and 7 active B2
     tmp/gatecodes tmp/yard verify           # ok: 2 records, 1 bucket, 0 overflow pages
 
+    tmp/gatecodes tmp/yard replace 7 9      # replaced B2
+    tmp/gatecodes tmp/yard check 7          # denied: revoked
+
     tmp/gatecodes tmp/yard overlock B2      # overlocked B2
-    tmp/gatecodes tmp/yard check 7          # denied: overlocked
+    tmp/gatecodes tmp/yard check 9          # denied: overlocked
     tmp/gatecodes tmp/yard grant 8 B2       # refused: overlocked
-    tmp/gatecodes tmp/yard codes B2         # 7 overlocked B2
+    tmp/gatecodes tmp/yard codes B2         # 7 revoked B2, and 9 overlocked B2
     tmp/gatecodes tmp/yard units            # vacant 0 A1, and overlocked 1 B2
     tmp/gatecodes tmp/yard release B2       # released B2
     tmp/gatecodes tmp/yard vacate B2        # vacated B2
 
 A lockout belongs to a code, and an overlock to a unit. A release lifts only the overlock. A vacate lifts it too, and revokes all of the unit's codes. `units` prints each unit's state, and how many of its codes aren't revoked.
+
+`replace OLD NEW` revokes OLD and gives its unit to NEW, in one commit. NEW takes over any lockout or overlock. It's refused if NEW is OLD, is in use for another unit, or has a lockout that OLD doesn't. It's safe to send it again.
 
 The printed line is the acknowledgment. `batch` takes the changes and `check`, with a unit as the rest of its line. It prints one line for each that it reads, and lines that arrive together share a commit. Any number of commands may run at once.
 
@@ -44,7 +49,7 @@ The codes aren't encrypted, so restrict who can read the folder. Back up and res
 ## How it works
 - **Pages** (src/pages.stet, src/chains.stet). The file `codes` is made of 4 KB pages, each with a checksum: a header, a page for each bucket, and then the overflow pages. A check reads the header, which says how many buckets there are, and then one bucket's chain.
 - **Splits** (src/addressing.stet, src/hash_file.stet). When the records would fill more than 75% of the buckets, the next bucket in order is split, in the same commit as the change that caused it.
-- **Units** (src/units.stet). A unit that has ever been overlocked has a record of its own in the same file, which a grant or a restore looks up. A change to a unit also rewrites its codes' records in the same commit, so a check needs nothing more. There's no index from units to codes: a commit that changes any units finds their codes in one pass over the file. So to change many units, send them to `batch` together, without waiting for each reply.
+- **Units** (src/units.stet). A unit that has ever been overlocked has a record of its own in the same file, which a grant or a restore looks up. A change to a unit also rewrites its codes' records in the same commit, so a check or a replacement needs nothing more. There's no index from units to codes: a commit that changes any units finds their codes in one pass over the file. So to change many units, send them to `batch` together, without waiting for each reply.
 - **Commits and recovery** (src/pager.stet). The changed pages are first saved as `journal`, which appears whole or not at all. They're then written into `codes` and synced, the header follows, and the journal is removed. Any command that finds a journal finishes that first. If the disk is too full for that, a check reads them from the journal, so the gate keeps working.
 
 On the machine that it was built on, a file of a million codes took 23 MB and 13 s to load by `batch`. A grant or a check on it took about 3 ms, including starting the program, and an overlock takes about 0.1 s. On a file of 100,000 codes, a batch overlocks 5,000 units in about 0.3 s, or 0.8 s if every name has 255 bytes.
@@ -53,14 +58,15 @@ On the machine that it was built on, a file of a million codes took 23 MB and 13
 **Records.** A file is *sound* if every page is on its bucket's chain, and each code or unit has at most one record, stored once, in its own bucket. A file with one empty bucket is sound. For any transaction that succeeds on a sound file:
 - The file stays sound, through every overflow, moved page and split, and each code and unit has its latest record.
 - A check admits a code exactly when its latest record is active, and for that record's unit.
-- A paying tenant's code stays, unless that very code is revoked or locked out, or its unit is overlocked or vacated.
-- A revoked code stays revoked and is denied, unless that very code is granted again. A locked-out code is denied, unless that very code is restored or granted. So a release lets in neither.
+- A paying tenant's code stays, unless that very code is revoked, locked out or named in a replacement, or its unit is overlocked or vacated.
+- A revoked code stays revoked and is denied, unless that very code is granted again. A locked-out code is denied, unless that very code is restored or granted. So a release lets in neither. Being picked as a replacement's new code counts as a grant here.
+- A replacement revokes the old code and gives the new one the unit and status that the old one had, or else changes no record. It changes no third code, gives no tenant's code to another unit, and lifts no lockout. Replacing a locked-out code makes no code active.
 - An overlock, release or vacate reaches every code that the unit has at that moment, and changes no other unit's. It's refused exactly when the unit is unknown.
 - Nobody is admitted to a unit from when it's overlocked until it's released or vacated, whatever is done to its codes. This needs the file to begin with no active code in an overlocked unit, and no overlocked code in any other. That's so in a file that has never had an overlock, and every transaction keeps it so.
 
 These assume that the file doesn't change while it's locked, and that the disk returns what was written. They say nothing about a transaction that fails, so that a sound file isn't reported as damaged is only tested. So are the header's total of entry sizes, when to split, which reason a code's refusal or denial gives, and `init`, `list`, `codes`, `units` and `verify`.
 
-**Rules.** No change gives a tenant's code to another unit, brings back a revoked code unless it's a grant, or opens the gate to a locked-out one unless it's a restore. Repeating a change gives a code the same record. Buckets are chosen for splitting in order.
+**Rules.** No change gives a tenant's code to another unit, brings back a revoked code unless it's a grant or a replacement, or opens the gate to a locked-out one unless it's a restore. Repeating a change gives a code the same record, and a repeated replacement is accepted. A replacement is refused in just the cases that NOTES.md lists. Buckets are chosen for splitting in order.
 
 **Commits.**
 - The journal that a commit saves holds every page that its transaction touched, and its header. A replay writes all of those, each in its place, and writes nothing else.
@@ -72,20 +78,21 @@ These assume that the file doesn't change while it's locked, and that the disk r
 The proofs stop at the calls to the disk. That these steps add up to surviving a kill or a power cut, and that the next command opens the file as the last one left it, are only tested.
 
 **Output.**
-- Unless it exits with 3 or crashes, a `grant`, `revoke`, `lockout`, `restore`, `check`, `overlock`, `release` or `vacate` asks the engine just that, and prints its reply and nothing else. It exits with 0 exactly when the change was accepted or the code was admitted. A command line of two or more words that isn't understood never exits with 0.
+- Unless it exits with 3 or crashes, a `grant`, `replace`, `revoke`, `lockout`, `restore`, `check`, `overlock`, `release` or `vacate` asks the engine just that, and prints its reply and nothing else. It exits with 0 exactly when the change was accepted or the code was admitted. A command line of two or more words that isn't understood never exits with 0.
 - No reply begins with `admitted` unless it's an admission, and none takes two lines.
 - For the lines that a batch takes together, it prints one line for each, in order, with that line's own reply, and it never acts on a line as anything but what it spells. Its exit code is at least the worst of theirs, and it fails if its input can't be read.
 
 Reading the command line's words, cutting a batch's input into lines, and accepting every valid line are only tested.
 
-**Reads.** The engine looks up one bucket for each check, which is the code's own, and reads no other bucket's pages to answer it. A change to a code makes at most two lookups before it writes. Only a transaction that changes a unit searches the file, and just once. That the `check` command as a whole reads only its chain and the header is tested. A recovery reads more.
+**Reads.** The engine looks up one bucket for each check, which is the code's own, and reads no other bucket's pages to answer it. A change to a code, or a replacement, makes at most two lookups before it writes. Only a transaction that changes a unit searches the file, and just once. That the `check` command as a whole reads only its chain and the header is tested. A recovery reads more.
 
 ## What's tested
 - On a simulated disk, a kill at every step of each split in three rounds, combined with a torn header, or with a second kill or a power cut at every step of its recovery (src/yard.tests). The whole command also runs under power cuts, torn writes, full disks and failed syncs, and beside a second command (src/main.tests).
 - An overlock, a release and a vacate each reach all of the unit's codes or none, with a kill at every step and at every step of the recovery (src/yard.tests), and under power cuts and disk errors. A grant or a restore also races an overlock (src/main.tests).
+- A replacement is made whole or not at all, with a kill at every step and at every step of the recovery, and can then be sent again (src/yard.tests). It also runs under power cuts and disk errors, and races a lockout, an overlock and a grant of its new code (src/main.tests).
 - Recovery after a sync that failed and lost new pages, the refusal of another yard's journal, and that readers and writers wait for each other (src/pager.tests).
 - On generated histories, no leftover journal changes a record, even beside a torn header. Nor does a copy's, once the yard has changed since it was copied (src/yard.tests).
-- Real SIGKILLs of the built program (test/kill.py), and half a million codes from two writers at once (test/large.sh).
+- Real SIGKILLs of the built program (test/kill.py), and half a million codes from two writers at once, of which a tenth are then replaced (test/large.sh).
 - Changes to 5,000 units in a file of 100,000 codes, with short names and with the longest. With short names, overlocking them has to take two seconds at most (test/units.py).
 - Pages, chains, the hash file and the command each agree with a simple model on generated steps.
 
