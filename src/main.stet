@@ -167,8 +167,8 @@ fn batch(folder: Path) -> u8 {
   exit_code
 }
 
-const invalid_line = "invalid: expected grant CODE UNIT, or replace OLD NEW, or revoke, lockout, restore or check CODE, "
-  + "or overlock, release or vacate UNIT"
+const invalid_line = "invalid: expected grant CODE UNIT, or replace OLD NEW, "
+  + "or revoke, lockout, restore or check CODE, or overlock, release or vacate UNIT"
 
 // The reply to the last of these lines, or none if that's invalid. Only valid lines have replies.
 spec fn last_reply(parsed: [Request?], replies: [Reply]) -> Reply? {
