@@ -287,6 +287,8 @@ fn answer_all(edit file: Pager, requests: [Request]) -> List<Reply> {
     reply = answer_one(edit file, request, candidates)
     note_new_code(edit candidates, request, reply)
     proof candidates_stay_complete(middle, file, request, reply, known, candidates)
+
+    // The history gains this step.
     proof extending_a_history(history, middle, file, requests, replies, reply)
     spec history = History { files: history.files + [file] }
     replies.push(reply)

@@ -110,6 +110,7 @@ proof fn candidates_stay_complete(
   }
 }
 
+// Without this, answer_all's proof takes a long search.
 proof fn extending_a_history(
   history: History,
   middle: Pager,
