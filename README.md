@@ -55,18 +55,25 @@ The codes aren't encrypted, so restrict who can read the folder. Back up and res
 On the machine that it was built on, a file of a million codes took 23 MB and 13 s to load by `batch`. A grant or a check on it took about 3 ms, including starting the program, and an overlock takes about 0.1 s. On a file of 100,000 codes, a batch overlocks 5,000 units in about 0.3 s, or 0.8 s if every name has 255 bytes.
 
 ## What's proved
-**Records.** A file is *sound* if every page is on its bucket's chain, and each code or unit has at most one record, stored once, in its own bucket. A file with one empty bucket is sound. For any transaction that succeeds on a sound file:
+**Records.** A *transaction* is one command, or the lines that a batch takes together. A file is *sound* if every page is on its bucket's chain, and each code or unit has at most one record, stored once, in its own bucket. A file with one empty bucket is sound. For any transaction that succeeds on a sound file:
 - The file stays sound, through every overflow, moved page and split, and each code and unit has its latest record.
 - A check admits a code exactly when its latest record is active, and for that record's unit.
 - A paying tenant's code stays, unless that very code is revoked, locked out or named in a replacement, or its unit is overlocked or vacated.
-- A revoked code stays revoked and is denied, unless that very code is granted again. A locked-out code is denied, unless that very code is restored or granted. So a release lets in neither. Being picked as a replacement's new code counts as a grant here.
+- A revoked code stays revoked and is denied, unless that very code is granted again. A locked-out code is denied, unless that very code is restored or granted. Being picked as a replacement's new code counts as a grant here. So a release lets in neither kind of code.
 - A replacement revokes the old code and gives the new one the unit and status that the old one had, or else changes no record. It changes no third code, gives no tenant's code to another unit, and lifts no lockout. Replacing a locked-out code makes no code active.
 - An overlock, release or vacate reaches every code that the unit has at that moment, and changes no other unit's. It's refused exactly when the unit is unknown.
-- Nobody is admitted to a unit from when it's overlocked until it's released or vacated, whatever is done to its codes. This needs the file to begin with no active code in an overlocked unit, and no overlocked code in any other. That's so in a file that has never had an overlock, and every transaction keeps it so.
+- Nobody is admitted to a unit from when it's overlocked until it's released or vacated, whatever is done to its codes. This relies on a unit and its codes agreeing about the overlock. They do in a file that has never had one, and every transaction keeps it so.
 
-These assume that the file doesn't change while it's locked, and that the disk returns what was written. They say nothing about a transaction that fails, so that a sound file isn't reported as damaged is only tested. So are the header's total of entry sizes, when to split, which reason a code's refusal or denial gives, and `init`, `list`, `codes`, `units` and `verify`.
+These assume that nothing else changes the file during a transaction, and that the disk returns what was written. They say nothing about a transaction that fails. The following are only tested:
+- That commands which run at once take turns.
+- That a sound file isn't reported as damaged.
+- When to split, and the header's total of entry sizes, which decides that.
+- Which reason is given when a code is refused or denied.
+- `init`, `list`, `codes`, `units` and `verify`.
 
-**Rules.** No change gives a tenant's code to another unit, brings back a revoked code unless it's a grant or a replacement, or opens the gate to a locked-out one unless it's a restore. Repeating a change gives a code the same record, and a repeated replacement is accepted. A replacement is refused in just the cases that NOTES.md lists. Buckets are chosen for splitting in order.
+**Rules.** No change gives a tenant's code to another unit, brings back a revoked code unless it's a grant or a replacement, or opens the gate to a locked-out one unless it's a restore. A replacement is refused in just the cases that NOTES.md lists. Buckets are chosen for splitting in order.
+
+Repeating a change gives a code the same record, and a repeated replacement is accepted. That's proved only if nothing else has changed those codes or their unit in between. So it doesn't cover sending a whole batch again, which can revoke a code that a later line gave out.
 
 **Commits.**
 - The journal that a commit saves holds every page that its transaction touched, and its header. A replay writes all of those, each in its place, and writes nothing else.
@@ -75,16 +82,16 @@ These assume that the file doesn't change while it's locked, and that the disk r
 - Only a missing journal counts as none, and never one that can't be read.
 - A page, a header and a journal each read back as they were written, and decoding never panics, whatever the bytes.
 
-The proofs stop at the calls to the disk. That these steps add up to surviving a kill or a power cut, and that the next command opens the file as the last one left it, are only tested.
+The proofs stop at the calls to the disk, so surviving a kill or a power cut is only tested. That includes the next command finding the journal, finishing it, and seeing the file as the last one left it.
 
 **Output.**
-- Unless it exits with 3 or crashes, a `grant`, `replace`, `revoke`, `lockout`, `restore`, `check`, `overlock`, `release` or `vacate` asks the engine just that, and prints its reply and nothing else. It exits with 0 exactly when the change was accepted or the code was admitted. A command line of two or more words that isn't understood never exits with 0.
+- Unless it exits with 3 or crashes, a `grant`, `replace`, `revoke`, `lockout`, `restore`, `check`, `overlock`, `release` or `vacate` prints the engine's reply to that very request, and nothing else. It exits with 0 exactly when the change was accepted or the code was admitted. A command line of two or more words that isn't understood never exits with 0.
 - No reply begins with `admitted` unless it's an admission, and none takes two lines.
 - For the lines that a batch takes together, it prints one line for each, in order, with that line's own reply, and it never acts on a line as anything but what it spells. Its exit code is at least the worst of theirs, and it fails if its input can't be read.
 
 Reading the command line's words, cutting a batch's input into lines, and accepting every valid line are only tested.
 
-**Reads.** The engine looks up one bucket for each check, which is the code's own, and reads no other bucket's pages to answer it. A change to a code, or a replacement, makes at most two lookups before it writes. Only a transaction that changes a unit searches the file, and just once. That the `check` command as a whole reads only its chain and the header is tested. A recovery reads more.
+**Reads.** The engine looks up one bucket for each check, which is the code's own, and reads no other bucket's pages to answer it. A change to a code, or a replacement, makes at most two lookups before it writes. Only a transaction that changes a unit searches the file, and just once. Nothing is proved about time, or about how many lookups a unit's change makes. That the whole `check` command reads just the header and one chain is only tested, and it reads more if it finds a journal.
 
 ## What's tested
 - On a simulated disk, a kill at every step of each split in three rounds, combined with a torn header, or with a second kill or a power cut at every step of its recovery (src/yard.tests). The whole command also runs under power cuts, torn writes, full disks and failed syncs, and beside a second command (src/main.tests).
