@@ -1,8 +1,9 @@
 // These tests run the real main on a simulated machine.
 import crc
+import file_details
 import server/scenarios {
-  CommandResult, read_file_bytes, becomes_true, check_all_or_nothing, check_concurrent, power_loss,
-  run_command, start_command, wait, write_file,
+  CommandResult, read_file_bytes, becomes_true, check_all_or_nothing, check_concurrent, main_host,
+  power_loss, run_command, start_command, wait, write_file,
 }
 import shlex
 import siphash
@@ -316,6 +317,45 @@ test "a damaged file gives no answer" with scenarios {
     write_file("yard/codes", intact)
     write_file("yard/journal", "")
     expect run_command("yard check 1") == fails_with("damaged: the journal is unreadable")
+  })
+}
+
+const changes: List<Text> = [
+  "grant 2 B2", "replace 11 12", "revoke 11", "lockout 11", "restore 11", "overlock A1",
+  "release A1", "vacate A1",
+]
+
+const reports: List<Text> = ["list", "codes A1", "units", "verify"]
+
+fn all_files() -> Map<Text, List<u8>> { main_host().edit_disk((edit disk) => copy disk.files) }
+
+// Each command exits with 3, gives this message and changes no file.
+fn expect_all_fail(folder: Str, commands: [Text], message: Str) {
+  files = all_files()
+  for command in commands {
+    expect run_command("{folder} {command}") == fails_with(message)
+    expect all_files() == files
+  }
+}
+
+test "a hard-linked file is refused in both folders, until the link is removed" with scenarios {
+  with_yard(() => {
+    expect run_command("yard grant 11 A1") == says("granted A1")
+    main_host().run_function(() => {
+      io.make_folders("gate")
+      file_details.make_hard_link("yard/codes", "gate/codes")
+    })
+
+    for folder in ["yard", "gate"] {
+      expect_all_fail(
+        folder,
+        changes + reports + ["check 11", "init"],
+        "the file `codes` has a hard link, so a kill could lose codes. Remove the link",
+      )
+    }
+
+    scenarios.remove_file("gate/codes")
+    expect run_command("yard check 11") == says("admitted A1")
   })
 }
 
