@@ -1,4 +1,5 @@
 // Kills a change at each of its writes, syncs and renames, and then its recovery at each of those.
+import file_details
 import io
 import system { FakeDisk }
 import ./pages { Damage, page_size }
@@ -216,6 +217,69 @@ test "a kill anywhere in a replacement, or in its recovery, leaves just one of t
   }
 
   expect 0 < times_done < steps
+}
+
+// The folder either admits each of the first `count` codes, or fails and changes nothing.
+fn admits_all_or_refuses(folder: Path, count: Size) -> Bool {
+  files = copy Fs.files
+  checks = List.filled_by(count, number => Request.check(long_code(number)))
+  replies = answer(folder, checks) catch _ { return Fs.files == files }
+  replies.all(reply => reply is :admitted(_))
+}
+
+test "wherever a split is killed, no name for the file loses a code" {
+  set_time_limit(120s)
+  count = each(5, 11, 17, 23)  // The next grant splits a bucket.
+  var disk = FakeDisk.new()
+  with Fs, Disk, FileInfo, FileControl = edit disk {
+    pager.create("yard", [u8(7); 16])
+    _ = answer("yard", List.filled_by(count, number => grant(number)))
+  }
+
+  var steps = 0
+  while killed_after(disk, steps, [grant(count)]) is some(killed) {
+    expected = records_on(killed)
+    var linked = copy_of(killed)
+    with Fs, Disk, FileInfo, FileControl = edit linked {
+      io.make_folders("gate")
+      file_details.make_hard_link("yard/codes", "gate/codes")
+      expect admits_all_or_refuses("gate", count) and admits_all_or_refuses("yard", count)
+      io.remove("gate/codes")
+      expect list("yard") == expected
+    }
+
+    steps += 1
+  }
+
+  expect steps > 5
+}
+
+// Where a rename can't refuse to replace, as on NFS, a new file gets its name by a hard link.
+test "wherever an init is killed, the yard works once it's run again, but not through a link" {
+  var steps = 0
+  loop {
+    var disk = FakeDisk.new()
+    disk.supports_new_renames = false
+    disk.snapshot_at = steps
+    with Fs, Disk, FileInfo, FileControl = edit disk { pager.create("yard", [u8(7); 16]) }
+    if not disk.has_snapshot() { break }
+
+    var killed = disk.at_snapshot()
+    with Fs, Disk, FileInfo, FileControl = edit killed {
+      if not io.exists("yard/codes") { pager.create("yard", [u8(8); 16]) }
+      _ = answer("yard", [grant(0)])
+      expect verify("yard").records == 1
+
+      io.make_folders("gate")
+      file_details.make_hard_link("yard/codes", "gate/codes")
+      expect verify("yard") fails _
+      expect verify("gate") fails _
+    }
+
+    steps += 1
+  }
+
+  expect steps > 5
 }
 
 // Makes the changes, of which one has to have an effect, and returns a copy of their journal.
