@@ -20,6 +20,7 @@ The ticket for `replace` says that NEW opens the gate at once unless OLD was loc
 11. A release never lets in a code that's revoked or has its own lockout.
 12. A replacement is made whole or not at all, whenever the program is killed.
 13. Replacing a locked-out code never lets its holder in: the new code is locked out until it's restored, and no replacement lifts a lockout.
+14. A kill alone never leaves a yard refused.
 
 ## Other rules
 - A code or a unit is 1 to 255 bytes of UTF-8, with no ASCII control characters. A code has no spaces, and a unit has none at either end. On the command line, put `--` before one that looks like an option, as in `check -- -x`.
@@ -42,4 +43,5 @@ The ticket for `replace` says that NEW opens the gate at once unless OLD was loc
 - `batch` carries on after a line that's refused or invalid, and exits with the highest of its lines' exit codes. A blank line is invalid, and so is a last line with no newline, which may have been cut off.
 - `--help` exits with 2 unless it's the only argument, so that nothing typed as a code can open a gate.
 - A journal that doesn't match the file is reported as damage, and neither is changed.
+- The hidden draft that a killed `init` can leave beside `codes` doesn't count as a hard link to it.
 - A command waits for as long as another has the file.

@@ -43,6 +43,7 @@ The codes aren't encrypted, so restrict who can read the folder. Back up and res
 
 ## Limits
 - A page that has gone back to an older version isn't noticed, since its checksum is still right. A revoked or overlocked code on it may open the gate, and `verify` passes. No kill can cause that, but a disk that loses a synced write can, or a backup that's taken during a change.
+- `codes` can't have a hard link, as from `ln` or a backup by `cp -al`, since a command that used the other name would miss the journal. Every command refuses such a file with exit code 3, and changes nothing. Remove the link, and not the original, and the yard is whole again. To share a yard, make a symbolic link to its folder.
 - The program leaves the files' permissions to the folder's. A journal is made afresh with the writer's umask, so restricting `codes` alone doesn't hide the codes.
 - Files from before overlocks open as they are. After a file's first overlock, older programs refuse it, so upgrade the gate's copy first.
 

@@ -5,7 +5,7 @@ import system
 import tasks
 import ./lines
 import ./operands { TypedCode, TypedUnit }
-import ./pager
+import ./pager { HardLinked }
 import ./pages { Damage }
 import ./records { Code, Record, Unit }
 import ./yard { Reply, Request }
@@ -315,6 +315,10 @@ fn main() -> u8 {
       io.Error(failure) => io.report(exit_failed, "gatecodes: {failure}")
       Damage(damage) =>
         io.report(exit_failed, "gatecodes: damaged: {system.unquoted_line(damage.problem)}")
+      HardLinked(_) => io.report(
+        exit_failed,
+        "gatecodes: the file `codes` has a hard link, so a kill could lose codes. Remove the link",
+      )
     }
   }
 }

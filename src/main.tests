@@ -354,7 +354,7 @@ test "a hard-linked file is refused in both folders, until the link is removed" 
       )
     }
 
-    scenarios.remove_file("gate/codes")
+    main_host().run_function(() => io.remove("gate/codes"))
     expect run_command("yard check 11") == says("admitted A1")
   })
 }

@@ -8,6 +8,8 @@
 // Whoever finds a journal finishes steps 2 and 3. A power cut can tear the header, and then nothing
 // says whose the journal is. But step 2 is over by then, so such a journal never has to be trusted
 // with a page.
+import file_details
+import file_trees
 import io
 import ./journal { Journal }
 import ./pages { Damage, Header, Page, PageNumber, Sheet, no_sheet, page_size }
@@ -62,6 +64,11 @@ pub fn create(folder: Path, hash_key: [u8; 16]) {
 
   // An earlier run may have made the file, and been killed before its name was durable.
   io.sync(folder)
+  if io.exists(codes_path(folder)) {
+    refuse_hard_links(folder, io.open(codes_path(folder)))
+    fail io.error(codes_path(folder), :exists)
+  }
+
   if io.exists(journal_path(folder)) { fail io.error(journal_path(folder), :exists) }
   header = Header { hash_key, stamp: 0, buckets: 1, pages: 2, entry_bytes: 0 }
   io.save_new(codes_path(folder), header.encode() + Page.empty(0).encode(1))
@@ -122,7 +129,24 @@ fn open_locked(folder: Path, shared: Bool) -> io.File {
   path = codes_path(folder)
   file = if shared { io.open(path) } else { io.open_to_write(path, create: false) }
   file.lock(shared: shared)
+  refuse_hard_links(folder, file)
   file
+}
+
+// A command that used the file's other name wouldn't find this folder's journal.
+pub data HardLinked {}
+
+fn refuse_hard_links(folder: Path, file: io.File) {
+  links = file_details.metadata_of(file).links
+  if links <= 1 { return }
+
+  // On some disks, as on NFS, `create` links a draft to its name. A kill can leave both.
+  stat = file.stat()
+  drafts = io.list(folder).count(entry => {
+    file_trees.is_unfinished(entry.name) and entry.stat.is_same_file(stat)
+  })
+
+  if links > 1 + drafts { fail HardLinked {} }
 }
 
 pub fn Pager.read(self, number: PageNumber) -> Page {
