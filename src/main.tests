@@ -359,6 +359,63 @@ test "a hard-linked file is refused in both folders, until the link is removed" 
   })
 }
 
+fn file_of(folder: Str) -> List<u8> { read_file_bytes("{folder}/codes") else panic("init made it") }
+
+fn grant_many(folder: Str, from: Int, count: Size) {
+  input = List.filled_by(count, i => "{long_grant(from + i)}\n").join("")
+  expect run_command("{folder} batch", input: input).exit_code == 0
+}
+
+fn with_two_yards(scene: fn()) {
+  with_yard(() => {
+    expect run_command("yard grant 11 A1") == says("granted A1")
+    expect run_command("other init") == CommandResult {}
+    expect run_command("other grant 99 Z9") == says("granted Z9")
+    scene()
+  })
+}
+
+test "another yard's page is damage" with scenarios {
+  with_two_yards(() => {
+    write_file("yard/codes", file_of("yard")[..page_size] + file_of("other")[page_size..])
+    commands = ["check 99", "check 11"] + changes + reports
+    expect_all_fail("yard", commands, "damaged: page 1 is unreadable")
+  })
+}
+
+test "another yard's header is damage, even if its pages came with it" with scenarios {
+  copied = each(1, 2) * page_size
+  with_two_yards(() => {
+    grant_many("yard", 0, 20)
+    write_file("yard/codes", file_of("other")[..copied] + file_of("yard")[copied..])
+    commands = ["check 99", "check 11"] + changes + reports
+    expect_all_fail("yard", commands, "damaged: the header belongs to another yard")
+  })
+}
+
+test "a file that's longer than its header says is damage, except to a check" with scenarios {
+  has_older_header = each(true, false)
+  with_yard(() => {
+    expect run_command("yard grant 11 A1") == says("granted A1")
+    earlier = file_of("yard")
+    if has_older_header {
+      grant_many("yard", 0, 20)
+      write_file("yard/codes", earlier[..page_size] + file_of("yard")[page_size..])
+    } else {
+      write_file("yard/codes", earlier + [0])
+      expect run_command("yard check 11") == says("admitted A1")
+      expect_batch(0, [("check 11", "admitted A1")])
+      expect run_command("yard list") == says("11 active A1")
+    }
+
+    expect_all_fail(
+      "yard",
+      changes + ["verify"],
+      "damaged: the file is longer than its header says",
+    )
+  })
+}
+
 test "a batch answers every line in order, and acts on none that's invalid or cut off"
     with scenarios {
   with_yard(() => {
