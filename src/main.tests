@@ -393,6 +393,50 @@ test "another yard's header is damage, even if its pages came with it" with scen
   })
 }
 
+// Makes an empty yard as the program did before yards had ids. It has a fixed key, so that codes
+// always fall in the same buckets.
+fn make_old_yard(folder: Str) {
+  header = Header { hash_key: [u8(1); 16], stamp: 0, buckets: 1, pages: 2, entry_bytes: 0 }
+  write_file("{folder}/codes", header.encode() + Page.empty(0).encode(1))
+}
+
+type YardSize = Int where 1 <= it <= 20
+
+test "whichever of another yard's pages are copied in, a command is right or reports damage" (
+  own_size: YardSize,
+  other_size: YardSize,
+  is_other_old: Bool,
+  is_copied: [Bool; 6],
+) with scenarios {
+  set_time_limit(120s)
+  with_yard(() => {
+    if is_other_old { make_old_yard("other") } else { _ = run_command("other init") }
+    grant_many("yard", 0, own_size)
+    grant_many("other", 100, other_size)
+    (intact, foreign) = (file_of("yard"), file_of("other"))
+    var mixed = copy intact
+    for number, image in foreign.chunks(page_size).list() {
+      at = number * page_size
+      if is_copied.get(number) == true and at < mixed.size {
+        mixed[at..at + page_size].copy_from(image)
+      }
+    }
+
+    checks = [0, own_size - 1, 100, 99 + other_size].map(number => "check {long_code(number)}")
+    for command in checks + [long_grant(50), "revoke {long_code(0)}", "list", "verify"] {
+      write_file("yard/codes", intact)
+      right = run_command("yard {command}")
+      write_file("yard/codes", mixed)
+      files = all_files()
+      given = run_command("yard {command}")
+      if given != right or (command == "verify" and mixed != intact) {
+        expect given.exit_code == 3 and given.stdout == "" and all_files() == files
+        expect given.stderr.starts_with("gatecodes: damaged: ")
+      }
+    }
+  })
+}
+
 test "a file that's longer than its header says is damage, except to a check" with scenarios {
   has_older_header = each(true, false)
   with_yard(() => {

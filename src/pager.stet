@@ -85,6 +85,11 @@ pub fn open_to_change(folder: Path) -> Pager {
     }
   }
 
+  // A commit cuts the file to the pages that its header counts, so those have to be all of it.
+  claim if succeeds {
+    last io.File.size(_) returned size and size <= result.header.pages * page_size
+  }
+
   file = open_locked(folder, shared: false)
   if committed_journal(folder, file) is some((interrupted, unwritten)) {
     match unwritten {
