@@ -43,5 +43,6 @@ The ticket for `replace` says that NEW opens the gate at once unless OLD was loc
 - `batch` carries on after a line that's refused or invalid, and exits with the highest of its lines' exit codes. A blank line is invalid, and so is a last line with no newline, which may have been cut off.
 - `--help` exits with 2 unless it's the only argument, so that nothing typed as a code can open a gate.
 - A journal that doesn't match the file is reported as damage, and neither is changed.
+- With no journal, a file that's longer than its header says is damage to `verify` and to every change, and so to checks that share a batch's commit with one. Other checks, `list`, `codes` and `units` don't look at its length.
 - The hidden draft that a killed `init` can leave beside `codes` doesn't count as a hard link to it.
 - A command waits for as long as another has the file.

@@ -99,7 +99,17 @@ pub fn open_to_change(folder: Path) -> Pager {
   }
 
   header = read_header(file) else fail unreadable_header()
-  Pager { folder, file, can_change: true, committed: header, header, changed: Map() }
+  view = Pager { folder, file, can_change: true, committed: header, header, changed: Map() }
+  view.refuse_extra_bytes()
+  view
+}
+
+// Fails if the file goes on past the pages that its header counts, as after the header has gone
+// back to an older version. With pages still to be written, the file may be about to shrink.
+pub fn Pager.refuse_extra_bytes(self) {
+  if @changed.is_empty() and @file.size() > @committed.pages * page_size {
+    fail Damage { problem: "the file is longer than its header says" }
+  }
 }
 
 // Waits until nobody is changing the file. Other readers may have it open too.

@@ -84,6 +84,20 @@ test "a reader that can't finish an interrupted commit still sees it" {
   expect saved_marks() == [5, 5] and Fs.files.has("yard/journal")
 }
 
+test "a file isn't too long while its journal has yet to shrink it" {
+  create("yard", key)
+  commit_mark(4)
+  var pager = open_to_change("yard")
+  pager.write(1, marked(5))
+  pager.pop()
+  Disk.resize.answer_next(:failed(:full))
+  expect pager.commit() fails io.Error { reason: :full, .. }
+
+  Disk.resize.answer_next(:failed(:full))
+  expect open_to_read("yard").refuse_extra_bytes() succeeds
+  expect Fs.files.get("yard/codes")?.size == 3 * page_size
+}
+
 test "a journal that can't be read stops a reader and a writer" {
   create("yard", key)
   interrupt_commit(5)
