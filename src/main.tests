@@ -397,7 +397,7 @@ test "another yard's header is damage, even if its pages came with it" with scen
 // always fall in the same buckets.
 fn make_old_yard(folder: Str) {
   header = Header { hash_key: [u8(1); 16], stamp: 0, buckets: 1, pages: 2, entry_bytes: 0 }
-  write_file("{folder}/codes", header.encode() + Page.empty(0).encode(1))
+  write_file("{folder}/codes", header.encode() + Page.empty(0).encode(1, seed: 0))
 }
 
 type YardSize = Int where 1 <= it <= 20
@@ -687,10 +687,14 @@ fn long_grant(number: Int) -> Text { "grant {long_code(number)} {"u".repeat(255)
 
 // A yard where code 0 is revoked, code 1 is locked out, and the next grant splits a bucket that has
 // an overflow page. The file has a fixed key, so that the codes always fall in the same buckets.
-fn with_full_yard(scene: fn()) {
-  with_yard(() => {
-    header = Header { hash_key: [u8(1); 16], stamp: 0, buckets: 1, pages: 2, entry_bytes: 0 }
-    write_file("yard/codes", header.encode() + Page.empty(0).encode(1))
+fn with_full_yard(is_old: Bool = false, scene: fn()) {
+  scenarios.run(main, autostart: false, () => {
+    if is_old {
+      make_old_yard("yard")
+    } else {
+      main_host().run_function(() => pager.create("yard", [u8(1); 16]))
+    }
+
     grants = List.filled_by(17, number => "{long_grant(number)}\n").join("")
     input = "{grants}revoke {long_code(0)}\nlockout {long_code(1)}\n"
     expect run_command("yard batch", input: input).exit_code == 0
@@ -723,13 +727,14 @@ fn Job.arguments(self) -> Text {
 // If this fails, the hash, the addressing or the layout has changed, and existing files may be
 // misread. Give the header a new signature along with the new checksum.
 test "the file's format stays the same" with scenarios {
-  with_full_yard(() => {
+  (is_old, checksum) = each((true, 1798475342), (false, 3090797178))
+  with_full_yard(is_old: is_old, () => {
     file = read_file_bytes("yard/codes") else panic("init made it")
     header = Header.decode(file[..page_size]) else panic("it's intact")
     expect header.encode() == file[..page_size]
 
     // The stamp is random.
-    expect crc.crc32(0, Header { ..header, stamp: 1 }.encode() + file[page_size..]) == 1798475342
+    expect crc.crc32(0, Header { ..header, stamp: 1 }.encode() + file[page_size..]) == checksum
   })
 }
 
@@ -744,7 +749,7 @@ test "a split spreads an overflowing bucket over two" with scenarios {
 test "a file from before overlocks has none, and a unit's change reaches all its codes"
     with scenarios {
   unit = "u".repeat(255)
-  with_full_yard(() => {
+  with_full_yard(is_old: true, () => {
     before = run_command("yard list")
     expect run_command("yard units") == says("occupied 16 {unit}")
     expect run_command(Job.overlock.arguments()) == says("overlocked {unit}")
@@ -764,12 +769,14 @@ fn signature() -> List<u8> {
 }
 
 test "the first overlock gives the file a signature that older programs refuse" with scenarios {
-  with_yard(() => {
+  (is_old, first, second) = each((true, "v1", "v2"), (false, "v3", "v4"))
+  scenarios.run(main, autostart: false, () => {
+    if is_old { make_old_yard("yard") } else { _ = run_command("yard init") }
     expect run_command("yard batch", input: "grant 1 A1\nrelease A1\nvacate A1\n").exit_code == 0
-    expect signature() == "gatecodes v1".bytes
+    expect signature() == "gatecodes {first}".bytes
     expect run_command("yard overlock A1") == says("overlocked A1")
     expect run_command("yard grant 2 B2") == says("granted B2")
-    expect signature() == "gatecodes v2".bytes
+    expect signature() == "gatecodes {second}".bytes
 
     // This pins the layout of a unit's entry, and of an overlocked code's.
     expect run_command("yard overlock B2") == says("overlocked B2")
@@ -798,7 +805,8 @@ fn pages_for(code: Text) -> List<Int> {
   var numbers: List<Int> = [0, 1 + bucket]
   loop {
     number = numbers[numbers.size - 1]
-    page = Page.decode(file[number * page_size..][..page_size], number) else panic("it's intact")
+    image = file[number * page_size..][..page_size]
+    page = Page.decode(image, number, header.seed()) else panic("it's intact")
     numbers.push(page.next else return numbers)
   }
 }
@@ -843,7 +851,9 @@ test "through kills, power cuts and disk errors, a change is made whole or not a
     with scenarios {
   set_time_limit(120s)
   job = each(Job.splitting_grant, Job.replace, Job.revoke)
-  with_full_yard(() => check_all_or_nothing(job.arguments(), reads: ["yard list", "yard verify"]))
+  with_full_yard(is_old: each(false, true), () => {
+    check_all_or_nothing(job.arguments(), reads: ["yard list", "yard verify"])
+  })
 }
 
 test "through kills, power cuts and disk errors, a unit's change reaches all its codes or none"

@@ -12,7 +12,7 @@ import file_details
 import file_trees
 import io
 import ./journal { Journal }
-import ./pages { Damage, Header, Page, PageNumber, Sheet, no_sheet, page_size }
+import ./pages { Damage, Header, Page, PageNumber, Seed, Sheet, no_sheet, page_size }
 
 // A view of the hash file that holds its lock until it's dropped.
 pub type Pager {
@@ -51,7 +51,7 @@ pub spec fn Pager.sheets(self) -> [Sheet] {
 // Each page that has been read from the disk so far was the one in `stored`. That's so for some
 // `stored` as long as the file doesn't change while it's locked.
 pub spec fn reads_agree(stored: [Sheet]) -> Bool {
-  every read_stored(_, number) returned page { stored.get(number) == page.sheet() }
+  every read_stored(_, number, _) returned page { stored.get(number) == page.sheet() }
 }
 
 fn codes_path(folder: Path) -> Path { "{folder}/codes" }
@@ -70,8 +70,8 @@ pub fn create(folder: Path, hash_key: [u8; 16]) {
   }
 
   if io.exists(journal_path(folder)) { fail io.error(journal_path(folder), :exists) }
-  header = Header { hash_key, stamp: 0, buckets: 1, pages: 2, entry_bytes: 0 }
-  io.save_new(codes_path(folder), header.encode() + Page.empty(0).encode(1))
+  header = Header { hash_key, stamp: 0, buckets: 1, pages: 2, entry_bytes: 0, has_id: true }
+  io.save_new(codes_path(folder), header.encode() + Page.empty(0).encode(1, header.seed()))
 }
 
 // Waits until nobody else has the file open, and finishes any commit that was interrupted.
@@ -173,19 +173,19 @@ pub fn Pager.read(self, number: PageNumber) -> Page {
   }
 
   if @changed.get(number) is some(page) { return page }
-  read_stored(@file, number)
+  read_stored(@file, number, @header.seed())
 }
 
-fn read_stored(file: io.File, number: PageNumber) -> Page {
+fn read_stored(file: io.File, number: PageNumber, seed: Seed) -> Page {
   claim if succeeds {
     any io.File.read_exact(_, at, _) returned some(image) {
-      at == number * page_size and Page.decode(image, number) == result
+      at == number * page_size and Page.decode(image, number, seed) == result
     }
   }
 
   image = file.read_exact(number * page_size, page_size)
     else fail Damage { problem: "page {number} has been cut off" }
-  Page.decode(image, number) else fail Damage { problem: "page {number} is unreadable" }
+  Page.decode(image, number, seed) else fail Damage { problem: "page {number} is unreadable" }
 }
 
 pub fn Pager.write(edit self, number: PageNumber, take page: Page) {
@@ -332,7 +332,8 @@ fn left_to_write(file: io.File, transaction: Journal) -> Unwritten? {
 fn has_pages_of(file: io.File, transaction: Journal) -> Bool {
   if file.size() != transaction.after.pages * page_size { return false }
   for number, page in transaction.changed {
-    if file.read_exact(number * page_size, page_size) != page.encode(number) { return false }
+    image = page.encode(number, transaction.after.seed())
+    if file.read_exact(number * page_size, page_size) != image { return false }
   }
 
   true
@@ -342,7 +343,7 @@ fn has_pages_of(file: io.File, transaction: Journal) -> Bool {
 fn adds_up_to(file: io.File, header: Header) -> Bool {
   var buckets = 0, entry_bytes = 0
   for number in 1..header.pages {
-    page = read_stored(file, number)
+    page = read_stored(file, number, header.seed())
     if number == page.bucket + 1 { buckets += 1 }  // It's that bucket's first page.
     entry_bytes += page.entry_bytes()
   }
@@ -371,7 +372,7 @@ fn write_pages(file: io.File, transaction: Journal) {
   // It writes every one of the journal's pages, each in its place, and nothing else.
   claim before io.File.write_at(_, at, image) {
     any number, page in transaction.changed {
-      at == number * page_size and image == page.encode(number)
+      at == number * page_size and image == page.encode(number, transaction.after.seed())
     }
   }
 
@@ -389,7 +390,10 @@ fn write_pages(file: io.File, transaction: Journal) {
   // This drops freed pages, and also the new pages of an earlier try. If that one's sync failed,
   // writing over its new blocks might not save them.
   file.resize(min(transaction.before.pages, transaction.after.pages) * page_size)
-  for number, page in transaction.changed { file.write_at(number * page_size, page.encode(number)) }
+  for number, page in transaction.changed {
+    file.write_at(number * page_size, page.encode(number, transaction.after.seed()))
+  }
+
   file.sync()
 }
 

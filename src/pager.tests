@@ -167,11 +167,12 @@ type PageState = unwritten | written | torn
 
 // Leaves the pages of an interrupted commit in every state, and returns whether all were written.
 fn write_some_pages(mark: Int) -> Bool {
+  seed = Journal.decode(io.read("yard/journal")).after.seed()
   states = [each(PageState.all), each(PageState.all)]
   for i, state in states {
     image = match state {
       :unwritten => continue
-      :written => marked(mark).encode(i + 1)
+      :written => marked(mark).encode(i + 1, seed)
       :torn => List.filled(page_size, u8(0xa5))
     }
 
@@ -247,8 +248,15 @@ test "a torn header doesn't let in a journal that would cut off a later commit's
   expect_refused(journal)
 }
 
+// Makes an empty yard as the program did before yards had ids.
+fn create_old_yard() {
+  header = Header { hash_key: key, stamp: 0, buckets: 1, pages: 2, entry_bytes: 0 }
+  io.make_folders("yard")
+  io.save("yard/codes", header.encode() + Page.empty(0).encode(1, seed: 0))
+}
+
 test "a journal from before there were `replaced` checksums is still replayed" {
-  create("yard", key)
+  create_old_yard()
   saved = codec.from_hex(
     "83a766b2ae7bc785c502441e2f3e175d2f960101030050070707070707070707070707070707076401834f7c5e"
       + "d1abed05e04002834f7c5ed1abed05e04085c502441e2f3e175d2f960100020050070707070707070707070707070707070e9d232d"
@@ -258,7 +266,7 @@ test "a journal from before there were `replaced` checksums is still replayed" {
 }
 
 test "a journal from when there were `replaced` checksums is still replayed" {
-  create("yard", key)
+  create_old_yard()
   saved = codec.from_hex(
     "84a7661da0b2ae7bc785c502441e2f3e175d2f9601010206500707070707070707070707070707070762011b"
       + "8fa6dac16201834f7c5ed1abed00e04601020031413185c502441e2f3e175d2f960100020050070707070707"
@@ -266,6 +274,18 @@ test "a journal from when there were `replaced` checksums is still replayed" {
   )
   io.save("yard/journal", saved else panic("it's hex"))
   expect open_to_read("yard").read(1).get(:code("1"))?.unit == "A1"
+}
+
+test "a journal from before yards had ids is still replayed" {
+  create_old_yard()
+  saved = codec.from_hex(
+    "83a766b2ae7bc786c502441e2f3e175d01662f96011f398d6e2c8e533365020d015007070707070707070707"
+      + "0707070707076201834f7c5ed1abed00e04d0102033141310202834131413186c502441e2f3e175d01662f96"
+      + "01000200005007070707070707070707070707070707cf5e5d9f"
+  )
+  io.save("yard/journal", saved else panic("it's hex"))
+  expect open_to_read("yard").read(1).get(:code("1"))?.status == :overlocked
+  expect Fs.files.keys() == ["yard/codes"]
 }
 
 test "a recovery saves the new pages that a failed sync lost" {

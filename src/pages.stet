@@ -18,10 +18,14 @@ import ./records { Code, Key, Record, Status, Unit }
 pub const page_size = 4096
 pub const max_pages = max_buckets
 
-// A file gets the second with its first overlock. A program from before overlocks then refuses it,
-// and can't grant a code for a unit that's shut.
-const signature_without_units = "gatecodes v1"
-const signature_with_units = "gatecodes v2"
+// A program refuses a signature that it doesn't know. So one from before overlocks can't grant a
+// code for a unit that's shut.
+table Version | signature: Str | has_unit_keys: Bool | has_id: Bool {
+  v1          | "gatecodes v1" | false               | false
+  v2          | "gatecodes v2" | true                | false
+  v3          | "gatecodes v3" | false               | true
+  v4          | "gatecodes v4" | true                | true
+}
 
 const checksum_size = 4
 const entries_at = 22
@@ -34,6 +38,9 @@ pub const capacity = page_size - entries_at
 // The number of a page that holds entries. Page 0 is the file's header.
 pub type PageNumber = Int where 1 <= it < max_pages
 pub type PageCount = Int where 2 <= it <= max_pages
+
+// What a page's checksum starts from, which tells one yard's pages from another's.
+pub type Seed = u32
 
 // What's on the disk isn't what this program wrote.
 pub data Damage { problem: Text }
@@ -256,7 +263,7 @@ fn Entry.record(self) -> Record {
 
 fn malformed() -> Damage { Damage { problem: "a page holds a malformed record" } }
 
-pub fn Page.encode(self, number: PageNumber) -> List<u8> {
+pub fn Page.encode(self, number: PageNumber, seed: Seed) -> List<u8> {
   claim result.size == page_size
 
   var image = List.filled(page_size, u8(0))
@@ -264,13 +271,13 @@ pub fn Page.encode(self, number: PageNumber) -> List<u8> {
   image.store_le64(12, u64(@next else 0))
   image.store_le16(20, u16(@entries.size))
   image[entries_at..entries_at + @entries.size].copy_from(@entries)
-  seal(edit image, number)
+  seal(edit image, number, seed)
   image
 }
 
-// Returns none unless `image` is an intact page that was written as this one.
-pub fn Page.decode(image: [u8], number: PageNumber) -> Page? {
-  if not is_sealed(image, number) { return none }
+// Returns none unless `image` is an intact page that was written as this one, in this yard.
+pub fn Page.decode(image: [u8], number: PageNumber, seed: Seed) -> Page? {
+  if not is_sealed(image, number, seed) { return none }
   next = try image.le_i64(12)
   Page {
     bucket: try Bucket.of(try image.le_i64(4)),
@@ -288,9 +295,24 @@ pub data Header {
   pages: PageCount,
   entry_bytes: Size,
   has_unit_keys: Bool = false,
+  // Whether the hash key also marks the yard's pages as its own. Older yards' pages aren't marked.
+  has_id: Bool = false,
 } where buckets < pages
 
 pub Header is Bytes { stamp as "commits" }
+
+pub fn Header.seed(self) -> Seed {
+  if @has_id { crc.crc32c(0, @hash_key) } else { 0 }
+}
+
+fn Header.version(self) -> Version {
+  match (@has_unit_keys, @has_id) {
+    (false, false) => :v1
+    (true, false) => :v2
+    (false, true) => :v3
+    (true, true) => :v4
+  }
+}
 
 pub fn hash_key_of(source: [u8]) -> [u8; 16] {
   require source.size == 16
@@ -304,23 +326,20 @@ pub fn Header.encode(self) -> List<u8> {
   claim result.size == page_size
 
   var image = List.filled(page_size, u8(0))
-  image[4..16].copy_from(
-    if @has_unit_keys { signature_with_units } else { signature_without_units }
-  )
+  image[4..16].copy_from(@version().signature)
   image[16..32].copy_from(@hash_key)
   image.store_le64(32, @stamp)
   image.store_le64(40, u64(@buckets))
   image.store_le64(48, u64(@pages))
   image.store_le64(56, u64(@entry_bytes))
-  seal(edit image, 0)
+  seal(edit image, 0, seed: 0)
   image
 }
 
 // Returns none unless `image` is an intact header of a known version.
 pub fn Header.decode(image: [u8]) -> Header? {
-  if not is_sealed(image, 0) { return none }
-  has_unit_keys = image[4..16] == signature_with_units.bytes
-  if not has_unit_keys and image[4..16] != signature_without_units.bytes { return none }
+  if not is_sealed(image, 0, seed: 0) { return none }
+  version = try Version.all.first_where(known => image[4..16] == known.signature.bytes)
   buckets = try BucketCount.of(try image.le_i64(40))
   pages = try PageCount.of(try image.le_i64(48))
   if buckets >= pages { return none }
@@ -330,29 +349,30 @@ pub fn Header.decode(image: [u8]) -> Header? {
     buckets,
     pages,
     entry_bytes: try Size.of(try image.le_i64(56)),
-    has_unit_keys,
+    has_unit_keys: version.has_unit_keys,
+    has_id: version.has_id,
   }
 }
 
 // The page's number goes into its checksum, so a page that lands in the wrong place is noticed.
-fn checksum(image: [u8], number: Size) -> u32 {
+fn checksum(image: [u8], number: Size, seed: Seed) -> u32 {
   require image.size == page_size
 
-  crc.crc32c(crc.crc32c(0, u64(number).le_bytes()), image[checksum_size..])
+  crc.crc32c(crc.crc32c(seed, u64(number).le_bytes()), image[checksum_size..])
 }
 
-fn seal(edit image: [u8], number: Size) {
+fn seal(edit image: [u8], number: Size, seed: Seed) {
   require image.size == page_size
 
-  image.store_le32(0, checksum(image, number))
+  image.store_le32(0, checksum(image, number, seed))
 }
 
-fn is_sealed(image: [u8], number: Size) -> Bool {
-  image.size == page_size and image.load_le32(0) == checksum(image, number)
+fn is_sealed(image: [u8], number: Size, seed: Seed) -> Bool {
+  image.size == page_size and image.load_le32(0) == checksum(image, number, seed)
 }
 
-pub proof fn a_page_reads_back(page: Page, number: PageNumber) {
-  claim Page.decode(page.encode(number), number) == page
+pub proof fn a_page_reads_back(page: Page, number: PageNumber, seed: Seed) {
+  claim Page.decode(page.encode(number, seed), number, seed) == page
 }
 
 pub proof fn a_header_reads_back(header: Header) { claim Header.decode(header.encode()) == header }

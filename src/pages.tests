@@ -14,6 +14,7 @@ test "a page agrees with a Map, and reads back as it was written" (
   bucket: Bucket,
   next: PageNumber?,
   number: PageNumber,
+  seed: Seed,
 ) {
   var page = Page.empty(bucket), model = Map<Key, Record>()
   page.next = next
@@ -31,7 +32,7 @@ test "a page agrees with a Map, and reads back as it was written" (
 
   expect page.records().size == model.size
   for (key, record) in page.records() { expect model.get(key) == record }
-  expect Page.decode(page.encode(number), number) == page
+  expect Page.decode(page.encode(number, seed), number, seed) == page
 }
 
 fn record_of_size(size: Size) -> Record { Record { unit: "u".repeat(size), status: :active } }
@@ -45,21 +46,25 @@ test "a page fills to its last byte, and no further" {
   expect not page.add(:code("9".repeat(255)), record_of_size(226))
   expect page.add(:code("9".repeat(255)), record_of_size(225))
   expect page.entries.size == capacity
-  expect Page.decode(page.encode(1), 1) == page
+  expect Page.decode(page.encode(1, seed: 7), 1, seed: 7) == page
 }
 
 test "a page is refused if any byte has changed, or if it's in the wrong place" {
   var page = Page.empty(3)
   expect page.add(:code("1234"), record_of_size(2))
-  var image = page.encode(4)
-  expect Page.decode(image, 5) is none
-  expect Page.decode(image[1..], 4) is none
-  expect Page.decode(List.filled(page_size, u8(0)), 4) is none
+  var image = page.encode(4, seed: 7)
+  expect Page.decode(image, 5, seed: 7) is none
+  expect Page.decode(image[1..], 4, seed: 7) is none
+  expect Page.decode(List.filled(page_size, u8(0)), 4, seed: 7) is none
   for at in 0..page_size {
     image[at] ^= 1
-    expect Page.decode(image, 4) is none
+    expect Page.decode(image, 4, seed: 7) is none
     image[at] ^= 1
   }
+}
+
+test "a page reads back only with its own seed" (page: Page, own: Seed, other: Seed) {
+  expect (Page.decode(page.encode(1, own), 1, other) is not none) == (other == own)
 }
 
 test "a malformed entry is damage, and not a missing code" {
