@@ -21,6 +21,7 @@ The ticket for `replace` says that NEW opens the gate at once unless OLD was loc
 12. A replacement is made whole or not at all, whenever the program is killed.
 13. Replacing a locked-out code never lets its holder in: the new code is locked out until it's restored, and no replacement lifts a lockout.
 14. A kill alone never leaves a yard refused.
+15. In a yard that has an id, as every new one does, another yard's page or header never opens the gate. A command that would rely on one reports damage and changes nothing.
 
 ## Other rules
 - A code or a unit is 1 to 255 bytes of UTF-8, with no ASCII control characters. A code has no spaces, and a unit has none at either end. On the command line, put `--` before one that looks like an option, as in `check -- -x`.
@@ -44,5 +45,6 @@ The ticket for `replace` says that NEW opens the gate at once unless OLD was loc
 - `--help` exits with 2 unless it's the only argument, so that nothing typed as a code can open a gate.
 - A journal that doesn't match the file is reported as damage, and neither is changed.
 - With no journal, a file that's longer than its header says is damage to `verify` and to every change, and so to checks that share a batch's commit with one. Other checks, `list`, `codes` and `units` don't look at its length.
+- A command finishes the yard's own journal first, even if it then meets a damaged page or another yard's.
 - The hidden draft that a killed `init` can leave beside `codes` doesn't count as a hard link to it.
 - A command waits for as long as another has the file.

@@ -43,12 +43,15 @@ The codes aren't encrypted, so restrict who can read the folder. Back up and res
 
 ## Limits
 - A page that has gone back to an older version isn't noticed, since its checksum is still right. A revoked or overlocked code on it may open the gate, and `verify` passes. No kill can cause that, but a disk that loses a synced write can, or a backup that's taken during a change.
+- A yard from before yards had ids has no `.yard-id` file. Its files and journals work as they are, and it never gains an id. So another yard's page or header may go unnoticed in it: a stranger's code may open the gate, a tenant's may be denied, and `verify` may pass. To get that protection, `init` a new yard and enter the codes again. Older programs refuse a new yard.
+- A copy of a yard has the same id, so a copy's page isn't noticed either. If `codes` is copied without its `.yard-id` file, it works, but wouldn't notice another yard's header and pages that came together.
 - `codes` can't have a hard link, as from `ln` or a backup by `cp -al`, since a command that used the other name would miss the journal. Every command refuses such a file with exit code 3, and changes nothing. Remove the link, and not the original, and the yard is whole again. To share a yard, make a symbolic link to its folder.
 - The program leaves the files' permissions to the folder's. A journal is made afresh with the writer's umask, so restricting `codes` alone doesn't hide the codes.
 - Files from before overlocks open as they are. After a file's first overlock, older programs refuse it, so upgrade the gate's copy first.
 
 ## How it works
 - **Pages** (src/pages.stet, src/chains.stet). The file `codes` is made of 4 KB pages, each with a checksum: a header, a page for each bucket, and then the overflow pages. A check reads the header, which says how many buckets there are, and then one bucket's chain.
+- **Ids** (src/pages.stet, src/pager.stet). Each page's 32-bit checksum starts from the yard's random key, so another yard's page is unreadable, except in about one pair of yards in four billion. `init` also makes an empty file whose name ends in `.yard-id`, and a header has to match that name. So even another yard's whole `codes` is refused. Restore a backup into an empty folder, and not over a new `init`.
 - **Splits** (src/addressing.stet, src/hash_file.stet). When the records would fill more than 75% of the buckets, the next bucket in order is split, in the same commit as the change that caused it.
 - **Units** (src/units.stet). A unit that has ever been overlocked has a record of its own in the same file, which a grant or a restore looks up. A change to a unit also rewrites its codes' records in the same commit, so a check or a replacement needs nothing more. There's no index from units to codes: a commit that changes any units finds their codes in one pass over the file. So to change many units, send them to `batch` together, without waiting for each reply.
 - **Commits and recovery** (src/pager.stet). The changed pages are first saved as `journal`, which appears whole or not at all. They're then written into `codes` and synced, the header follows, and the journal is removed. Any command that finds a journal finishes that first. If the disk is too full for that, a check reads them from the journal, so the gate keeps working.

@@ -437,6 +437,19 @@ test "whichever of another yard's pages are copied in, a command is right or rep
   })
 }
 
+test "a yard that's moved or copied still works" with scenarios {
+  with_yard(() => {
+    expect run_command("yard grant 11 A1") == says("granted A1")
+    for path, contents in all_files() { write_file(path.replace("yard/", "copied/"), contents) }
+    write_file("bare/codes", file_of("yard"))
+    main_host().run_function(() => io.rename("yard", "moved"))
+    for folder in ["copied", "bare", "moved"] {
+      expect run_command("{folder} replace 11 12") == says("replaced A1")
+      expect run_command("{folder} check 12") == says("admitted A1")
+    }
+  })
+}
+
 test "a file that's longer than its header says is damage, except to a check" with scenarios {
   has_older_header = each(true, false)
   with_yard(() => {

@@ -8,9 +8,11 @@
 // Whoever finds a journal finishes steps 2 and 3. A power cut can tear the header, and then nothing
 // says whose the journal is. But step 2 is over by then, so such a journal never has to be trusted
 // with a page.
+import codec
 import file_details
 import file_trees
 import io
+import siphash
 import ./journal { Journal }
 import ./pages { Damage, Header, Page, PageNumber, Seed, Sheet, no_sheet, page_size }
 
@@ -57,6 +59,27 @@ pub spec fn reads_agree(stored: [Sheet]) -> Bool {
 fn codes_path(folder: Path) -> Path { "{folder}/codes" }
 fn journal_path(folder: Path) -> Path { "{folder}/journal" }
 
+// Another yard's header and pages agree with each other, so only the folder can say that they don't
+// belong. It has an empty file that's named for its yard, which a check needn't read.
+const id_suffix = ".yard-id"
+
+// The name doesn't give the hash key away.
+fn id_path(folder: Path, header: Header) -> Path {
+  name = codec.hex(siphash.siphash(header.hash_key, "").le_bytes()) + id_suffix
+  "{folder}/{name}"
+}
+
+fn ids_in(folder: Path) -> List<Text> {
+  io.list_names(folder).filter(name => name.ends_with(id_suffix))
+}
+
+// A folder from before yards had ids accepts any header.
+fn refuse_foreign_header(folder: Path, header: Header) {
+  if not io.exists(id_path(folder, header)) and not ids_in(folder).is_empty() {
+    fail Damage { problem: "the header belongs to another yard" }
+  }
+}
+
 // Makes a hash file with one empty bucket. Fails with `exists` if the folder already has one.
 pub fn create(folder: Path, hash_key: [u8; 16]) {
   io.make_folders(folder)
@@ -71,6 +94,10 @@ pub fn create(folder: Path, hash_key: [u8; 16]) {
 
   if io.exists(journal_path(folder)) { fail io.error(journal_path(folder), :exists) }
   header = Header { hash_key, stamp: 0, buckets: 1, pages: 2, entry_bytes: 0, has_id: true }
+
+  // The id comes first, so that a kill never leaves the file without it, or with an earlier run's.
+  for name in ids_in(folder) { io.remove("{folder}/{name}") }
+  io.save(id_path(folder, header), "")
   io.save_new(codes_path(folder), header.encode() + Page.empty(0).encode(1, header.seed()))
 }
 
@@ -98,7 +125,7 @@ pub fn open_to_change(folder: Path) -> Pager {
     }
   }
 
-  header = read_header(file) else fail unreadable_header()
+  header = own_header(folder, file)
   view = Pager { folder, file, can_change: true, committed: header, header, changed: Map() }
   view.refuse_extra_bytes()
   view
@@ -133,7 +160,7 @@ fn open_shared(folder: Path) -> Pager {
     return Pager { folder, file, can_change: false, committed: after, header: after, changed }
   }
 
-  header = read_header(file) else fail unreadable_header()
+  header = own_header(folder, file)
   Pager { folder, file, can_change: false, committed: header, header, changed: Map() }
 }
 
@@ -289,7 +316,11 @@ pub fn Pager.commit(take self) {
 
 fn read_header(file: io.File) -> Header? { Header.decode(try file.read_exact(0, page_size)) }
 
-fn unreadable_header() -> Damage { Damage { problem: "the header is unreadable" } }
+fn own_header(folder: Path, file: io.File) -> Header {
+  header = read_header(file) else fail Damage { problem: "the header is unreadable" }
+  refuse_foreign_header(folder, header)
+  header
+}
 
 // What's left to do of a commit that was interrupted.
 type Unwritten = everything | header
@@ -304,6 +335,8 @@ fn committed_journal(folder: Path, file: io.File) -> (Journal, Unwritten)? {
   unwritten = left_to_write(file, interrupted) else fail Damage {
     problem: "the journal belongs to another file, or to another version of this one",
   }
+
+  refuse_foreign_header(folder, interrupted.after)
 
   // Its writer may have been killed before the journal's name was durable.
   io.sync(folder)

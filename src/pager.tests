@@ -20,6 +20,10 @@ fn marks(pager: Pager) -> List<Int> {
 
 fn saved_marks() -> List<Int> { marks(open_to_read("yard")) }
 
+fn files_but_the_id() -> List<Text> {
+  Fs.files.keys().filter(name => not name.ends_with(id_suffix))
+}
+
 // Changes the first page to `mark`, and adds another.
 fn commit_mark(mark: Int) {
   var pager = open_to_change("yard")
@@ -44,7 +48,7 @@ test "changes are seen only once they're committed" {
   expect saved_marks() == [0]
 
   commit_mark(5)
-  expect saved_marks() == [5, 5] and Fs.files.keys() == ["yard/codes"]
+  expect saved_marks() == [5, 5] and files_but_the_id() == ["yard/codes"]
 }
 
 test "a transaction that only drops a page is committed too" {
@@ -68,7 +72,7 @@ test "no new file is made beside a journal whose own file has gone" {
   interrupt_commit(5)
   io.remove("yard/codes")
   expect create("yard", key) fails io.Error { reason: :exists, .. }
-  expect Fs.files.keys() == ["yard/journal"]
+  expect files_but_the_id() == ["yard/journal"]
 }
 
 test "a reader finishes an interrupted commit" {
@@ -153,6 +157,23 @@ test "another yard's journal is refused, even after as many commits" {
   }
 
   expect_refused(journal)
+}
+
+test "another yard's journal is refused, even if its header came with it" {
+  create("yard", key)
+  commit_mark(6)
+  create("other", [u8(8); 16])
+  io.open_to_write("yard/codes").write_at(0, io.read("other/codes")[..page_size])
+  expect_refused(journal_of("other", (edit pager) => pager.write(1, marked(5))))
+}
+
+test "a yard that's made again in the same folder refuses the earlier one's file" {
+  create("yard", key)
+  io.rename("yard/codes", "earlier")
+  create("yard", [u8(8); 16])
+  expect saved_marks() == [0]
+  io.rename("earlier", "yard/codes")
+  expect saved_marks() fails Damage { .. }
 }
 
 test "a journal from a copy of the yard that has grown differently is refused" {
