@@ -248,6 +248,43 @@ test "a replacement takes nobody's code, and gets around no lockout or overlock"
   })
 }
 
+test "replacing a locked-out code locks out no other code of its unit" with scenarios {
+  with_yard(() => {
+    expect_batch(0, [
+      ("grant 1 A", "granted A"),
+      ("grant 2 A", "granted A"),
+      ("grant 3 A", "granted A"),
+      ("grant 4 A", "granted A"),
+      ("grant 9 B", "granted B"),
+      ("lockout 1", "locked out A"),
+    ])
+
+    expect run_command("yard replace 1 2") == refuses("refused: in use")
+    expect_batch(1, [
+      ("check 1", "denied: locked out"),
+      ("check 2", "admitted A"),
+      ("replace 1 1", "refused: same code"),
+      ("replace 1 9", "refused: in use for another unit"),
+      ("replace 2 1", "refused: locked out"),
+      ("overlock A", "overlocked A"),
+      ("replace 1 2", "refused: in use"),
+      ("replace 4 2", "replaced A"),
+      ("check 2", "denied: overlocked"),
+      ("release A", "released A"),
+      ("check 2", "admitted A"),
+      ("lockout 3", "locked out A"),
+      ("replace 1 3", "replaced A"),
+      ("replace 3 4", "replaced A"),
+      ("check 4", "denied: locked out"),
+      ("replace 1 2", "replaced A"),
+      ("check 2", "admitted A"),
+    ])
+
+    expect run_command("yard list")
+      == says("1 revoked A\n2 active A\n3 revoked A\n4 locked-out A\n9 active B")
+  })
+}
+
 test "a replacement needs exactly two valid codes" with scenarios {
   with_yard(() => {
     expect run_command("yard grant 1 A1") == says("granted A1")
