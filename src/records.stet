@@ -166,6 +166,9 @@ pub fn replacement(replaced: Record?, reused: Record?, is_same_code: Bool) -> Re
   // A tenant's code never comes to stand for another unit.
   claim if succeeds and is_held(reused) { reused?.unit == result.unit }
 
+  // A code that's in use stays just as it is when it's named as the new one.
+  claim if succeeds and is_held(reused) { result == reused }
+
   // Neither code's lockout is lifted.
   claim if succeeds and (replaced?.status == :locked_out or reused?.status == :locked_out) {
     result.status == :locked_out

@@ -206,7 +206,7 @@ fn answer_all(edit file: Pager, requests: [Request]) -> List<Reply> {
   }
 
   // A paying tenant's code stays, for the same unit, unless it's that code that is revoked, locked
-  // out or named in a replacement, or its unit that is overlocked or vacated.
+  // out or replaced, or its unit that is overlocked or vacated.
   claim if succeeds and is_sound(before) and reads_agree(before.stored) {
     every code: Code, record: Record {
       if holds(before, :code(code), record)
@@ -330,7 +330,7 @@ fn answer_one(edit file: Pager, request: Request, candidates: Map<Unit, Set<Code
 spec fn suspends(requests: [Request], code: Code, unit: Unit) -> Bool {
   any request in requests {
     (request is :change(changed, :revoke | :lock_out) and changed == code)
-      or (request is :replace(old_code, new_code) and (old_code == code or new_code == code))
+      or (request is :replace(old_code, _) and old_code == code)
       or (request is :change_unit(shut, :overlock | :vacate) and shut == unit)
   }
 }
