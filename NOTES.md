@@ -1,15 +1,12 @@
 # Notes
 
 ## Open questions
-The ticket for `replace` says that NEW opens the gate at once unless OLD was locked out. These cases can't do that, or may not be meant to:
-- Should a replacement be refused while the unit is overlocked, as a grant is? Today it's made, so that a code that was seen is dead by the release, and NEW is denied until then (rule 9).
-- Should NEW be refused whenever it's in use, even for the same unit? Today that's refused only if it would take another unit's code (rule 3) or lift NEW's own lockout (rule 13). So replacing a locked-out code with another of the unit's codes locks that one out too.
-- Is `replace 11 11` a mistake? Today it's refused, since `replaced` would tell the clerk that a code that was seen no longer works.
+None.
 
 ## Rules that must always hold
 1. Once a change is acknowledged, it's never lost, whenever the process is killed: in a split, or in the recovery from an earlier kill.
 2. A change that wasn't acknowledged is either made whole or not made at all.
-3. A paying tenant's code never goes missing, and never comes to stand for another unit.
+3. A paying tenant's code never goes missing, and never comes to stand for another unit. Replacing another code never stops it working.
 4. A revoked code never comes back, unless someone grants it again. Picking it as the new code in a replacement counts as that.
 5. The gate opens only for a code whose latest committed record is active, and neither locked out nor overlocked.
 6. A check finds the record by reading just the code's bucket and its chain.
@@ -29,7 +26,7 @@ The ticket for `replace` says that NEW opens the gate at once unless OLD was loc
 - Only `init` makes a file, so that a mistyped folder is an error and not an empty yard. It never replaces one.
 - A grant is refused if the code is in use for another unit, or is locked out. To move a code, revoke it first. A revoked code may be granted for any unit, and then belongs to that one alone.
 - `replace OLD NEW` revokes OLD, and gives NEW the unit and the status that OLD had. NEW may be a revoked code of any unit, or one that OLD's unit has already.
-- A replacement is refused, for the first of these reasons: OLD is unknown (`unknown code`) or revoked (`revoked`), NEW is OLD (`same code`), NEW is `in use for another unit`, or NEW is `locked out` and OLD isn't.
+- A replacement is refused, for the first of these reasons: OLD is unknown (`unknown code`) or revoked (`revoked`), NEW is OLD (`same code`), NEW is `in use for another unit`, NEW is `locked out` and OLD isn't, or OLD is locked out and NEW is a code of its unit that's neither revoked nor locked out (`in use`), even during an overlock.
 - If OLD is revoked, and NEW is a code of the same unit that isn't, the replacement counts as a repeat, even if NEW is locked out or overlocked.
 - Repeating a change succeeds and does nothing. So does restoring a code that isn't locked out, unless its unit is overlocked, and releasing a unit that isn't overlocked.
 - Revoking, locking out or restoring an unknown code is refused, and so is locking out or restoring a revoked one.

@@ -28,7 +28,7 @@ Keeps a self-storage yard's gate codes, units, lockouts and overlocks in a linea
 
 A lockout belongs to a code, and an overlock to a unit. A release lifts only the overlock. A vacate lifts it too, and revokes all of the unit's codes. `units` prints each unit's state, and how many of its codes aren't revoked.
 
-`replace OLD NEW` revokes OLD and gives its unit to NEW, in one commit. NEW takes over any lockout or overlock. It's refused if NEW is OLD, is in use for another unit, or has a lockout that OLD doesn't. It's safe to send it again.
+`replace OLD NEW` revokes OLD and gives its unit to NEW, in one commit. NEW takes over any lockout or overlock. It's refused if NEW is OLD, is in use for another unit, or is another of the unit's codes and just one of the two is locked out. It's safe to send it again.
 
 The printed line is the acknowledgment. `batch` takes the changes and `check`, with a unit as the rest of its line. It prints one line for each that it reads, and lines that arrive together share a commit. Any number of commands may run at once.
 
@@ -62,7 +62,7 @@ On the machine that it was built on, a file of a million codes took 23 MB and 13
 **Records.** A *transaction* is one command, or the lines that a batch takes together. A file is *sound* if every page is on its bucket's chain, and each code or unit has at most one record, stored once, in its own bucket. A file with one empty bucket is sound. For any transaction that succeeds on a sound file:
 - The file stays sound, through every overflow, moved page and split, and each code and unit has its latest record.
 - A check admits a code exactly when its latest record is active, and for that record's unit.
-- A paying tenant's code stays, unless that very code is revoked, locked out or named in a replacement, or its unit is overlocked or vacated.
+- A paying tenant's code stays, unless that very code is revoked, locked out or replaced, or its unit is overlocked or vacated. So it stays when it's named as a replacement's new code.
 - A revoked code stays revoked and is denied, unless that very code is granted again. A locked-out code is denied, unless that very code is restored or granted. Being picked as a replacement's new code counts as a grant here. So a release lets in neither kind of code.
 - A replacement revokes the old code and gives the new one the unit and status that the old one had, or else changes no record. It changes no third code, gives no tenant's code to another unit, and lifts no lockout. Replacing a locked-out code makes no code active.
 - An overlock, release or vacate reaches every code that the unit has at that moment, and changes no other unit's. It's refused exactly when the unit is unknown.

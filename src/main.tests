@@ -232,6 +232,8 @@ test "a replacement takes nobody's code, and gets around no lockout or overlock"
       ("replace 11 12", "refused: locked out"),
       ("replace 11 11", "refused: same code"),
       ("replace 12 12", "refused: same code"),
+      ("replace 12 13", "refused: in use"),
+      ("lockout 13", "locked out A1"),
       ("replace 12 13", "replaced A1"),
       ("check 13", "denied: locked out"),
       ("overlock A1", "overlocked A1"),
@@ -635,6 +637,7 @@ fn Model.replace_reply(edit self, old_code: Int, new_code: Int) -> Text {
   if @holds(new_code) {
     if @units[new_code] != unit { return "refused: in use for another unit" }
     if @locked.has(new_code) and not @locked.has(old_code) { return "refused: locked out" }
+    if @locked.has(old_code) and not @locked.has(new_code) { return "refused: in use" }
   }
 
   @revoked.add(old_code)

@@ -51,6 +51,7 @@ pub table Refusal | text: Str {
   overlocked      | "overlocked"
   unknown_unit    | "unknown unit"
   same_code       | "same code"
+  in_use          | "in use"
 }
 
 // Returns the unit that the holder of this record may enter.
@@ -147,11 +148,7 @@ pub proof fn repeating_is_harmless(change: Change, record: Record?, is_overlocke
 pub fn replacement(replaced: Record?, reused: Record?, is_same_code: Bool) -> Record fails Refusal {
   // A tenant's code hands on its unit and its status, unless the new code can't take them.
   claim if is_held(replaced) {
-    succeeds
-      == (not is_same_code
-        and (not is_held(reused)
-          or (reused?.unit == replaced?.unit
-            and (reused?.status != :locked_out or replaced?.status == :locked_out))))
+    succeeds == (not is_same_code and (not is_held(reused) or reused == replaced))
   }
 
   claim if succeeds and is_held(replaced) { result == replaced }
@@ -185,6 +182,9 @@ pub fn replacement(replaced: Record?, reused: Record?, is_same_code: Bool) -> Re
   if held is some(other) {
     if other.unit != found.unit { fail Refusal.taken }
     if other.status == :locked_out and found.status != :locked_out { fail Refusal.locked_out }
+
+    // A unit's codes agree about its overlock, so this means that only the old one is locked out.
+    if other.status != found.status { fail Refusal.in_use }
   }
 
   found

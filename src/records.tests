@@ -65,7 +65,7 @@ test "a new code takes over the old one's unit and status, even if it was revoke
   }
 }
 
-test "a replacement neither takes another unit's code nor lifts a lockout" {
+test "a replacement takes no other unit's code, and neither lifts nor spreads a lockout" {
   expect replacement(
     unit_a1(each(:active, :locked_out, :overlocked)),
     unit_b2(each(:active, :locked_out, :overlocked)),
@@ -74,7 +74,7 @@ test "a replacement neither takes another unit's code nor lifts a lockout" {
 
   unbarred = unit_a1(each(:active, :overlocked))
   expect replacement(unbarred, unit_a1(:locked_out), is_same_code: false) fails :locked_out
-  expect replacement(unit_a1(:locked_out), unbarred, is_same_code: false) == unit_a1(:locked_out)
+  expect replacement(unit_a1(:locked_out), unbarred, is_same_code: false) fails :in_use
 }
 
 test "a revoked code can't be replaced, unless that's a repeat" {
