@@ -124,6 +124,38 @@ test "units are overlocked, released and vacated" with scenarios {
   })
 }
 
+test "a unit's change that's repeated reaches the codes that it gained in between" with scenarios {
+  with_yard(() => {
+    expect_batch(1, [
+      ("grant 51 V", "granted V"),
+      ("vacate V", "vacated V"),
+      ("vacate V", "vacated V"),
+      ("grant 52 V", "granted V"),
+      ("vacate V", "vacated V"),
+      ("check 52", "denied: revoked"),
+      ("grant 51 B", "granted B"),
+      ("vacate V", "vacated V"),
+      ("check 51", "admitted B"),
+      ("grant 53 V", "granted V"),
+      ("overlock V", "overlocked V"),
+      ("replace 53 54", "replaced V"),
+      ("overlock V", "overlocked V"),
+      ("check 54", "denied: overlocked"),
+      ("release V", "released V"),
+      ("release V", "released V"),
+      ("check 54", "admitted V"),
+      ("overlock V", "overlocked V"),
+      ("check 54", "denied: overlocked"),
+      ("vacate V", "vacated V"),
+      ("grant 52 V", "granted V"),
+      ("vacate V", "vacated V"),
+      ("check 52", "denied: revoked"),
+    ])
+
+    expect run_command("yard list") == says("51 active B\n52 revoked V\n53 revoked V\n54 revoked V")
+  })
+}
+
 test "a unit stays shut with no codes left, until it's released or vacated" with scenarios {
   (verb, reply) = each(("release", "released RV 2"), ("vacate", "vacated RV 2"))
   with_yard(() => {

@@ -1,5 +1,6 @@
 #!/usr/bin/env python3
-"""Overlocks, releases and vacates 5,000 units in a file of 100,000 codes."""
+"""Overlocks, releases and vacates 5,000 units in a file of 100,000 codes, and one large unit
+over and over."""
 import os
 import subprocess
 import time
@@ -53,6 +54,27 @@ def try_yard(folder, width, rounds):
     assert run(folder, "verify")[0].startswith("ok: 100,000 records")
     return min(times)
 
+
+def try_repeats(verb, reply):
+    """Repeats a change to a unit of 10,000 codes as many times, alone and between other lines."""
+    run(verb, "init")
+    run(verb, "batch", lines=["grant a A1"] + [f"grant {code} V" for code in range(10_000)])
+    for between in [
+        {},
+        {"check a": "admitted A1"},
+        {"overlock A1": "overlocked A1", "release A1": "released A1"},
+    ]:
+        exchange = {f"{verb} V": f"{reply} V", **between}
+        start = time.monotonic()
+        replies = run(verb, "batch", lines=list(exchange) * 10_000)
+        seconds = time.monotonic() - start
+        assert replies == list(exchange.values()) * 10_000
+        assert seconds <= 2, f"repeating {list(exchange)} took {seconds:.2f} s"
+
+
+try_repeats("overlock", "overlocked")
+try_repeats("release", "released")
+try_repeats("vacate", "vacated")
 
 short = try_yard("short", width=6, rounds=3)
 assert short <= 2, f"the overlocks took {short:.2f} s"
