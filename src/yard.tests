@@ -437,3 +437,37 @@ test "a grant or a replacement reads a few pages of a large file, and units shar
   expect reads_for(List.filled_by(10, number => Request.change_unit(long_unit(number), :overlock)))
     < 2 * page_count
 }
+
+type Between = nothing | check | grant | replace | lock_out | move_away | other_unit(UnitChange)
+type Betweens = List<Between> where it.size <= 8
+
+test "whatever comes between, a repeat of a unit's change doesn't look up all its codes again" (
+  change: UnitChange,
+  betweens: Betweens,
+) {
+  set_time_limit(120s)
+  repeat = Request.change_unit("V", change)
+  pager.create("yard", [u8(7); 16])
+  grants = List.filled_by(200, number => Request.change(long_code(number), :grant("V")))
+  _ = answer("yard", grants + [:change("a", :grant("A1")), repeat])
+
+  var requests: List<Request> = [repeat]
+  for number, between in betweens {
+    (own, new_code) = (long_code(number), long_code(200 + number))
+    requests.append(match between {
+      :nothing => []
+      :check => [:check(own)]
+      :grant => [:change(new_code, :grant("V"))]
+      :replace => [:replace(own, new_code)]
+      :lock_out => [:change(own, :lock_out)]
+      :move_away => [:change(own, :revoke), :change(own, :grant("B2"))]
+      :other_unit(other) => [:change_unit("A1", other)]
+    })
+
+    requests.push(repeat)
+  }
+
+  // Few pages are changed, so nearly every lookup reads the disk.
+  once = reads_for([repeat])
+  expect reads_for(requests) <= once + 12 * requests.size
+}
