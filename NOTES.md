@@ -36,6 +36,7 @@ None.
 - `units` lists the known units in the order of their bytes, and counts their codes that aren't revoked. `verify` counts only codes as records.
 - A file from before overlocks opens as it is. After its first overlock, a program from before then refuses it as damaged, since that one would grant codes for a unit that's shut.
 - Neither a grant nor a replacement slows down as the yard grows. On a file of 100,000 codes, a batch that overlocks 5,000 units takes two seconds at most.
+- A batch that repeats an overlock, a release or a vacate 10,000 times, on a unit of 10,000 codes, takes two seconds at most, also with checks or other units' lines between them. A repeat still reaches a code that the unit has gained since.
 - A revoked code keeps its record, and `list` shows it, so the file never loses buckets.
 - Replies name the unit, and never repeat the code.
 - `batch` carries on after a line that's refused or invalid, and exits with the highest of its lines' exit codes. A blank line is invalid, and so is a last line with no newline, which may have been cut off.

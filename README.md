@@ -53,7 +53,7 @@ The codes aren't encrypted, so restrict who can read the folder. Back up and res
 - **Pages** (src/pages.stet, src/chains.stet). The file `codes` is made of 4 KB pages, each with a checksum: a header, a page for each bucket, and then the overflow pages. A check reads the header, which says how many buckets there are, and then one bucket's chain.
 - **Ids** (src/pages.stet, src/pager.stet). Each page's 32-bit checksum starts from the yard's random key, so another yard's page is unreadable, except in about one pair of yards in four billion. `init` also makes an empty file whose name ends in `.yard-id`, and a header has to match that name. So even another yard's whole `codes` is refused. Restore a backup into an empty folder, and not over a new `init`.
 - **Splits** (src/addressing.stet, src/hash_file.stet). When the records would fill more than 75% of the buckets, the next bucket in order is split, in the same commit as the change that caused it.
-- **Units** (src/units.stet). A unit that has ever been overlocked has a record of its own in the same file, which a grant or a restore looks up. A change to a unit also rewrites its codes' records in the same commit, so a check or a replacement needs nothing more. There's no index from units to codes: a commit that changes any units finds their codes in one pass over the file. So to change many units, send them to `batch` together, without waiting for each reply.
+- **Units** (src/units.stet). A unit that has ever been overlocked has a record of its own in the same file, which a grant or a restore looks up. A change to a unit also rewrites its codes' records in the same commit, so a check or a replacement needs nothing more. There's no index from units to codes: a commit that changes any units finds their codes in one pass over the file. So to change many units, send them to `batch` together, without waiting for each reply. Within a commit, a repeat of a unit's latest change visits only the codes that have changed since. A different change to it visits them all.
 - **Commits and recovery** (src/pager.stet). The changed pages are first saved as `journal`, which appears whole or not at all. They're then written into `codes` and synced, the header follows, and the journal is removed. Any command that finds a journal finishes that first. If the disk is too full for that, a check reads them from the journal, so the gate keeps working.
 
 On the machine that it was built on, a file of a million codes took 23 MB and 13 s to load by `batch`. A grant or a check on it took about 3 ms, including starting the program, and an overlock takes about 0.1 s. On a file of 100,000 codes, a batch overlocks 5,000 units in about 0.3 s, or 0.8 s if every name has 255 bytes.

@@ -53,17 +53,40 @@ pub spec fn record_after(unit: Unit, change: UnitChange, key: Key, record: Recor
   }
 }
 
-pub spec fn are_among(file: Pager, unit: Unit, candidates: Set<Code>) -> Bool {
+// What a transaction knows about the codes of a unit that it changes, so that repeating a change
+// needn't visit them all again. The sets may also have codes that have since moved to other units.
+pub type Roster {
+  codes: Set<Code>,
+  latest_change: UnitChange? = none,
+  changed_since: Set<Code> = Set(),
+}
+
+pub fn Roster.new(take codes: Set<Code>) -> Roster { Roster { codes } }
+
+// Notes a code that the unit has just gained, or whose status may have changed.
+pub fn Roster.note(edit self, code: Code) {
+  @codes.add(code)
+  @changed_since.add(code)
+}
+
+// The roster has this code, and a repeat would skip it only if it has nothing to do there.
+pub spec fn Roster.covers(self, code: Code, status: Status) -> Bool {
+  @codes.has(code)
+    and (@latest_change is not some(change)
+      or @changed_since.has(code)
+      or records.status_after(change, status) == status)
+}
+
+pub spec fn Roster.covers_unit(self, file: Pager, unit: Unit) -> Bool {
   every code: Code, record: Record {
-    if holds(file, :code(code), record) and record.unit == unit { candidates.has(code) }
+    if holds(file, :code(code), record) and record.unit == unit { @covers(code, record.status) }
   }
 }
 
-// Returns false, with nothing changed, if the unit is unknown. `candidates` has to include all of
-// the unit's codes, and any others in it are left alone.
-pub fn apply(edit file: Pager, unit: Unit, change: UnitChange, candidates: Set<Code>) -> Bool {
+// Returns false, with no record changed, if the unit is unknown.
+pub fn apply(edit file: Pager, unit: Unit, change: UnitChange, edit roster: Roster) -> Bool {
   spec before = old file
-  spec is_ready = is_sound(before) and are_among(before, unit, candidates)
+  spec is_ready = is_sound(before) and (old roster).covers_unit(before, unit)
 
   claim if succeeds and is_ready and reads_agree(before.stored) {
     is_sound(file) and result == is_known(before, unit) and every key: Key, record: Record? {
@@ -73,15 +96,15 @@ pub fn apply(edit file: Pager, unit: Unit, change: UnitChange, candidates: Set<C
     }
   }
 
-  has_codes = apply_to_codes(edit file, unit, change, candidates)
+  claim if succeeds and is_ready and reads_agree(before.stored) { roster.covers_unit(file, unit) }
+
   own = hash_file.get(file, :unit(unit))
-  proof hash_file.a_key_has_one_record_or_none(before, :unit(unit))
-  prove if is_ready and reads_agree(before.stored) { has_record(before, :unit(unit), own) }
+  if own is none and not has_any_code(file, unit, edit roster.codes) { return false }
   prove if is_ready and reads_agree(before.stored) {
-    has_codes == any code: Code { belongs_to(before, code, unit) }
+    is_known(before, unit) and roster.covers_unit(before, unit)
   }
 
-  if own is none and not has_codes { return false }
+  apply_to_roster(edit file, unit, change, edit roster)
   was_overlocked = own == Record { unit, status: :overlocked }
   if change == :overlock and not was_overlocked {
     hash_file.put(edit file, :unit(unit), Record { unit, status: :overlocked })
@@ -92,15 +115,98 @@ pub fn apply(edit file: Pager, unit: Unit, change: UnitChange, candidates: Set<C
   true
 }
 
-// Returns whether any of the candidates was this unit's.
-fn apply_to_codes(edit file: Pager, unit: Unit, change: UnitChange, candidates: Set<Code>) -> Bool {
+// Changes the records of all the unit's codes. A repeat visits only those that have changed since.
+fn apply_to_roster(edit file: Pager, unit: Unit, change: UnitChange, edit roster: Roster) {
+  spec before = old file
+  spec is_ready = is_sound(before) and (old roster).covers_unit(before, unit)
+  claim if succeeds and is_ready and reads_agree(before.stored) {
+    is_sound(file) and has_changed_codes(before, file, unit, change)
+  }
+
+  claim if succeeds and is_ready and reads_agree(before.stored) { roster.covers_unit(file, unit) }
+
+  candidates = if roster.latest_change == change { roster.changed_since } else { roster.codes }
+  apply_to_codes(edit file, unit, change, candidates)
+  prove if is_ready and reads_agree(before.stored) { has_changed_codes(before, file, unit, change) }
+
+  roster.latest_change = change
+  roster.changed_since = Set()
+  proof a_change_settles_its_codes(before, file, unit, change)
+}
+
+spec fn has_changed_codes(before: Pager, after: Pager, unit: Unit, change: UnitChange) -> Bool {
+  every key: Key, record: Record? {
+    if has_record(before, key, record) {
+      has_record(
+        after,
+        key,
+        if key is :code(_) { record_after(unit, change, key, record) } else { record },
+      )
+    }
+  }
+}
+
+// The unit gains no code by a change, and the same change would leave each of them as it is.
+proof fn a_change_settles_its_codes(before: Pager, after: Pager, unit: Unit, change: UnitChange) {
+  claim every code: Code, record: Record {
+    if is_sound(before)
+        and has_changed_codes(before, after, unit, change)
+        and holds(after, :code(code), record)
+        and record.unit == unit {
+      belongs_to(before, code, unit)
+        and records.status_after(change, record.status) == record.status
+    }
+  } by {
+    hash_file.a_key_has_one_record_or_none(before, :code(code))
+  }
+}
+
+// Whether any of the codes is still the unit's. It drops those that it finds have moved, so that a
+// repeat doesn't look them up again.
+fn has_any_code(file: Pager, unit: Unit, edit codes: Set<Code>) -> Bool {
+  claim if succeeds and is_sound(file) and reads_agree(file.stored) {
+    result == (any code: Code { (old codes).has(code) and belongs_to(file, code, unit) })
+      and every code: Code {
+        if belongs_to(file, code, unit) { codes.has(code) == (old codes).has(code) }
+      }
+  }
+
+  while not codes.is_empty() {
+    invariant if is_sound(file) and reads_agree(file.stored) {
+      every code: Code {
+        if belongs_to(file, code, unit) { codes.has(code) == (old codes).has(code) }
+      }
+    }
+
+    first = codes.key_at(0)
+    if hash_file.get(file, :code(first))?.unit == unit { return true }
+    codes.swap_remove(first)
+  }
+
+  false
+}
+
+// Candidates that aren't this unit's are left alone.
+fn apply_to_codes(edit file: Pager, unit: Unit, change: UnitChange, candidates: Set<Code>) {
   spec before = old file
   claim if succeeds and is_sound(before) and reads_agree(before.stored) {
-    is_sound(file)
-      and result == (any code: Code { candidates.has(code) and belongs_to(before, code, unit) })
-      and every key: Key, record: Record? {
+    is_sound(file) and every key: Key, record: Record? {
+      if has_record(before, key, record) {
+        is_done = key is :code(code) and candidates.has(code)
+        has_record(
+          file,
+          key,
+          if is_done { record_after(unit, change, key, record) } else { record },
+        )
+      }
+    }
+  }
+
+  for code in candidates {
+    invariant if is_sound(before) and reads_agree(before.stored) {
+      is_sound(file) and every key: Key, record: Record? {
         if has_record(before, key, record) {
-          is_done = key is :code(code) and candidates.has(code)
+          is_done = key is :code(other) and candidates.has(other) and not _rest.has(other)
           has_record(
             file,
             key,
@@ -108,55 +214,30 @@ fn apply_to_codes(edit file: Pager, unit: Unit, change: UnitChange, candidates: 
           )
         }
       }
-  }
-
-  var has_codes = false
-  for code in candidates {
-    invariant if is_sound(before) and reads_agree(before.stored) {
-      is_sound(file)
-        and has_codes == (any other: Code {
-          candidates.has(other) and not _rest.has(other) and belongs_to(before, other, unit)
-        })
-        and every key: Key, record: Record? {
-          if has_record(before, key, record) {
-            is_done = key is :code(other) and candidates.has(other) and not _rest.has(other)
-            has_record(
-              file,
-              key,
-              if is_done { record_after(unit, change, key, record) } else { record },
-            )
-          }
-        }
     }
 
     proof hash_file.a_key_has_one_record_or_none(before, :code(code))
-    if apply_to_code(edit file, unit, change, code) { has_codes = true }
+    apply_to_code(edit file, unit, change, code)
   }
-
-  has_codes
 }
 
-// Returns false, with nothing changed, if the code isn't this unit's.
-fn apply_to_code(edit file: Pager, unit: Unit, change: UnitChange, code: Code) -> Bool {
+fn apply_to_code(edit file: Pager, unit: Unit, change: UnitChange, code: Code) {
   spec before = old file
   claim if succeeds and is_sound(before) and reads_agree(before.stored) {
-    is_sound(file)
-      and result == belongs_to(before, code, unit)
-      and every key: Key, record: Record? {
-        if has_record(before, key, record) {
-          has_record(
-            file,
-            key,
-            if key == :code(code) { record_after(unit, change, key, record) } else { record },
-          )
-        }
+    is_sound(file) and every key: Key, record: Record? {
+      if has_record(before, key, record) {
+        has_record(
+          file,
+          key,
+          if key == :code(code) { record_after(unit, change, key, record) } else { record },
+        )
       }
+    }
   }
 
   key = Key.code(code)
-  found = hash_file.get(file, key) else return false
-  if found.unit != unit { return false }
+  found = hash_file.get(file, key) else return
+  if found.unit != unit { return }
   status = records.status_after(change, found.status)
   if status != found.status { hash_file.put(edit file, key, Record { unit, status }) }
-  true
 }

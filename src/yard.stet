@@ -4,7 +4,7 @@ part proofs/yard
 import ./hash_file { has_record, holds, is_filed, is_sound }
 import ./pager { Pager, reads_agree }
 import ./records { Change, Code, Key, Record, Refusal, Unit, UnitChange }
-import ./units { is_known, is_shut, overlocks_agree }
+import ./units { Roster, is_known, is_shut, overlocks_agree }
 
 pub type Request =
   | check(Code)
@@ -263,7 +263,7 @@ fn answer_all(edit file: Pager, requests: [Request]) -> List<Reply> {
     }
   }
 
-  var candidates = candidates_for(file, requests)
+  var rosters = rosters_for(file, requests)
   spec var history = History { files: [file] }
   var replies = List<Reply>()
   for done, request in requests {
@@ -279,14 +279,14 @@ fn answer_all(edit file: Pager, requests: [Request]) -> List<Reply> {
       is_sound(file)
         and history.follows(requests[..done], replies)
         and history.leads(before, file)
-        and has_every_code(candidates, file)
+        and has_every_code(rosters, file)
     }
 
     spec middle = file
-    spec known = candidates
-    reply = answer_one(edit file, request, candidates)
-    note_new_code(edit candidates, request, reply)
-    proof candidates_stay_complete(middle, file, request, reply, known, candidates)
+    reply = answer_one(edit file, request, edit rosters)
+    spec known = rosters
+    note_changed_code(edit rosters, request, reply)
+    proof rosters_stay_complete(middle, file, request, reply, known, rosters)
 
     // The history gains this step.
     proof extending_a_history(history, middle, file, requests, replies, reply)
@@ -302,7 +302,7 @@ fn answer_all(edit file: Pager, requests: [Request]) -> List<Reply> {
   replies
 }
 
-fn answer_one(edit file: Pager, request: Request, candidates: Map<Unit, Set<Code>>) -> Reply {
+fn answer_one(edit file: Pager, request: Request, edit rosters: Map<Unit, Roster>) -> Reply {
   claim if succeeds { result.suits(request) and hash_file.put never failed }
   claim if succeeds and request is :check(_) { hash_file.get.calls.size == 1 }
   claim if succeeds and request is :change(_, _) | :replace(_, _) {
@@ -312,18 +312,17 @@ fn answer_one(edit file: Pager, request: Request, candidates: Map<Unit, Set<Code
   claim if succeeds
       and is_sound(old file)
       and reads_agree(old file.stored)
-      and has_every_code(candidates, old file) {
-    is_sound(file) and is_step(old file, file, request, result)
+      and has_every_code(old rosters, old file) {
+    is_sound(file)
+      and is_step(old file, file, request, result)
+      and lacks_only_the_note(rosters, old file, file, request)
   }
 
   match request {
     :check(code) => check_code(file, code)
     :change(code, change) => change_code(edit file, code, change)
     :replace(old_code, new_code) => replace_code(edit file, old_code, new_code)
-    :change_unit(unit, change) => {
-      was_known = units.apply(edit file, unit, change, candidates[unit])
-      if was_known { :changed_unit(change, unit) } else { :refused(:unknown_unit) }
-    }
+    :change_unit(unit, change) => change_unit(edit file, unit, change, edit rosters)
   }
 }
 
@@ -373,15 +372,36 @@ spec fn is_left_shut(start: Pager, unit: Unit, replies: [Reply], seen: Int) -> B
   is_left_shut(start, unit, replies, seen - 1)
 }
 
-spec fn has_every_code(candidates: Map<Unit, Set<Code>>, file: Pager) -> Bool {
+// The roster of the record's unit covers the code, if that unit has one.
+spec fn is_covered(rosters: Map<Unit, Roster>, code: Code, record: Record) -> Bool {
+  rosters.get(record.unit) is not some(roster) or roster.covers(code, record.status)
+}
+
+spec fn has_every_code(rosters: Map<Unit, Roster>, file: Pager) -> Bool {
+  opaque
+
   every code: Code, record: Record {
-    if holds(file, :code(code), record) { is_filed(candidates, record.unit, code) }
+    if holds(file, :code(code), record) { is_covered(rosters, code, record) }
+  }
+}
+
+// A unit's change keeps the rosters up to date. After any other, they're right for the old file.
+spec fn lacks_only_the_note(
+  rosters: Map<Unit, Roster>,
+  before: Pager,
+  after: Pager,
+  request: Request,
+) -> Bool {
+  if request is :change_unit(_, _) {
+    has_every_code(rosters, after)
+  } else {
+    has_every_code(rosters, before)
   }
 }
 
 // For each unit that the requests change, returns the codes that it has now. The file has no index
 // of units, so all of them share one pass over it.
-fn candidates_for(file: Pager, requests: [Request]) -> Map<Unit, Set<Code>> {
+fn rosters_for(file: Pager, requests: [Request]) -> Map<Unit, Roster> {
   claim if succeeds and is_sound(file) and reads_agree(file.stored) { has_every_code(result, file) }
   claim if succeeds {
     every request in requests { request is not :change_unit(unit, _) or result.has(unit) }
@@ -393,21 +413,43 @@ fn candidates_for(file: Pager, requests: [Request]) -> Map<Unit, Set<Code>> {
   }
 
   if not by_unit.is_empty() { hash_file.find_codes(file, edit by_unit) }
-  by_unit
+  prove every request in requests { request is not :change_unit(unit, _) or by_unit.has(unit) }
+
+  var rosters = Map<Unit, Roster>()
+  for unit, codes in by_unit {
+    invariant every other: Unit {
+      rosters.has(other) == (by_unit.has(other) and not _rest.has(other))
+    }
+
+    invariant every code: Code, record: Record {
+      if is_filed(by_unit, record.unit, code) { is_covered(rosters, code, record) }
+    }
+
+    rosters[unit] = Roster(codes)
+  }
+
+  prove every unit: Unit { rosters.has(unit) == by_unit.has(unit) }
+  rosters
 }
 
-// Adds any code that the request gave to a unit, so that a later change to that unit reaches it.
-fn note_new_code(edit candidates: Map<Unit, Set<Code>>, request: Request, reply: Reply) {
-  claim hash_file.only_grows(old candidates, candidates)
-  claim if code_given(request, reply) is some((code, unit)) { is_filed(candidates, unit, code) }
+// Notes any code that the request changed, so that a later change to its unit reaches it.
+fn note_changed_code(edit rosters: Map<Unit, Roster>, request: Request, reply: Reply) {
+  claim every unit: Unit { rosters.has(unit) == (old rosters).has(unit) }
+  claim every code: Code, record: Record {
+    if is_covered(old rosters, code, record)
+        or changed_code(request, reply) == (code, record.unit) {
+      is_covered(rosters, code, record)
+    }
+  }
 
-  (code, unit) = code_given(request, reply) else return
-  if edit candidates.get(unit) is some(codes) { codes.add(code) }
+  (code, unit) = changed_code(request, reply) else return
+  if edit rosters.get(unit) is some(roster) { roster.note(code) }
 }
 
-fn code_given(request: Request, reply: Reply) -> (Code, Unit)? {
+// This leaves out a replacement's old code, since no change to a unit affects a revoked one.
+fn changed_code(request: Request, reply: Reply) -> (Code, Unit)? {
   match (request, reply) {
-    (:change(code, :grant(_)), :changed(_, unit)) => (code, unit)
+    (:change(code, _), :changed(_, unit)) => (code, unit)
     (:replace(_, code), :replaced(unit)) => (code, unit)
     else => none
   }
@@ -505,6 +547,37 @@ fn replace_code(edit file: Pager, old_code: Code, new_code: Code) -> Reply {
   if revoked != replaced { hash_file.put(edit file, :code(old_code), revoked) }
   if successor != reused { hash_file.put(edit file, :code(new_code), successor) }
   :replaced(successor.unit)
+}
+
+fn change_unit(
+  edit file: Pager,
+  unit: Unit,
+  change: UnitChange,
+  edit rosters: Map<Unit, Roster>,
+) -> Reply {
+  spec before = old file
+  spec is_ready = is_sound(before) and has_every_code(old rosters, before)
+  claim if succeeds {
+    result is :changed_unit(_, _) | :refused(_) and hash_file.put never failed
+  }
+
+  claim if succeeds and is_ready and reads_agree(before.stored) {
+    is_sound(file)
+      and is_step(before, file, :change_unit(unit, change), result)
+      and has_every_code(rosters, file)
+  }
+
+  prove if is_ready and rosters.get(unit) is some(roster) { roster.covers_unit(before, unit) }
+  was_known = units.apply(edit file, unit, change, edit rosters[unit])
+  prove every code: Code, record: Record {
+    if is_ready and reads_agree(before.stored) and holds(file, :code(code), record) {
+      record.unit == unit or holds(before, :code(code), record)
+    }
+  } by {
+    hash_file.a_key_has_one_record_or_none(before, :code(code))
+  }
+
+  if was_known { :changed_unit(change, unit) } else { :refused(:unknown_unit) }
 }
 
 // Returns every record, revoked ones too, in the order of their codes.

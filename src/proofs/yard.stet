@@ -32,6 +32,14 @@ proof fn changing_one_code(
   }
 }
 
+// The code had this record before, or has only been revoked since.
+spec fn is_kept_or_revoked(before: Pager, code: Code, record: Record) -> Bool {
+  holds(before, :code(code), record)
+    or (record.status == :revoked and any earlier: Record {
+      holds(before, :code(code), earlier) and earlier.unit == record.unit
+    })
+}
+
 proof fn a_replacement_moves_only_its_new_code(
   before: Pager,
   after: Pager,
@@ -44,9 +52,8 @@ proof fn a_replacement_moves_only_its_new_code(
   require is_replacement(before, after, old_code, new_code, reply),
     holds(after, :code(code), record)
 
-  claim (code == new_code and reply == :replaced(record.unit)) or any earlier: Record {
-    holds(before, :code(code), earlier) and earlier.unit == record.unit
-  }
+  claim (code == new_code and reply == :replaced(record.unit))
+    or is_kept_or_revoked(before, code, record)
 }
 
 // A replacement leaves every code but its new one as it was, or revokes it.
@@ -63,7 +70,7 @@ proof fn a_replacement_only_revokes(before: Pager, after: Pager, request: Reques
   }
 }
 
-proof fn only_a_new_code_enters_a_unit(
+proof fn a_step_changes_only_what_it_names(
   before: Pager,
   after: Pager,
   request: Request,
@@ -75,9 +82,9 @@ proof fn only_a_new_code_enters_a_unit(
     is_step(before, after, request, reply),
     holds(after, :code(code), record)
 
-  claim code_given(request, reply) == (code, record.unit) or any earlier: Record {
-    holds(before, :code(code), earlier) and earlier.unit == record.unit
-  }
+  claim changed_code(request, reply) == (code, record.unit)
+    or request is :change_unit(_, _)
+    or is_kept_or_revoked(before, code, record)
 
   if request is :replace(old_code, new_code) {
     a_replacement_moves_only_its_new_code(before, after, old_code, new_code, reply, code, record)
@@ -86,26 +93,29 @@ proof fn only_a_new_code_enters_a_unit(
   }
 }
 
-proof fn candidates_stay_complete(
+proof fn rosters_stay_complete(
   before: Pager,
   after: Pager,
   request: Request,
   reply: Reply,
-  known: Map<Unit, Set<Code>>,
-  candidates: Map<Unit, Set<Code>>,
+  known: Map<Unit, Roster>,
+  rosters: Map<Unit, Roster>,
 ) {
-  require hash_file.only_grows(known, candidates)
-  require code_given(request, reply) is not some((added, unit)) or is_filed(candidates, unit, added)
+  require every code: Code, record: Record {
+    if is_covered(known, code, record) or changed_code(request, reply) == (code, record.unit) {
+      is_covered(rosters, code, record)
+    }
+  }
 
   claim if is_sound(before)
-      and has_every_code(known, before)
+      and lacks_only_the_note(known, before, after, request)
       and is_step(before, after, request, reply) {
-    has_every_code(candidates, after)
+    has_every_code(rosters, after)
   } by {
     prove every code: Code, record: Record {
-      if holds(after, :code(code), record) { is_filed(candidates, record.unit, code) }
+      if holds(after, :code(code), record) { is_covered(rosters, code, record) }
     } by {
-      only_a_new_code_enters_a_unit(before, after, request, reply, code, record)
+      a_step_changes_only_what_it_names(before, after, request, reply, code, record)
     }
   }
 }
