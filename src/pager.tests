@@ -406,3 +406,30 @@ test "a writer that keeps coming back doesn't shut out the gate" {
   )
   expect waited < 2s
 }
+
+// Returns how long `open` took, when it began this late beside batches that each hold the file for
+// this long at a time. Also returns which batch had each turn.
+fn wait_beside(commits: [Duration], late: Duration, open: fn()) -> (Duration, List<Int>) {
+  (turns, waited) = tasks.all(
+    () => tasks.map(List.filled_by(commits.size, batch => batch), batch => {
+      List.filled_by(6, _ => {
+        _held = open_to_change("yard")
+        _ = tasks.sleep(commits[batch])
+        (Clock.monotonic(), batch)
+      })
+    }),
+    () => {
+      _ = tasks.sleep(late)
+      start = Clock.monotonic()
+      open()
+      Clock.monotonic() - start
+    },
+  )
+  (waited, turns.flat_map(own => own).sorted().map(((_, batch)) => batch))
+}
+
+test "two writers that keep coming back don't shut out the gate" {
+  create("yard", key)
+  (waited, _) = wait_beside([2s, 2s], 1s, () => { _view = open_to_read("yard") })
+  expect waited < 4s
+}
