@@ -433,3 +433,17 @@ test "two writers that keep coming back don't shut out the gate" {
   (waited, _) = wait_beside([2s, 2s], 1s, () => { _view = open_to_read("yard") })
   expect waited < 4s
 }
+
+test "beside any batches, a command waits one commit for each, and they take turns too" {
+  set_time_limit(120s)
+  (shortest, late, is_change) = (each(50ms, 600ms), each(20ms, 250ms), each(false, true))
+  commits = List.filled_by(each(1, 2, 3, 5), batch => shortest + 30ms * batch)
+  create("yard", key)
+  (waited, turns) = wait_beside(commits, late, () => {
+    _view = if is_change { open_to_change("yard") } else { open_to_read("yard") }
+  })
+
+  // A lock that has been freed can take 64 ms to be noticed.
+  expect waited.ms() <= commits.sum(commit => commit.ms() + 70)
+  expect turns.chunks(commits.size).all(round => Set.of(round).size == commits.size)
+}
