@@ -45,4 +45,5 @@ None.
 - With no journal, a file that's longer than its header says is damage to `verify` and to every change, and so to checks that share a batch's commit with one. Other checks, `list`, `codes` and `units` don't look at its length.
 - A command finishes the yard's own journal first, even if it then meets a damaged page or another yard's.
 - The hidden draft that a killed `init` can leave beside `codes` doesn't count as a hard link to it.
-- A command waits for as long as another has the file.
+- A command waits for as long as another has the file. Commands get it in the order that they asked, and a batch asks again for each commit, so a check or a change waits about one commit for each batch.
+- A suspended command holds up the others if it has the file or is first in line. One that's further back is passed after a second.

@@ -47,6 +47,7 @@ The codes aren't encrypted, so restrict who can read the folder. Back up and res
 - A copy of a yard has the same id, so a copy's page isn't noticed either. If `codes` is copied without its `.yard-id` file, it works, but wouldn't notice another yard's header and pages that came together.
 - `codes` can't have a hard link, as from `ln` or a backup by `cp -al`, since a command that used the other name would miss the journal. Every command refuses such a file with exit code 3, and changes nothing. Remove the link, and not the original, and the yard is whole again. To share a yard, make a symbolic link to its folder.
 - The program leaves the files' permissions to the folder's. A journal is made afresh with the writer's umask, so restricting `codes` alone doesn't hide the codes.
+- Older programs don't wait in line, and nor does any on a disk that can't lock a folder's bytes, or on another machine. They still never use the file during a change, but they take turns in no set order.
 - Files from before overlocks open as they are. After a file's first overlock, older programs refuse it, so upgrade the gate's copy first.
 
 ## How it works
@@ -55,6 +56,7 @@ The codes aren't encrypted, so restrict who can read the folder. Back up and res
 - **Splits** (src/addressing.stet, src/hash_file.stet). When the records would fill more than 75% of the buckets, the next bucket in order is split, in the same commit as the change that caused it.
 - **Units** (src/units.stet). A unit that has ever been overlocked has a record of its own in the same file, which a grant or a restore looks up. A change to a unit also rewrites its codes' records in the same commit, so a check or a replacement needs nothing more. There's no index from units to codes: a commit that changes any units finds their codes in one pass over the file. So to change many units, send them to `batch` together, without waiting for each reply. Within a commit, a repeat of a unit's latest change visits only the codes that have changed since. A different change to it visits them all.
 - **Commits and recovery** (src/pager.stet). The changed pages are first saved as `journal`, which appears whole or not at all. They're then written into `codes` and synced, the header follows, and the journal is removed. Any command that finds a journal finishes that first. If the disk is too full for that, a check reads them from the journal, so the gate keeps working.
+- **Turns** (src/turns.stet). Commands wait in line for the file, and a batch goes to the back after each commit. So a check or a change waits about one commit for each batch that's running. A place in line is a lock on a byte of the folder, so it needs no file, and a kill gives it up.
 
 On the machine that it was built on, a file of a million codes took 23 MB and 13 s to load by `batch`. A grant or a check on it took about 3 ms, including starting the program, and an overlock takes about 0.1 s. On a file of 100,000 codes, a batch overlocks 5,000 units in about 0.3 s, or 0.8 s if every name has 255 bytes.
 

@@ -8,11 +8,14 @@
 // Whoever finds a journal finishes steps 2 and 3. A power cut can tear the header, and then nothing
 // says whose the journal is. But step 2 is over by then, so such a journal never has to be trusted
 // with a page.
+part turns
+
 import codec
 import file_details
 import file_trees
 import io
 import siphash
+import tasks
 import ./journal { Journal }
 import ./pages { Damage, Header, Page, PageNumber, Seed, Sheet, no_sheet, page_size }
 
@@ -103,28 +106,16 @@ pub fn create(folder: Path, hash_key: [u8; 16]) {
 
 // Waits until nobody else has the file open, and finishes any commit that was interrupted.
 pub fn open_to_change(folder: Path) -> Pager {
-  // A recovery changes no page unless the file's own header shows that the journal is its own.
-  claim never uses io.File.write_at except [write_pages, write_header]
-  claim never uses io.File.resize except [write_pages]
-  claim before write_pages(_, transaction) {
-    any read_header(_) returned some(header) {
-      header == transaction.before or header == transaction.after
-    }
-  }
+  claim never uses io.File.write_at except [open_recovered]
+  claim never uses io.File.resize except [open_recovered]
 
   // A commit cuts the file to the pages that its header counts, so those have to be all of it.
   claim if succeeds {
     last io.File.size(_) returned size and size <= result.header.pages * page_size
   }
 
-  file = open_locked(folder, shared: false)
-  if committed_journal(folder, file) is some((interrupted, unwritten)) {
-    match unwritten {
-      :everything => replay(folder, file, interrupted)
-      :header => write_header(folder, file, interrupted.after)
-    }
-  }
-
+  _turn = wait_for_turn(folder, is_change: true)
+  file = open_recovered(folder)
   header = own_header(folder, file)
   view = Pager { folder, file, can_change: true, committed: header, header, changed: Map() }
   view.refuse_extra_bytes()
@@ -141,17 +132,38 @@ pub fn Pager.refuse_extra_bytes(self) {
 
 // Waits until nobody is changing the file. Other readers may have it open too.
 pub fn open_to_read(folder: Path) -> Pager {
+  // It keeps its turn through any recovery, so as not to wait in line again.
+  _turn = wait_for_turn(folder, is_change: false)
   view = open_shared(folder)
   if view.changed.is_empty() { return view }
   _ = take view
 
   // The gate has to keep working on a disk that's full or read-only. If the recovery can't be done,
   // the journal is still there, and its pages are read in place of the file's.
-  recover(folder) catch io.Error(e) { Log.line("couldn't finish a recovery: {e}") }
+  _ = open_recovered(folder) catch io.Error(e) { Log.line("couldn't finish a recovery: {e}") }
   open_shared(folder)
 }
 
-fn recover(folder: Path) { _recovered = open_to_change(folder) }
+fn open_recovered(folder: Path) -> io.File {
+  // A recovery changes no page unless the file's own header shows that the journal is its own.
+  claim never uses io.File.write_at except [write_pages, write_header]
+  claim never uses io.File.resize except [write_pages]
+  claim before write_pages(_, transaction) {
+    any read_header(_) returned some(header) {
+      header == transaction.before or header == transaction.after
+    }
+  }
+
+  file = open_locked(folder, shared: false)
+  if committed_journal(folder, file) is some((interrupted, unwritten)) {
+    match unwritten {
+      :everything => replay(folder, file, interrupted)
+      :header => write_header(folder, file, interrupted.after)
+    }
+  }
+
+  file
+}
 
 fn open_shared(folder: Path) -> Pager {
   file = open_locked(folder, shared: true)
@@ -164,10 +176,9 @@ fn open_shared(folder: Path) -> Pager {
   Pager { folder, file, can_change: false, committed: header, header, changed: Map() }
 }
 
-// Whoever is waiting for the file's lock holds the folder's. So a batch can't take the file back
-// between its commits while a check waits, and a stream of checks can't keep a revocation out.
+// The caller holds a `Turn`. So a batch can't take the file back between its commits while a check
+// waits, and a stream of checks can't keep a revocation out.
 fn open_locked(folder: Path, shared: Bool) -> io.File {
-  _next_in_line = io.lock("{folder}/")
   path = codes_path(folder)
   file = if shared { io.open(path) } else { io.open_to_write(path, create: false) }
   file.lock(shared: shared)

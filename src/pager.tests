@@ -18,6 +18,7 @@ fn marks(pager: Pager) -> List<Int> {
   List.filled_by(pager.header.pages - 1, i => pager.read(i + 1).next else 0)
 }
 
+fn recover(folder: Path) { _recovered = open_to_change(folder) }
 fn saved_marks() -> List<Int> { marks(open_to_read("yard")) }
 
 fn files_but_the_id() -> List<Text> {
@@ -446,4 +447,67 @@ test "beside any batches, a command waits one commit for each, and they take tur
   // A lock that has been freed can take 64 ms to be noticed.
   expect waited.ms() <= commits.sum(commit => commit.ms() + 70)
   expect turns.chunks(commits.size).all(round => Set.of(round).size == commits.size)
+}
+
+test "checks that keep overlapping don't shut out a change" {
+  create("yard", key)
+  (_, waited) = tasks.all(
+    () => tasks.map([0ms, 100ms, 200ms], late => {
+      _ = tasks.sleep(late)
+      for _ in 0..10 {
+        _view = open_to_read("yard")
+        _ = tasks.sleep(300ms)
+      }
+    }),
+    () => {
+      _ = tasks.sleep(450ms)
+      start = Clock.monotonic()
+      commit_mark(5)
+      Clock.monotonic() - start
+    },
+  )
+  expect waited < 300ms
+}
+
+test "a check that has to finish a commit keeps its turn" {
+  create("yard", key)
+  (_, (waited, _)) = tasks.all(
+    () => {
+      var pager = open_to_change("yard")
+      pager.write(1, marked(5))
+      _ = tasks.sleep(500ms)
+      Disk.resize.answer_next(:failed(:full))
+      expect pager.commit() fails io.Error { reason: :full, .. }
+    },
+    () => tasks.all(
+      () => {
+        _ = tasks.sleep(100ms)
+        start = Clock.monotonic()
+        expect saved_marks() == [5]
+        Clock.monotonic() - start
+      },
+      () => {
+        _ = tasks.sleep(200ms)
+        _held = open_to_change("yard")
+        _ = tasks.sleep(2s)
+      },
+    ),
+  )
+  expect waited < 500ms
+}
+
+test "a command that's suspended while it waits in line is passed after a second" {
+  create("yard", key)
+  suspended = io.Folder.open_to_edit("yard/")
+  wait_in_line(suspended, is_change: true)
+  start = Clock.monotonic()
+  _view = if each(false, true) { open_to_change("yard") } else { open_to_read("yard") }
+  expect 1s <= Clock.monotonic() - start < 1.2s
+  _ = take suspended
+}
+
+test "a disk that can't hold the line still works" {
+  create("yard", key)
+  Disk.lock.answer_next(:failed(:unsupported))
+  expect saved_marks() == [0]
 }
