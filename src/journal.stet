@@ -4,11 +4,51 @@ must not panic
 
 import bytes { Bytes }
 import crc
-import ./pages { Damage, Header, Page, PageNumber, Sheet, no_sheet }
+import ./addressing { BucketCount }
+import ./pages { Damage, Header, Page, PageCount, PageNumber, Sheet, no_sheet }
 
 pub data Journal { before: Header, after: Header, changed: Map<PageNumber, Page> }
 
 Journal is Bytes { removed = ["replaced"] }
+
+// A yard with no id may be shared with an older program, which refuses a field that it doesn't
+// know. So such a yard's journals are saved in this form. Any other's checksum is inverted.
+data OldJournal { before: OldHeader, after: OldHeader, changed: Map<PageNumber, Page> }
+
+OldJournal is Bytes { removed = ["replaced"] }
+
+data OldHeader {
+  hash_key: [u8; 16],
+  stamp: u64,
+  buckets: BucketCount,
+  pages: PageCount,
+  entry_bytes: Size,
+  has_unit_keys: Bool = false,
+} where buckets < pages
+
+OldHeader is Bytes { stamp as "commits" }
+
+fn OldHeader.of(header: Header) -> OldHeader {
+  OldHeader {
+    hash_key: header.hash_key,
+    stamp: header.stamp,
+    buckets: header.buckets,
+    pages: header.pages,
+    entry_bytes: header.entry_bytes,
+    has_unit_keys: header.has_unit_keys,
+  }
+}
+
+fn OldHeader.header(self) -> Header {
+  Header {
+    hash_key: @hash_key,
+    stamp: @stamp,
+    buckets: @buckets,
+    pages: @pages,
+    entry_bytes: @entry_bytes,
+    has_unit_keys: @has_unit_keys,
+  }
+}
 
 // The pages that a file with these has after the journal is replayed on it.
 pub spec fn Journal.replayed_on(self, stored: [Sheet]) -> [Sheet] {
@@ -19,8 +59,19 @@ pub spec fn Journal.replayed_on(self, stored: [Sheet]) -> [Sheet] {
 }
 
 pub fn Journal.encode(self) -> List<u8> {
-  var saved = bytes.encode(self)
-  saved.put_le32(crc.crc32c(0, saved))
+  has_id = @before.has_id or @after.has_id
+  var saved = if has_id {
+    bytes.encode(self)
+  } else {
+    bytes.encode(OldJournal {
+      before: OldHeader.of(@before),
+      after: OldHeader.of(@after),
+      changed: @changed,
+    })
+  }
+
+  checksum = crc.crc32c(0, saved)
+  saved.put_le32(if has_id { ~checksum } else { checksum })
   saved
 }
 
@@ -29,9 +80,11 @@ pub fn Journal.encode(self) -> List<u8> {
 pub fn Journal.decode(saved: [u8]) -> Journal {
   if saved.size >= 4 {
     body = saved[..saved.size - 4]
-    if saved.load_le32(body.size) == crc.crc32c(0, body)
-        and bytes.try_decode<Journal>(body) is some(journal) {
-      return journal
+    (stored, checksum) = (saved.load_le32(body.size), crc.crc32c(0, body))
+    if stored == ~checksum and bytes.try_decode<Journal>(body) is some(journal) { return journal }
+    if stored == checksum
+        and bytes.try_decode<OldJournal>(body) is some(OldJournal { before, after, changed }) {
+      return Journal { before: before.header(), after: after.header(), changed }
     }
   }
 

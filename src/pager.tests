@@ -308,6 +308,9 @@ test "a journal from before yards had ids is still replayed" {
   io.save("yard/journal", saved else panic("it's hex"))
   expect open_to_read("yard").read(1).get(:code("1"))?.status == :overlocked
   expect Fs.files.keys() == ["yard/codes"]
+
+  // Such a yard's journals are still written that way, so an older program can finish them.
+  expect saved is some(journal) and Journal.decode(journal).encode() == journal
 }
 
 test "a recovery saves the new pages that a failed sync lost" {
