@@ -1,7 +1,7 @@
 # Notes
 
 ## Open questions
-None.
+- Should a new yard accept another yard's `codes` if all of it is copied in, without the rest of that folder? Today it's damage (rule 15), since a check can't tell that from a copy that stopped partway.
 
 ## Rules that must always hold
 1. Once a change is acknowledged, it's never lost, whenever the process is killed: in a split, or in the recovery from an earlier kill.
@@ -10,7 +10,7 @@ None.
 4. A revoked code never comes back, unless someone grants it again. Picking it as the new code in a replacement counts as that.
 5. The gate opens only for a code whose latest committed record is active, and neither locked out nor overlocked.
 6. A check finds the record by reading just the code's bucket and its chain.
-7. A damaged file is reported, and never taken for an answer, apart from a page that has gone back to an older version, which README.md states as a limit.
+7. A damaged file is reported, and never taken for an answer, apart from the limits that README.md states: a page that has gone back to an older version, a copy's page, and another yard's in a yard with no id.
 8. A leftover journal never changes a record. Nor does a copy's, once the yard has changed since it was copied.
 9. No code of an overlocked unit opens the gate, whatever is done to its codes meanwhile.
 10. An overlock, release or vacate reaches all of the unit's codes or none, whenever the program is killed, and never changes another unit's codes.

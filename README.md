@@ -71,7 +71,8 @@ On the machine that it was built on, a file of a million codes took 23 MB and 13
 - Nobody is admitted to a unit from when it's overlocked until it's released or vacated, whatever is done to its codes. This relies on a unit and its codes agreeing about the overlock. They do in a file that has never had one, and every transaction keeps it so.
 
 These assume that nothing else changes the file during a transaction, and that the disk returns what was written. They say nothing about a transaction that fails. The following are only tested:
-- That commands which run at once take turns.
+- That commands which run at once take turns, and in what order.
+- That a hard link, or another yard's page or header, is refused.
 - That a sound file isn't reported as damaged.
 - When to split, and the header's total of entry sizes, which decides that.
 - Which reason is given when a code is refused or denied.
@@ -85,6 +86,7 @@ Repeating a change gives a code the same record, and a repeated replacement is a
 - The journal that a commit saves holds every page that its transaction touched, and its header. A replay writes all of those, each in its place, and writes nothing else.
 - A commit doesn't touch the hash file until its journal has been saved, doesn't write the header until the pages have been synced, and doesn't remove the journal until the header has been synced. A reply is printed only after its commit has returned, and a split that failed halfway is never committed.
 - A recovery changes no page unless it has read the file's header, and that's the one from just before or just after the journal's commit. That a recovery writes the header only when the pages are in place is only tested.
+- No change begins on a file that's longer than its header says, once any journal has been finished.
 - Only a missing journal counts as none, and never one that can't be read.
 - A page, a header and a journal each read back as they were written, and decoding never panics, whatever the bytes.
 
@@ -107,9 +109,12 @@ Reading the command line's words, cutting a batch's input into lines, and accept
 - On generated histories, no leftover journal changes a record, even beside a torn header. Nor does a copy's, once the yard has changed since it was copied (src/yard.tests).
 - Real SIGKILLs of the built program (test/kill.py), and half a million codes from two writers at once, of which a tenth are then replaced (test/large.sh).
 - Changes to 5,000 units in a file of 100,000 codes, with short names and with the longest. With short names, overlocking them has to take two seconds at most (test/units.py).
+- A hard link after a kill at every step of a split or of an `init` (src/yard.tests). Generated mixes of two yards' pages, a file that's too long, and yards that are moved or copied (src/main.tests). Files and journals from before yards had ids keep their formats.
+- A repeat of a unit's change takes a few reads, whatever comes between (src/yard.tests), and 10,000 of them on 10,000 codes take two seconds at most (test/units.py).
+- Beside one to five batches, a check or a change waits one commit for each, and the batches take turns (src/pager.tests). Real processes are served in order, even if one is killed in line (test/turns.py).
 - Pages, chains, the hash file and the command each agree with a simple model on generated steps.
 
 ## What's checked as it runs
-Every page that's read has its checksum, its place and its bucket checked. Damage is reported, but not repaired. `verify`, `list`, `codes` and `units` also check that each code is stored once, in the right bucket.
+Every page that's read has its checksum, its place and its bucket checked, and its yard too if that has an id. Damage is reported, but not repaired. `verify`, `list`, `codes` and `units` also check that each code is stored once, in the right bucket. With no journal, `verify` and every change refuse a file that's longer than its header says.
 
 A journal is replayed only on a file whose header is the one from just before or just after it, and each commit puts a random stamp in the header, so that no two are alike. If the header is unreadable, as after a power cut, the journal can only supply a new one. The file then has to hold all of the journal's pages already, and to add up to its totals.
