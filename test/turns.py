@@ -1,5 +1,5 @@
 #!/usr/bin/env python3
-"""Real processes get the file in the order that they asked for it, even if one is killed in line."""
+"""Real processes get the file in the order that they asked, even if one is killed in line."""
 import fcntl
 import os
 import struct
@@ -9,11 +9,16 @@ import time
 PROGRAM = os.environ["PROGRAM"]
 
 
-def wait_until_held(folder, place):
+def is_held(folder, place):
     """A command holds its place by locking that byte of the folder."""
     question = struct.pack("hhqqi4x", fcntl.F_WRLCK, os.SEEK_SET, place, 1, 0)
+    answer = fcntl.fcntl(folder, fcntl.F_OFD_GETLK, question)
+    return struct.unpack_from("h", answer)[0] != fcntl.F_UNLCK
+
+
+def wait_until_held(folder, place):
     deadline = time.monotonic() + 60
-    while struct.unpack_from("h", fcntl.fcntl(folder, fcntl.F_OFD_GETLK, question))[0] == fcntl.F_UNLCK:
+    while not is_held(folder, place):
         assert time.monotonic() < deadline, f"nobody took place {place}"
         time.sleep(0.005)
 
@@ -23,7 +28,8 @@ subprocess.run([PROGRAM, "yard", "init"], check=True)
 # Each reply is right only if the commands before it have had their turns, and none after it has.
 exchanges = [("grant 0 A1", "granted A1\n"), ("vacate A1", "")]
 for code in range(6):
-    exchanges += [(f"check {code}", "admitted A1\n"), (f"replace {code} {code + 1}", "replaced A1\n")]
+    exchanges.append((f"check {code}", "admitted A1\n"))
+    exchanges.append((f"replace {code} {code + 1}", "replaced A1\n"))
 
 folder = os.open("yard", os.O_RDONLY)
 waiting = []
