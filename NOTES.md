@@ -1,24 +1,17 @@
 # Notes
 
-## Open questions
-- Should a new yard accept another yard's `codes` if all of it is copied in, without the rest of that folder? Today it's damage (rule 15), since a check can't tell that from a copy that stopped partway.
-
 ## Rules that must always hold
-1. Once a change is acknowledged, it's never lost, whenever the process is killed: in a split, or in the recovery from an earlier kill.
-2. A change that wasn't acknowledged is either made whole or not made at all.
-3. A paying tenant's code never goes missing, and never comes to stand for another unit. Replacing another code never stops it working.
-4. A revoked code never comes back, unless someone grants it again. Picking it as the new code in a replacement counts as that.
-5. The gate opens only for a code whose latest committed record is active, and neither locked out nor overlocked.
-6. A check finds the record by reading just the code's bucket and its chain.
-7. A damaged file is reported, and never taken for an answer, apart from the limits that README.md states: a page that has gone back to an older version, a copy's page, and another yard's in a yard with no id.
-8. A leftover journal never changes a record. Nor does a copy's, once the yard has changed since it was copied.
-9. No code of an overlocked unit opens the gate, whatever is done to its codes meanwhile.
-10. An overlock, release or vacate reaches all of the unit's codes or none, whenever the program is killed, and never changes another unit's codes.
-11. A release never lets in a code that's revoked or has its own lockout.
-12. A replacement is made whole or not at all, whenever the program is killed.
-13. Replacing a locked-out code never lets its holder in: the new code is locked out until it's restored, and no replacement lifts a lockout.
-14. A kill alone never leaves a yard refused.
-15. In a yard that has an id, as every new one does, another yard's page or header never opens the gate. A command that would rely on one reports damage and changes nothing.
+1. Once a change is acknowledged, it's never lost, whenever the program is killed: in a split, or in the recovery from an earlier kill.
+2. Every change is made whole or not at all, whenever the program is killed. That covers both codes of a replacement, and all the codes of a unit that's overlocked, released or vacated.
+3. A kill alone never leaves a yard refused.
+4. A paying tenant's code never goes missing, and never comes to stand for another unit. Replacing another code never stops it working.
+5. An overlock, release or vacate never changes another unit's codes.
+6. The gate opens only for a code whose latest committed record is active and not locked out. No code of an overlocked unit opens it, whatever is done to that unit's codes meanwhile.
+7. A revoked code never comes back, even by a release, unless someone grants it again. Picking it as the new code in a replacement counts as that.
+8. Neither a release nor a replacement lifts a lockout. The code that replaces a locked-out one is locked out until it's restored.
+9. A check finds the record by reading just the code's bucket and its chain.
+10. Damage is never taken for an answer: a command that would rely on it reports it and changes nothing. Another yard's page or header is damage, and so is its whole `codes` in a new yard's folder. The only exceptions are the limits in README.md: a page that has gone back to an older version, a copy's page, and another yard's in a yard with no id.
+11. A leftover journal never changes a record. Nor does a copy's, once the yard has changed since it was copied.
 
 ## Other rules
 - A code or a unit is 1 to 255 bytes of UTF-8, with no ASCII control characters. A code has no spaces, and a unit has none at either end. On the command line, put `--` before one that looks like an option, as in `check -- -x`.
@@ -34,7 +27,6 @@
 - While a unit is overlocked, a grant for it and a restore of one of its codes are refused, and its codes are denied. Any other reason for that is given first. `lockout`, `revoke` and `replace` still work.
 - A unit is known if a line of `list` names it, or if it has ever been overlocked. `overlock`, `release`, `vacate` and `codes` refuse any other. So a unit that was never overlocked is forgotten once all its codes have been granted or picked as replacements for other units.
 - `units` lists the known units in the order of their bytes, and counts their codes that aren't revoked. `verify` counts only codes as records.
-- A file from before overlocks opens as it is. After its first overlock, a program from before then refuses it as damaged, since that one would grant codes for a unit that's shut.
 - Neither a grant nor a replacement slows down as the yard grows. On a file of 100,000 codes, a batch that overlocks 5,000 units takes two seconds at most.
 - A batch that repeats an overlock, a release or a vacate 10,000 times, on a unit of 10,000 codes, takes two seconds at most, also with checks or other units' lines between them. A repeat still reaches a code that the unit has gained since.
 - A revoked code keeps its record, and `list` shows it, so the file never loses buckets.
