@@ -1,6 +1,7 @@
 // Requests and answers as lines of text.
 import ./records { Code, Record, Unit }
-import ./yard { Reply, Request, Summary, UnitSummary }
+import ./reports { Summary, UnitSummary }
+import ./yard { Reply, Request }
 
 // The line that asks for a request.
 pub spec fn spelling(request: Request) -> [u8] {

@@ -8,6 +8,7 @@ import ./operands { TypedCode, TypedUnit }
 import ./pager { HardLinked }
 import ./pages { Damage }
 import ./records { Code, Record, Unit }
+import ./reports
 import ./yard { Reply, Request }
 
 // Keeps a storage yard's gate codes in FOLDER.
@@ -244,14 +245,14 @@ fn print_records(found: [(Code, Record)]) -> u8 {
 }
 
 fn list_codes(folder: Path, unit: Unit) -> u8 {
-  if yard.codes_of(folder, unit) is some(found) { return print_records(found) }
+  if reports.codes_of(folder, unit) is some(found) { return print_records(found) }
   io.write_stdout("{lines.reply_text(:refused(:unknown_unit))}\n")
   exit_refused
 }
 
 fn list_units(folder: Path) -> u8 {
   var output = ""
-  for (unit, summary) in yard.list_units(folder) {
+  for (unit, summary) in reports.list_units(folder) {
     output.add("{lines.unit_text(unit, summary)}\n")
   }
 
@@ -260,7 +261,7 @@ fn list_units(folder: Path) -> u8 {
 }
 
 fn verify(folder: Path) -> u8 {
-  io.write_stdout("{lines.summary_text(yard.verify(folder))}\n")
+  io.write_stdout("{lines.summary_text(reports.verify(folder))}\n")
   exit_ok
 }
 
@@ -282,7 +283,7 @@ fn run(folder: Path, command: Command) -> u8 {
     :release(TypedUnit { unit }) => answer_one(folder, :change_unit(unit, :release))
     :vacate(TypedUnit { unit }) => answer_one(folder, :change_unit(unit, :vacate))
     :batch => batch(folder)
-    :list => print_records(yard.list(folder))
+    :list => print_records(reports.list(folder))
     :codes(TypedUnit { unit }) => list_codes(folder, unit)
     :units => list_units(folder)
     :verify => verify(folder)

@@ -391,12 +391,12 @@ test "a damaged file gives no answer" with scenarios {
   })
 }
 
-const changes: List<Text> = [
+const all_changes: List<Text> = [
   "grant 2 B2", "replace 11 12", "revoke 11", "lockout 11", "restore 11", "overlock A1",
   "release A1", "vacate A1",
 ]
 
-const reports: List<Text> = ["list", "codes A1", "units", "verify"]
+const all_reports: List<Text> = ["list", "codes A1", "units", "verify"]
 
 fn all_files() -> Map<Text, List<u8>> { main_host().edit_disk((edit disk) => copy disk.files) }
 
@@ -420,7 +420,7 @@ test "a hard-linked file is refused in both folders, until the link is removed" 
     for folder in ["yard", "gate"] {
       expect_all_fail(
         folder,
-        changes + reports + ["check 11", "init"],
+        all_changes + all_reports + ["check 11", "init"],
         "the file `codes` has a hard link, so a kill could lose codes. Remove the link",
       )
     }
@@ -449,7 +449,7 @@ fn with_two_yards(scene: fn()) {
 test "another yard's page is damage" with scenarios {
   with_two_yards(() => {
     write_file("yard/codes", file_of("yard")[..page_size] + file_of("other")[page_size..])
-    commands = ["check 99", "check 11"] + changes + reports
+    commands = ["check 99", "check 11"] + all_changes + all_reports
     expect_all_fail("yard", commands, "damaged: page 1 is unreadable")
   })
 }
@@ -459,7 +459,7 @@ test "another yard's header is damage, even if its pages came with it" with scen
   with_two_yards(() => {
     grant_many("yard", 0, 20)
     write_file("yard/codes", file_of("other")[..copied] + file_of("yard")[copied..])
-    commands = ["check 99", "check 11"] + changes + reports
+    commands = ["check 99", "check 11"] + all_changes + all_reports
     expect_all_fail("yard", commands, "damaged: the header belongs to another yard")
   })
 }
@@ -538,7 +538,7 @@ test "a file that's longer than its header says is damage, except to a check" wi
 
     expect_all_fail(
       "yard",
-      changes + ["verify"],
+      all_changes + ["verify"],
       "damaged: the file is longer than its header says",
     )
   })

@@ -4,6 +4,7 @@ import io
 import system { FakeDisk }
 import ./pages { Damage, page_size }
 import ./records { Status }
+import ./reports
 
 with Fs, Disk, FileInfo, FileControl = FakeDisk.new()
 
@@ -48,7 +49,7 @@ fn killed_after(start: FakeDisk, steps: Int, requests: [Request]) -> FakeDisk? {
 fn statuses(start: FakeDisk) -> List<Status> {
   var disk = copy_of(start)
   with Fs, Disk, FileInfo, FileControl = edit disk {
-    found = list("yard")
+    found = reports.list("yard")
     replies = answer("yard", found.map(((code, _)) => Request.check(code)))
     for number, (code, record) in found {
       expect code == long_code(number) and record.unit == long_unit(number)
@@ -101,9 +102,9 @@ test "a kill anywhere in a split, and anywhere in its recovery, loses and revive
     }
 
     with Fs, Disk, FileInfo, FileControl = edit disk {
-      if verify("yard").overflow_pages > 0 { splits_past_overflow += 1 }
+      if reports.verify("yard").overflow_pages > 0 { splits_past_overflow += 1 }
       _ = answer("yard", requests)
-      expect verify("yard").buckets == split + 2
+      expect reports.verify("yard").buckets == split + 2
     }
 
     expect statuses(disk) == after and statuses(after_power_cut(disk, split)) == after
@@ -118,7 +119,7 @@ test "a kill anywhere in a split, and anywhere in its recovery, loses and revive
 fn state_of_a1(start: FakeDisk) -> (List<(Code, Record)>, Bool) {
   var disk = copy_of(start)
   with Fs, Disk, FileInfo, FileControl = edit disk {
-    found = list("yard")
+    found = reports.list("yard")
     is_refused = answer("yard", [:change("new", :grant("A1"))]) == [:refused(:overlocked)]
     replies = answer("yard", found.map(((code, _)) => Request.check(code)))
     expect not (is_refused and replies.has(:admitted("A1")))
@@ -138,7 +139,7 @@ test "a kill anywhere in a unit's change, or in its recovery, reaches all its co
 
     _ = answer("yard", [:change(long_code(0), :revoke), :change(long_code(2), :lock_out)])
     if change != :overlock { _ = answer("yard", [:change_unit("A1", :overlock)]) }
-    expect verify("yard").buckets > 4
+    expect reports.verify("yard").buckets > 4
   }
 
   before = state_of_a1(disk)
@@ -174,7 +175,7 @@ test "a kill anywhere in a unit's change, or in its recovery, reaches all its co
 
 fn records_on(start: FakeDisk) -> List<(Code, Record)> {
   var disk = copy_of(start)
-  with Fs, Disk, FileInfo, FileControl = edit disk { list("yard") }
+  with Fs, Disk, FileInfo, FileControl = edit disk { reports.list("yard") }
 }
 
 test "a kill anywhere in a replacement, or in its recovery, leaves just one of the two codes" {
@@ -187,7 +188,7 @@ test "a kill anywhere in a replacement, or in its recovery, leaves just one of t
     pager.create("yard", [u8(7); 16])
     _ = answer("yard", List.filled_by(17, number => grant(number)))
     if status == :locked_out { _ = answer("yard", [:change(old_code, :lock_out)]) }
-    expect verify("yard").buckets == 3
+    expect reports.verify("yard").buckets == 3
   }
 
   before = records_on(disk)
@@ -210,7 +211,7 @@ test "a kill anywhere in a replacement, or in its recovery, leaves just one of t
     var retried = copy_of(killed)
     with Fs, Disk, FileInfo, FileControl = edit retried {
       expect answer("yard", [replacement]) == [:replaced(long_unit(0))]
-      expect list("yard") == after and verify("yard").buckets == 4
+      expect reports.list("yard") == after and reports.verify("yard").buckets == 4
     }
 
     steps += 1
@@ -245,7 +246,7 @@ test "wherever a split is killed, no name for the file loses a code" {
       file_details.make_hard_link("yard/codes", "gate/codes")
       expect admits_all_or_refuses("gate", count) and admits_all_or_refuses("yard", count)
       io.remove("gate/codes")
-      expect list("yard") == expected
+      expect reports.list("yard") == expected
     }
 
     steps += 1
@@ -268,12 +269,12 @@ test "wherever an init is killed, the yard works once it's run again, but not th
     with Fs, Disk, FileInfo, FileControl = edit killed {
       if not io.exists("yard/codes") { pager.create("yard", [u8(8); 16]) }
       _ = answer("yard", [grant(0)])
-      expect verify("yard").records == 1
+      expect reports.verify("yard").records == 1
 
       io.make_folders("gate")
       file_details.make_hard_link("yard/codes", "gate/codes")
-      expect verify("yard") fails _
-      expect verify("gate") fails _
+      expect reports.verify("yard") fails _
+      expect reports.verify("gate") fails _
     }
 
     steps += 1
@@ -287,7 +288,7 @@ fn journal_of(folder: Path, requests: [Request]) -> List<u8> {
   Disk.resize.answer_next(:failed(:full))
   expect answer(folder, requests) fails io.Error { reason: :full, .. }
   saved = io.read("{folder}/journal")
-  _ = verify(folder)
+  _ = reports.verify(folder)
   saved
 }
 
@@ -313,7 +314,7 @@ type Edits = List<Edit> where it.size <= 5
 // Commits each edit, and returns their journals.
 fn journals_of(folder: Path, edits: [Edit]) -> List<List<u8>> {
   edits.map(next => {
-    found = list(folder)
+    found = reports.list(folder)
     journal_of(folder, match next {
       :grant_six => List.filled_by(6, i => grant(found.size + i))
       :revoke_or_grant(number) => if found[number].1.status == :active {
@@ -327,11 +328,11 @@ fn journals_of(folder: Path, edits: [Edit]) -> List<List<u8>> {
 
 // The journal is either refused, with nothing changed, or leaves every record as it was.
 fn is_accepted_harmlessly(journal: [u8], is_torn: Bool) -> Bool {
-  (expected, codes) = (list("yard"), io.read("yard/codes"))
+  (expected, codes) = (reports.list("yard"), io.read("yard/codes"))
   if is_torn { tear_header() }
   io.save("yard/journal", journal)
   files = copy Fs.files
-  found: List<(Code, Record)>? = list("yard") catch Damage(_) { none }
+  found: List<(Code, Record)>? = reports.list("yard") catch Damage(_) { none }
   expect found == expected or (found is none and Fs.files == files)
 
   io.remove("yard/journal")
@@ -393,9 +394,9 @@ test "a unit's change reaches the codes that it has by then, in the same transac
     :refused(:unknown_unit),
     :changed(:grant("C3"), "C3"),
   ]
-  expect list("yard").map(((code, record)) => "{code} {record.status.text} {record.unit}")
+  expect reports.list("yard").map(((code, record)) => "{code} {record.status.text} {record.unit}")
     == ["1 overlocked A1", "2 active B2", "3 overlocked A1", "5 active C3"]
-  expect verify("yard").records == 4
+  expect reports.verify("yard").records == 4
 }
 
 test "a unit's change reaches the codes that replacements gave it, in the same transaction" {
@@ -415,7 +416,7 @@ test "a unit's change reaches the codes that replacements gave it, in the same t
 
   expect replies
     == [:replaced("A1"), :replaced("A1"), :changed_unit(change, "A1"), :refused(:unknown_unit)]
-  expect list("yard").map(((code, record)) => "{code} {record.status.text} {record.unit}")
+  expect reports.list("yard").map(((code, record)) => "{code} {record.status.text} {record.unit}")
     == ["1 revoked A1", "2 {status} A1", "3 revoked A1"]
 }
 
@@ -429,7 +430,7 @@ fn reads_for(requests: [Request]) -> Int {
 test "a grant or a replacement reads a few pages of a large file, and units share one pass" {
   pager.create("yard", [u8(7); 16])
   _ = answer("yard", List.filled_by(600, number => grant(number)))
-  summary = verify("yard")
+  summary = reports.verify("yard")
   page_count = summary.buckets + summary.overflow_pages
   expect page_count > 100
   expect reads_for([grant(600)]) < 12
