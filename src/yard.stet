@@ -84,35 +84,44 @@ spec fn applied(file: Pager, change: Change, record: Record?) -> Record? {
   records.apply(change, record, is_shut(file, unit)) catch _ { none }
 }
 
-// The record that a key has after the request, if it had this one in `file`.
-spec fn next_record(file: Pager, request: Request, key: Key, record: Record?) -> Record? {
-  match request {
-    :change(code, change) if key == :code(code) => applied(file, change, record) else record
-    :change_unit(unit, change) if is_known(file, unit) =>
-      units.record_after(unit, change, key, record)
-    else => record
+// No record changed, and the code was admitted exactly if it's active.
+spec fn is_check(before: Pager, after: Pager, code: Code, reply: Reply) -> Bool {
+  any had: Record? {
+    has_record(before, :code(code), had)
+      and (match reply {
+        :admitted(unit) => had == Record { unit, status: :active }
+        :denied(_) => had?.status != :active
+        else => false
+      })
+      and every key: Key, record: Record { holds(after, key, record) == holds(before, key, record) }
   }
 }
 
-// The reply that a request is owed, if its key has this record in `file`.
-spec fn is_owed(file: Pager, reply: Reply, request: Request, record: Record?) -> Bool {
-  match (request, reply) {
-    (:check(_), :admitted(unit)) => record == Record { unit, status: :active }
-    (:check(_), :denied(_)) => record?.status != :active
-    (:change(_, change), :changed(made, unit)) =>
-      made == change and applied(file, change, record)?.unit == unit
-    (:change(_, change), :refused(_)) => applied(file, change, record) is none
-    (:change_unit(unit, change), :changed_unit(made, named)) =>
-      made == change and named == unit and is_known(file, unit)
-    (:change_unit(unit, _), :refused(:unknown_unit)) => not is_known(file, unit)
-    else => false
-  }
-}
-
-spec fn Request.key(self) -> Key {
-  match self {
-    :check(code) | :change(code, _) | :replace(code, _) => :code(code)
-    :change_unit(unit, _) => :unit(unit)
+// By the rules in records.stet, either the code got its new record, or the change was refused. No
+// other record changed, and the reply says which it was.
+spec fn is_code_change(
+  before: Pager,
+  after: Pager,
+  code: Code,
+  change: Change,
+  reply: Reply,
+) -> Bool {
+  any had: Record? {
+    made = applied(before, change, had)
+    has_record(before, :code(code), had)
+      and (if made is some(record) {
+        reply == :changed(change, record.unit)
+      } else {
+        reply is :refused(_)
+      })
+      and every key: Key, record: Record {
+        holds(after, key, record)
+          == if made is some(changed) and key == :code(code) {
+            record == changed
+          } else {
+            holds(before, key, record)
+          }
+      }
   }
 }
 
@@ -147,19 +156,37 @@ spec fn is_replacement(
   }
 }
 
+// A known unit's change reached its own record and all its codes', and no other. An unknown unit's
+// was refused, and changed nothing.
+spec fn is_unit_change(
+  before: Pager,
+  after: Pager,
+  unit: Unit,
+  change: UnitChange,
+  reply: Reply,
+) -> Bool {
+  is_made = is_known(before, unit)
+  reply == (if is_made { Reply.changed_unit(change, unit) } else { Reply.refused(:unknown_unit) })
+    and every key: Key, record: Record? {
+      if has_record(before, key, record) {
+        has_record(
+          after,
+          key,
+          if is_made { units.record_after(unit, change, key, record) } else { record },
+        )
+      }
+    }
+}
+
 // The request had just its effect on every record, and got the right reply.
 spec fn is_step(before: Pager, after: Pager, request: Request, reply: Reply) -> Bool {
   opaque
 
-  if request is :replace(old_code, new_code) {
-    return is_replacement(before, after, old_code, new_code, reply)
-  }
-
-  every key: Key, record: Record? {
-    if has_record(before, key, record) {
-      has_record(after, key, next_record(before, request, key, record))
-        and (request.key() != key or is_owed(before, reply, request, record))
-    }
+  match request {
+    :check(code) => is_check(before, after, code, reply)
+    :change(code, change) => is_code_change(before, after, code, change, reply)
+    :replace(old_code, new_code) => is_replacement(before, after, old_code, new_code, reply)
+    :change_unit(unit, change) => is_unit_change(before, after, unit, change, reply)
   }
 }
 
@@ -211,7 +238,7 @@ fn answer_all(edit file: Pager, requests: [Request]) -> List<Reply> {
     every code: Code, record: Record {
       if holds(before, :code(code), record)
           and record.status == :active
-          and not suspends(requests, code, record.unit) {
+          and (every request in requests { not request.suspends(code, record.unit) }) {
         holds(file, :code(code), record)
       }
     }
@@ -222,7 +249,7 @@ fn answer_all(edit file: Pager, requests: [Request]) -> List<Reply> {
     every code: Code, record: Record {
       if holds(before, :code(code), record)
           and record.status == :revoked
-          and not grants(requests, code) {
+          and (every request in requests { not request.grants(code) }) {
         holds(file, :code(code), record)
           and every at, request in requests { request != :check(code) or result[at] is :denied(_) }
       }
@@ -247,7 +274,7 @@ fn answer_all(edit file: Pager, requests: [Request]) -> List<Reply> {
     every code: Code, record: Record {
       if holds(before, :code(code), record)
           and record.status == :locked_out
-          and not lets_in(requests, code) {
+          and (every request in requests { not request.lets_in(code) }) {
         is_barred(file, code, record.unit)
           and every at, request in requests { request != :check(code) or result[at] is :denied(_) }
       }
@@ -257,7 +284,8 @@ fn answer_all(edit file: Pager, requests: [Request]) -> List<Reply> {
   // A code's record is left alone, unless a change names that very code or its unit.
   claim if succeeds and is_sound(before) and reads_agree(before.stored) {
     every code: Code, record: Record {
-      if holds(before, :code(code), record) and not touches(requests, code, record.unit) {
+      if holds(before, :code(code), record)
+          and (every request in requests { not request.touches(code, record.unit) }) {
         holds(file, :code(code), record)
       }
     }
@@ -326,33 +354,25 @@ fn answer_one(edit file: Pager, request: Request, edit rosters: Map<Unit, Roster
   }
 }
 
-spec fn suspends(requests: [Request], code: Code, unit: Unit) -> Bool {
-  any request in requests {
-    (request is :change(changed, :revoke | :lock_out) and changed == code)
-      or (request is :replace(old_code, _) and old_code == code)
-      or (request is :change_unit(shut, :overlock | :vacate) and shut == unit)
-  }
+spec fn Request.suspends(self, code: Code, unit: Unit) -> Bool {
+  (self is :change(changed, :revoke | :lock_out) and changed == code)
+    or (self is :replace(old_code, _) and old_code == code)
+    or (self is :change_unit(shut, :overlock | :vacate) and shut == unit)
 }
 
 // Being picked as the new code in a replacement counts as a grant.
-spec fn grants(requests: [Request], code: Code) -> Bool {
-  any request in requests {
-    request is :change(changed, :grant(_)) | :replace(_, changed) and changed == code
-  }
+spec fn Request.grants(self, code: Code) -> Bool {
+  self is :change(changed, :grant(_)) | :replace(_, changed) and changed == code
 }
 
-spec fn lets_in(requests: [Request], code: Code) -> Bool {
-  any request in requests {
-    request is :change(changed, :grant(_) | :restore) | :replace(_, changed) and changed == code
-  }
+spec fn Request.lets_in(self, code: Code) -> Bool {
+  self is :change(changed, :grant(_) | :restore) | :replace(_, changed) and changed == code
 }
 
-spec fn touches(requests: [Request], code: Code, unit: Unit) -> Bool {
-  any request in requests {
-    (request is :change(changed, _) and changed == code)
-      or (request is :replace(old_code, new_code) and (old_code == code or new_code == code))
-      or (request is :change_unit(named, _) and named == unit)
-  }
+spec fn Request.touches(self, code: Code, unit: Unit) -> Bool {
+  (self is :change(changed, _) and changed == code)
+    or (self is :replace(old_code, new_code) and (old_code == code or new_code == code))
+    or (self is :change_unit(named, _) and named == unit)
 }
 
 spec fn is_barred(file: Pager, code: Code, unit: Unit) -> Bool {
@@ -466,9 +486,7 @@ fn check_code(file: Pager, code: Code) -> Reply {
   }
 
   claim if succeeds and is_sound(file) and reads_agree(file.stored) {
-    every record: Record? {
-      if has_record(file, :code(code), record) { is_owed(file, result, :check(code), record) }
-    }
+    is_step(file, file, :check(code), result)
   }
 
   record = hash_file.get(file, :code(code))
@@ -494,13 +512,9 @@ fn change_code(edit file: Pager, code: Code, change: Change) -> Reply {
     applied(file, change, before) == (records.apply(change, before, is_overlocked) catch _ { none })
   }
 
-  after = records.apply(change, before, is_overlocked) catch refusal {
-    proof changing_one_code(file, file, code, change, before, :refused(refusal))
-    return :refused(refusal)
-  }
+  after = records.apply(change, before, is_overlocked) catch refusal { return :refused(refusal) }
 
   if after != before { hash_file.put(edit file, key, after) }
-  proof changing_one_code(old file, file, code, change, before, :changed(change, after.unit))
   :changed(change, after.unit)
 }
 

@@ -1,37 +1,6 @@
 // Lemmas about a series of requests.
 part of yard
 
-// Without this, change_code's proof takes a long search.
-proof fn changing_one_code(
-  before: Pager,
-  after: Pager,
-  code: Code,
-  change: Change,
-  had: Record?,
-  reply: Reply,
-) {
-  spec next = applied(before, change, had) else had
-  claim if has_record(before, :code(code), had)
-      and is_owed(before, reply, :change(code, change), had)
-      and every key: Key, record: Record {
-        holds(after, key, record)
-          == if key == :code(code) { next == record } else { holds(before, key, record) }
-      } {
-    is_step(before, after, :change(code, change), reply)
-  } by {
-    // Only the code's own record needs the rules.
-    prove every key: Key, record: Record? {
-      if has_record(before, key, record) {
-        if key == :code(code) {
-          record == had and has_record(after, key, next)
-        } else {
-          has_record(after, key, record)
-        }
-      }
-    }
-  }
-}
-
 // The code had this record before, or has only been revoked since.
 spec fn is_kept_or_revoked(before: Pager, code: Code, record: Record) -> Bool {
   holds(before, :code(code), record)
@@ -40,32 +9,36 @@ spec fn is_kept_or_revoked(before: Pager, code: Code, record: Record) -> Bool {
     })
 }
 
-proof fn a_replacement_moves_only_its_new_code(
-  before: Pager,
-  after: Pager,
-  old_code: Code,
-  new_code: Code,
-  reply: Reply,
-  code: Code,
-  record: Record,
-) {
-  require is_replacement(before, after, old_code, new_code, reply),
-    holds(after, :code(code), record)
-
-  claim (code == new_code and reply == :replaced(record.unit))
-    or is_kept_or_revoked(before, code, record)
-}
-
-// A replacement leaves every code but its new one as it was, or revokes it.
-proof fn a_replacement_only_revokes(before: Pager, after: Pager, request: Request, reply: Reply) {
+// What one request can do to a code's record. Without this, the proofs about a whole history take a
+// long search.
+proof fn a_step_keeps_a_code(before: Pager, after: Pager, request: Request, reply: Reply) {
   require is_step(before, after, request, reply)
 
-  claim if request is :replace(_, new_code) {
-    every code: Code, record: Record {
-      if has_record(before, :code(code), record) and code != new_code {
-        has_record(after, :code(code), record)
-          or has_record(after, :code(code), Record { unit: record.unit, status: :revoked })
-      }
+  claim every code: Code, record: Record {
+    if has_record(before, :code(code), record)
+        and record.status == :active
+        and not request.suspends(code, record.unit) {
+      has_record(after, :code(code), record)
+    }
+  }
+
+  claim every code: Code, record: Record {
+    if has_record(before, :code(code), record)
+        and record.status == :revoked
+        and not request.grants(code) {
+      has_record(after, :code(code), record) and (request != :check(code) or reply is :denied(_))
+    }
+  }
+
+  claim every code: Code, unit: Unit {
+    if is_barred(before, code, unit) and not request.lets_in(code) {
+      is_barred(after, code, unit) and (request != :check(code) or reply is :denied(_))
+    }
+  }
+
+  claim every code: Code, record: Record {
+    if has_record(before, :code(code), record) and not request.touches(code, record.unit) {
+      has_record(after, :code(code), record)
     }
   }
 }
@@ -85,12 +58,6 @@ proof fn a_step_changes_only_what_it_names(
   claim changed_code(request, reply) == (code, record.unit)
     or request is :change_unit(_, _)
     or is_kept_or_revoked(before, code, record)
-
-  if request is :replace(old_code, new_code) {
-    a_replacement_moves_only_its_new_code(before, after, old_code, new_code, reply, code, record)
-  } else {
-    hash_file.a_key_has_one_record_or_none(before, :code(code))
-  }
 }
 
 proof fn rosters_stay_complete(
@@ -148,7 +115,7 @@ proof fn tenants_stay(history: History, requests: [Request], replies: [Reply], d
     every code: Code, record: Record {
       if holds(history.files[0], :code(code), record)
           and record.status == :active
-          and not suspends(requests, code, record.unit) {
+          and (every request in requests { not request.suspends(code, record.unit) }) {
         has_record(history.files[done], :code(code), record)
       }
     }
@@ -156,7 +123,7 @@ proof fn tenants_stay(history: History, requests: [Request], replies: [Reply], d
 
   if done > 0 and history.follows(requests, replies) {
     tenants_stay(history, requests, replies, done - 1)
-    prove is_step(
+    a_step_keeps_a_code(
       history.files[done - 1],
       history.files[done],
       requests[done - 1],
@@ -173,7 +140,7 @@ proof fn revoked_codes_stay(history: History, requests: [Request], replies: [Rep
     every code: Code, record: Record {
       if holds(history.files[0], :code(code), record)
           and record.status == :revoked
-          and not grants(requests, code) {
+          and (every request in requests { not request.grants(code) }) {
         has_record(history.files[done], :code(code), record)
           and every at in 0..done { requests[at] != :check(code) or replies[at] is :denied(_) }
       }
@@ -182,7 +149,7 @@ proof fn revoked_codes_stay(history: History, requests: [Request], replies: [Rep
 
   if done > 0 and history.follows(requests, replies) {
     revoked_codes_stay(history, requests, replies, done - 1)
-    a_replacement_only_revokes(
+    a_step_keeps_a_code(
       history.files[done - 1],
       history.files[done],
       requests[done - 1],
@@ -199,7 +166,7 @@ proof fn lockouts_stay(history: History, requests: [Request], replies: [Reply], 
     every code: Code, record: Record {
       if holds(history.files[0], :code(code), record)
           and record.status == :locked_out
-          and not lets_in(requests, code) {
+          and (every request in requests { not request.lets_in(code) }) {
         is_barred(history.files[done], code, record.unit)
           and every at in 0..done { requests[at] != :check(code) or replies[at] is :denied(_) }
       }
@@ -208,7 +175,7 @@ proof fn lockouts_stay(history: History, requests: [Request], replies: [Reply], 
 
   if done > 0 and history.follows(requests, replies) {
     lockouts_stay(history, requests, replies, done - 1)
-    a_replacement_only_revokes(
+    a_step_keeps_a_code(
       history.files[done - 1],
       history.files[done],
       requests[done - 1],
@@ -223,7 +190,8 @@ proof fn other_codes_stay(history: History, requests: [Request], replies: [Reply
 
   claim if history.follows(requests, replies) {
     every code: Code, record: Record {
-      if holds(history.files[0], :code(code), record) and not touches(requests, code, record.unit) {
+      if holds(history.files[0], :code(code), record)
+          and (every request in requests { not request.touches(code, record.unit) }) {
         has_record(history.files[done], :code(code), record)
       }
     }
@@ -231,7 +199,7 @@ proof fn other_codes_stay(history: History, requests: [Request], replies: [Reply
 
   if done > 0 and history.follows(requests, replies) {
     other_codes_stay(history, requests, replies, done - 1)
-    prove is_step(
+    a_step_keeps_a_code(
       history.files[done - 1],
       history.files[done],
       requests[done - 1],
@@ -257,7 +225,6 @@ proof fn only_its_own_change_moves_a_unit(
     }
 
   hash_file.a_key_has_one_record_or_none(before, :unit(unit))
-  hash_file.a_key_has_one_record_or_none(before, request.key())
 }
 
 proof fn a_step_keeps_overlocks(before: Pager, after: Pager, request: Request, reply: Reply) {
@@ -266,7 +233,6 @@ proof fn a_step_keeps_overlocks(before: Pager, after: Pager, request: Request, r
   claim overlocks_agree(after)
   claim if reply is :admitted(unit) { not is_shut(before, unit) }
 
-  hash_file.a_key_has_one_record_or_none(before, request.key())
   prove every code: Code, record: Record {
     if holds(after, :code(code), record) {
       if is_shut(after, record.unit) {
