@@ -4,13 +4,13 @@ import ./addressing { Bucket }
 import ./chains { copies, is_laid_out }
 import ./pager { Pager, reads_agree }
 import ./pages { Damage, Header, Sheet, as_items, entry_size, item, no_sheet }
-import ./records { Code, Key, Record, Unit }
+import ./records { Key, Record }
 
 // A bucket is added whenever the entries would fill more of the buckets' first pages than this.
 const max_load_percent = 75
 
 // Each file has its own hash key, so that nobody can choose codes that pile up in one bucket.
-fn bucket_for(header: Header, key: Key) -> Bucket {
+pub fn bucket_for(header: Header, key: Key) -> Bucket {
   addressing.bucket_of(siphash.siphash(header.hash_key, key.name()), header.buckets)
 }
 
@@ -158,55 +158,17 @@ fn split(edit file: Pager) {
   }
 }
 
-// Adds each code in the file to its unit's set, if that unit has one. This reads every page.
-pub fn find_codes(file: Pager, edit by_unit: Map<Unit, Set<Code>>) {
-  claim only_grows(old by_unit, by_unit)
+// Returns the records of all the keys that belong in this bucket.
+pub fn records_in(file: Pager, bucket: Bucket) -> List<(Key, Record)> {
   claim if succeeds and is_sound(file) and reads_agree(file.stored) {
-    every code: Code, record: Record {
-      if holds(file, :code(code), record) { is_filed(by_unit, record.unit, code) }
-    }
-  }
-
-  for bucket in 0..file.header.buckets {
-    invariant if is_sound(file) and reads_agree(file.stored) {
-      every code: Code, record: Record {
-        if holds(file, :code(code), record) and bucket_for(file.header, :code(code)) < bucket {
-          is_filed(by_unit, record.unit, code)
-        }
+    every key: Key, record: Record {
+      if holds(file, key, record) and bucket_for(file.header, key) == bucket {
+        as_items(result).count_of(item(key, record)) > 0
       }
     }
-
-    file_codes(edit by_unit, chains.records_of(file, bucket))
-  }
-}
-
-// The code is in the unit's set, if the unit has one.
-pub spec fn is_filed(by_unit: Map<Unit, Set<Code>>, unit: Unit, code: Code) -> Bool {
-  by_unit.get(unit) is not some(codes) or codes.has(code)
-}
-
-pub spec fn only_grows(before: Map<Unit, Set<Code>>, after: Map<Unit, Set<Code>>) -> Bool {
-  (every unit: Unit { after.has(unit) == before.has(unit) }) and every unit: Unit, code: Code {
-    if is_filed(before, unit, code) { is_filed(after, unit, code) }
-  }
-}
-
-fn file_codes(edit by_unit: Map<Unit, Set<Code>>, found: [(Key, Record)]) {
-  claim only_grows(old by_unit, by_unit)
-  claim every code: Code, record: Record {
-    if as_items(found).count_of(item(:code(code), record)) > 0 {
-      is_filed(by_unit, record.unit, code)
-    }
   }
 
-  for done, (key, record) in found {
-    invariant only_grows(old by_unit, by_unit)
-    invariant every earlier in found[..done] {
-      earlier.0 is not :code(filed) or is_filed(by_unit, earlier.1.unit, filed)
-    }
-
-    if key is :code(code) and edit by_unit.get(record.unit) is some(codes) { codes.add(code) }
-  }
+  chains.records_of(file, bucket)
 }
 
 // Passes every record to `visit`, in no particular order. Fails unless each key is in the file

@@ -3,8 +3,11 @@
 // Once a unit has been overlocked, it has a record of its own, whose status is `overlocked` for as
 // long as that lasts and `active` afterwards. Grants and restores ask that record. Checks don't,
 // since each change to a unit also rewrites its codes' records, in the same transaction.
-import ./hash_file { has_record, holds, is_sound }
+part rosters
+
+import ./hash_file { bucket_for, has_record, holds, is_sound }
 import ./pager { Pager, reads_agree }
+import ./pages { as_items, item }
 import ./records { Code, Key, Record, Status, Unit, UnitChange }
 
 pub spec fn is_shut(file: Pager, unit: Unit) -> Bool {
@@ -50,36 +53,6 @@ pub spec fn record_after(unit: Unit, change: UnitChange, key: Key, record: Recor
     :unit(_) if change == :overlock => Record { unit, status: :overlocked }
     :unit(_) if record == Record { unit, status: :overlocked } => Record { unit, status: :active }
     :unit(_) => record
-  }
-}
-
-// What a transaction knows about the codes of a unit that it changes, so that repeating a change
-// needn't visit them all again. The sets may also have codes that have since moved to other units.
-pub type Roster {
-  codes: Set<Code>,
-  latest_change: UnitChange? = none,
-  changed_since: Set<Code> = Set(),
-}
-
-pub fn Roster.new(take codes: Set<Code>) -> Roster { Roster { codes } }
-
-// Notes a code that the unit has just gained, or whose status may have changed.
-pub fn Roster.note(edit self, code: Code) {
-  @codes.add(code)
-  @changed_since.add(code)
-}
-
-// The roster has this code, and a repeat would skip it only if it has nothing to do there.
-pub spec fn Roster.covers(self, code: Code, status: Status) -> Bool {
-  @codes.has(code)
-    and (@latest_change is not some(change)
-      or @changed_since.has(code)
-      or records.status_after(change, status) == status)
-}
-
-pub spec fn Roster.covers_unit(self, file: Pager, unit: Unit) -> Bool {
-  every code: Code, record: Record {
-    if holds(file, :code(code), record) and record.unit == unit { @covers(code, record.status) }
   }
 }
 

@@ -2,10 +2,10 @@
 // that its claims use are defined in yard_spec.stet.
 part yard_spec, proofs/yard
 
-import ./hash_file { has_record, holds, is_filed, is_sound }
+import ./hash_file { has_record, holds, is_sound }
 import ./pager { Pager, reads_agree }
 import ./records { Change, Code, Key, Record, Refusal, Unit, UnitChange }
-import ./units { Roster, is_known, is_shut, overlocks_agree }
+import ./units { Roster, Rosters, has_every_code, is_covered, is_known, is_shut, overlocks_agree }
 
 pub type Request =
   | check(Code)
@@ -42,9 +42,9 @@ pub fn answer(folder: Path, requests: [Request]) -> List<Reply> {
       <= requests.size + requests.count(request => request is not :check(_))
   }
 
-  claim if changes_no_unit(requests) { hash_file.find_codes never called }
-  claim hash_file.find_codes.calls.size <= 1
-  claim never uses Pager.read except [hash_file.get, hash_file.put, hash_file.find_codes]
+  claim if changes_no_unit(requests) { units.find_codes never called }
+  claim units.find_codes.calls.size <= 1
+  claim never uses Pager.read except [hash_file.get, hash_file.put, units.find_codes]
   claim never uses files except [pager.open_to_read, pager.open_to_change, Pager.read, Pager.commit]
 
   // What's committed is the file as the requests left it, and the replies are those that they got.
@@ -162,9 +162,7 @@ fn answer_all(edit file: Pager, requests: [Request]) -> List<Reply> {
 
     spec middle = file
     reply = answer_one(edit file, request, edit rosters)
-    spec known = rosters
-    note_changed_code(edit rosters, request, reply)
-    proof rosters_stay_complete(middle, file, request, reply, known, rosters)
+    prove reply.suits(requests[done])
 
     // The history gains this step.
     proof extending_a_history(history, middle, file, requests, replies, reply)
@@ -180,7 +178,7 @@ fn answer_all(edit file: Pager, requests: [Request]) -> List<Reply> {
   replies
 }
 
-fn answer_one(edit file: Pager, request: Request, edit rosters: Map<Unit, Roster>) -> Reply {
+fn answer_one(edit file: Pager, request: Request, edit rosters: Rosters) -> Reply {
   claim if succeeds { result.suits(request) and hash_file.put never failed }
   claim if succeeds and request is :check(_) { hash_file.get.calls.size == 1 }
   claim if succeeds and request is :change(_, _) | :replace(_, _) {
@@ -191,91 +189,39 @@ fn answer_one(edit file: Pager, request: Request, edit rosters: Map<Unit, Roster
       and is_sound(old file)
       and reads_agree(old file.stored)
       and has_every_code(old rosters, old file) {
-    is_sound(file)
-      and is_step(old file, file, request, result)
-      and lacks_only_the_note(rosters, old file, file, request)
+    is_sound(file) and is_step(old file, file, request, result) and has_every_code(rosters, file)
   }
 
-  match request {
+  reply = match request {
     :check(code) => check_code(file, code)
     :change(code, change) => change_code(edit file, code, change)
     :replace(old_code, new_code) => replace_code(edit file, old_code, new_code)
-    :change_unit(unit, change) => change_unit(edit file, unit, change, edit rosters)
+    :change_unit(unit, change) => return change_unit(edit file, unit, change, edit rosters)
   }
-}
 
-// The roster of the record's unit covers the code, if that unit has one.
-spec fn is_covered(rosters: Map<Unit, Roster>, code: Code, record: Record) -> Bool {
-  rosters.get(record.unit) is not some(roster) or roster.covers(code, record.status)
-}
-
-spec fn has_every_code(rosters: Map<Unit, Roster>, file: Pager) -> Bool {
-  opaque
-
-  every code: Code, record: Record {
-    if holds(file, :code(code), record) { is_covered(rosters, code, record) }
+  // A later change to the code's unit has to reach it.
+  if changed_code(request, reply) is some((code, unit)) {
+    units.note_code(edit rosters, unit, code)
   }
+
+  proof rosters_stay_complete(old file, file, request, reply, old rosters, rosters)
+  reply
 }
 
-// A unit's change keeps the rosters up to date. After any other, they're right for the old file.
-spec fn lacks_only_the_note(
-  rosters: Map<Unit, Roster>,
-  before: Pager,
-  after: Pager,
-  request: Request,
-) -> Bool {
-  if request is :change_unit(_, _) {
-    has_every_code(rosters, after)
-  } else {
-    has_every_code(rosters, before)
-  }
-}
-
-// For each unit that the requests change, returns the codes that it has now. The file has no index
-// of units, so all of them share one pass over it.
-fn rosters_for(file: Pager, requests: [Request]) -> Map<Unit, Roster> {
+// Returns a roster for each unit that the requests change, with the codes that it has now.
+fn rosters_for(file: Pager, requests: [Request]) -> Rosters {
   claim if succeeds and is_sound(file) and reads_agree(file.stored) { has_every_code(result, file) }
   claim if succeeds {
     every request in requests { request is not :change_unit(unit, _) or result.has(unit) }
   }
 
-  var by_unit = Map<Unit, Set<Code>>()
-  for request in requests {
-    if request is :change_unit(unit, _) { by_unit[unit] = Set() }
-  }
-
-  if not by_unit.is_empty() { hash_file.find_codes(file, edit by_unit) }
-  prove every request in requests { request is not :change_unit(unit, _) or by_unit.has(unit) }
-
   var rosters = Map<Unit, Roster>()
-  for unit, codes in by_unit {
-    invariant every other: Unit {
-      rosters.has(other) == (by_unit.has(other) and not _rest.has(other))
-    }
-
-    invariant every code: Code, record: Record {
-      if is_filed(by_unit, record.unit, code) { is_covered(rosters, code, record) }
-    }
-
-    rosters[unit] = Roster(codes)
+  for request in requests {
+    if request is :change_unit(unit, _) { rosters[unit] = Roster() }
   }
 
-  prove every unit: Unit { rosters.has(unit) == by_unit.has(unit) }
+  if not rosters.is_empty() { units.find_codes(file, edit rosters) }
   rosters
-}
-
-// Notes any code that the request changed, so that a later change to its unit reaches it.
-fn note_changed_code(edit rosters: Map<Unit, Roster>, request: Request, reply: Reply) {
-  claim every unit: Unit { rosters.has(unit) == (old rosters).has(unit) }
-  claim every code: Code, record: Record {
-    if is_covered(old rosters, code, record)
-        or changed_code(request, reply) == (code, record.unit) {
-      is_covered(rosters, code, record)
-    }
-  }
-
-  (code, unit) = changed_code(request, reply) else return
-  if edit rosters.get(unit) is some(roster) { roster.note(code) }
 }
 
 // This leaves out a replacement's old code, since no change to a unit affects a revoked one.
@@ -375,12 +321,7 @@ fn replace_code(edit file: Pager, old_code: Code, new_code: Code) -> Reply {
   :replaced(successor.unit)
 }
 
-fn change_unit(
-  edit file: Pager,
-  unit: Unit,
-  change: UnitChange,
-  edit rosters: Map<Unit, Roster>,
-) -> Reply {
+fn change_unit(edit file: Pager, unit: Unit, change: UnitChange, edit rosters: Rosters) -> Reply {
   spec before = old file
   spec is_ready = is_sound(before) and has_every_code(old rosters, before)
   claim if succeeds {

@@ -65,9 +65,10 @@ proof fn rosters_stay_complete(
   after: Pager,
   request: Request,
   reply: Reply,
-  known: Map<Unit, Roster>,
-  rosters: Map<Unit, Roster>,
+  known: Rosters,
+  rosters: Rosters,
 ) {
+  require request is not :change_unit(_, _)
   require every code: Code, record: Record {
     if is_covered(known, code, record) or changed_code(request, reply) == (code, record.unit) {
       is_covered(rosters, code, record)
@@ -75,7 +76,7 @@ proof fn rosters_stay_complete(
   }
 
   claim if is_sound(before)
-      and lacks_only_the_note(known, before, after, request)
+      and has_every_code(known, before)
       and is_step(before, after, request, reply) {
     has_every_code(rosters, after)
   } by {
