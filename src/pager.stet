@@ -8,7 +8,9 @@
 // Whoever finds a journal finishes steps 2 and 3. A power cut can tear the header, and then nothing
 // says whose the journal is. But step 2 is over by then, so such a journal never has to be trusted
 // with a page.
-part turns
+//
+// This file has the transactions, and the module's other jobs each have a part.
+part opening, recovery, trust, turns
 
 import codec
 import file_details
@@ -61,146 +63,6 @@ pub spec fn reads_agree(stored: [Sheet]) -> Bool {
 
 fn codes_path(folder: Path) -> Path { "{folder}/codes" }
 fn journal_path(folder: Path) -> Path { "{folder}/journal" }
-
-// Another yard's header and pages agree with each other, so only the folder can say that they don't
-// belong. It has an empty file that's named for its yard, which a check needn't read.
-const id_suffix = ".yard-id"
-
-// The name doesn't give the hash key away.
-fn id_path(folder: Path, header: Header) -> Path {
-  name = codec.hex(siphash.siphash(header.hash_key, "").le_bytes()) + id_suffix
-  "{folder}/{name}"
-}
-
-fn ids_in(folder: Path) -> List<Text> {
-  io.list_names(folder).filter(name => name.ends_with(id_suffix))
-}
-
-// A folder from before yards had ids accepts any header.
-fn refuse_foreign_header(folder: Path, header: Header) {
-  if not io.exists(id_path(folder, header)) and not ids_in(folder).is_empty() {
-    fail Damage { problem: "the header belongs to another yard" }
-  }
-}
-
-// Makes a hash file with one empty bucket. Fails with `exists` if the folder already has one.
-pub fn create(folder: Path, hash_key: [u8; 16]) {
-  io.make_folders(folder)
-  _lock = io.lock("{folder}/")
-
-  // An earlier run may have made the file, and been killed before its name was durable.
-  io.sync(folder)
-  if io.exists(codes_path(folder)) {
-    refuse_hard_links(folder, io.open(codes_path(folder)))
-    fail io.error(codes_path(folder), :exists)
-  }
-
-  if io.exists(journal_path(folder)) { fail io.error(journal_path(folder), :exists) }
-  header = Header { hash_key, stamp: 0, buckets: 1, pages: 2, entry_bytes: 0, has_id: true }
-
-  // The id comes first, so that a kill never leaves the file without it, or with an earlier run's.
-  for name in ids_in(folder) { io.remove("{folder}/{name}") }
-  io.save(id_path(folder, header), "")
-  io.save_new(codes_path(folder), header.encode() + Page.empty(0).encode(1, header.seed()))
-}
-
-// Waits until nobody else has the file open, and finishes any commit that was interrupted.
-pub fn open_to_change(folder: Path) -> Pager {
-  claim never uses io.File.write_at except [open_recovered]
-  claim never uses io.File.resize except [open_recovered]
-
-  // A commit cuts the file to the pages that its header counts, so those have to be all of it.
-  claim if succeeds {
-    last io.File.size(_) returned size and size <= result.header.pages * page_size
-  }
-
-  _turn = wait_for_turn(folder, is_change: true)
-  file = open_recovered(folder)
-  header = own_header(folder, file)
-  view = Pager { folder, file, can_change: true, committed: header, header, changed: Map() }
-  view.refuse_extra_bytes()
-  view
-}
-
-// Fails if the file goes on past the pages that its header counts, as after the header has gone
-// back to an older version. With pages still to be written, the file may be about to shrink.
-pub fn Pager.refuse_extra_bytes(self) {
-  if @changed.is_empty() and @file.size() > @committed.pages * page_size {
-    fail Damage { problem: "the file is longer than its header says" }
-  }
-}
-
-// Waits until nobody is changing the file. Other readers may have it open too.
-pub fn open_to_read(folder: Path) -> Pager {
-  // It keeps its turn through any recovery, so as not to wait in line again.
-  _turn = wait_for_turn(folder, is_change: false)
-  view = open_shared(folder)
-  if view.changed.is_empty() { return view }
-  _ = take view
-
-  // The gate has to keep working on a disk that's full or read-only. If the recovery can't be done,
-  // the journal is still there, and its pages are read in place of the file's.
-  _ = open_recovered(folder) catch io.Error(e) { Log.line("couldn't finish a recovery: {e}") }
-  open_shared(folder)
-}
-
-fn open_recovered(folder: Path) -> io.File {
-  // A recovery changes no page unless the file's own header shows that the journal is its own.
-  claim never uses io.File.write_at except [write_pages, write_header]
-  claim never uses io.File.resize except [write_pages]
-  claim before write_pages(_, transaction) {
-    any read_header(_) returned some(header) {
-      header == transaction.before or header == transaction.after
-    }
-  }
-
-  file = open_locked(folder, shared: false)
-  if committed_journal(folder, file) is some((interrupted, unwritten)) {
-    match unwritten {
-      :everything => replay(folder, file, interrupted)
-      :header => write_header(folder, file, interrupted.after)
-    }
-  }
-
-  file
-}
-
-fn open_shared(folder: Path) -> Pager {
-  file = open_locked(folder, shared: true)
-  if committed_journal(folder, file) is some((interrupted, _)) {
-    Journal { after, changed, .. } = take interrupted
-    return Pager { folder, file, can_change: false, committed: after, header: after, changed }
-  }
-
-  header = own_header(folder, file)
-  Pager { folder, file, can_change: false, committed: header, header, changed: Map() }
-}
-
-// The caller holds a `Turn`. So a batch can't take the file back between its commits while a check
-// waits, and a stream of checks can't keep a revocation out.
-fn open_locked(folder: Path, shared: Bool) -> io.File {
-  path = codes_path(folder)
-  file = if shared { io.open(path) } else { io.open_to_write(path, create: false) }
-  file.lock(shared: shared)
-  refuse_hard_links(folder, file)
-  file
-}
-
-// A command that used the file's other name wouldn't find this folder's journal.
-pub data HardLinked {}
-
-fn refuse_hard_links(folder: Path, file: io.File) {
-  links = file_details.metadata_of(file).links
-  if links <= 1 { return }
-
-  // On some disks, as on NFS, `create` links a draft to its name. A kill can leave both.
-  stat = file.stat()
-  drafts = io.list(folder).count(entry => {
-    file_trees.is_unfinished(entry.name) and entry.stat.is_same_file(stat)
-  })
-
-  if links > 1 + drafts { fail HardLinked {} }
-}
 
 pub fn Pager.read(self, number: PageNumber) -> Page {
   claim if succeeds { number < @header.pages }
@@ -323,76 +185,6 @@ pub fn Pager.commit(take self) {
   transaction = Journal { before: @committed, after, changed: take @changed }
   io.save(journal_path(@folder), transaction.encode())
   replay(@folder, @file, transaction)
-}
-
-fn read_header(file: io.File) -> Header? { Header.decode(try file.read_exact(0, page_size)) }
-
-fn own_header(folder: Path, file: io.File) -> Header {
-  header = read_header(file) else fail Damage { problem: "the header is unreadable" }
-  refuse_foreign_header(folder, header)
-  header
-}
-
-// What's left to do of a commit that was interrupted.
-type Unwritten = everything | header
-
-// Returns the transaction whose commit was interrupted, if there is one.
-fn committed_journal(folder: Path, file: io.File) -> (Journal, Unwritten)? {
-  // A journal that can't be read is never taken for none, since the file may be half changed.
-  claim if succeeds and result is none { io.read failed io.Error { reason: :missing, .. } }
-
-  saved = io.read(journal_path(folder)) catch io.Error { reason: :missing, .. } { return none }
-  interrupted = Journal.decode(saved)
-  unwritten = left_to_write(file, interrupted) else fail Damage {
-    problem: "the journal belongs to another file, or to another version of this one",
-  }
-
-  refuse_foreign_header(folder, interrupted.after)
-
-  // Its writer may have been killed before the journal's name was durable.
-  io.sync(folder)
-  (interrupted, unwritten)
-}
-
-// Returns none if the journal isn't this file's. One that's left over from an earlier state, as
-// after a careless restore from a backup, could bring back a revoked code.
-fn left_to_write(file: io.File, transaction: Journal) -> Unwritten? {
-  match read_header(file) {
-    some(header) if header == transaction.before => :everything
-
-    // The header may not be on the disk yet, so the pages mustn't be put at risk again. Some can be
-    // missing only after damage, or a commit by a version that synced them along with the header.
-    some(header) if header == transaction.after => if has_pages_of(file, transaction) {
-      :header
-    } else {
-      :everything
-    }
-    none if has_pages_of(file, transaction) and adds_up_to(file, transaction.after) => :header
-    else => none
-  }
-}
-
-// Whether the file already has the size and the pages that the transaction gives it.
-fn has_pages_of(file: io.File, transaction: Journal) -> Bool {
-  if file.size() != transaction.after.pages * page_size { return false }
-  for number, page in transaction.changed {
-    image = page.encode(number, transaction.after.seed())
-    if file.read_exact(number * page_size, page_size) != image { return false }
-  }
-
-  true
-}
-
-// Whether the header has the right totals for the file's pages. This reads all of them.
-fn adds_up_to(file: io.File, header: Header) -> Bool {
-  var buckets = 0, entry_bytes = 0
-  for number in 1..header.pages {
-    page = read_stored(file, number, header.seed())
-    if number == page.bucket + 1 { buckets += 1 }  // It's that bucket's first page.
-    entry_bytes += page.entry_bytes()
-  }
-
-  buckets == header.buckets and entry_bytes == header.entry_bytes
 }
 
 fn replay(folder: Path, file: io.File, transaction: Journal) {
