@@ -1,4 +1,7 @@
-// Makes the hash file, and opens it for a command.
+// Makes the hash file, and opens it for a command. All of the checks in trust.stet are made here:
+//   - `refuse_hard_links` and `refuse_foreign_header` for every command that opens the file, in
+//     `lock_and_check`. If `create` finds a file already there, it makes the first of those too;
+//   - `refuse_extra_bytes` only in `open_to_change` and `open_to_verify`.
 part of pager
 
 // Makes a hash file with one empty bucket. Fails with `exists` if the folder already has one.
@@ -22,10 +25,38 @@ pub fn create(folder: Path, hash_key: [u8; 16]) {
   io.save_new(codes_path(folder), header.encode() + Page.empty(0).encode(1, header.seed()))
 }
 
+// The hash file, locked and found fit to use. `header` is that of the latest commit, even if that
+// commit was interrupted.
+type Locked { file: io.File, header: Header, interrupted: Interrupted? }
+
+// The caller holds a `Turn`. So a batch can't take the file back between its commits while a check
+// waits, and a stream of checks can't keep a revocation out.
+fn lock_and_check(folder: Path, shared: Bool) -> Locked {
+  path = codes_path(folder)
+  file = if shared { io.open(path) } else { io.open_to_write(path, create: false) }
+  file.lock(shared: shared)
+  refuse_hard_links(folder, file)
+
+  interrupted = find_interrupted(folder, file)
+  header = if interrupted is some(commit) {
+    commit.journal.after
+  } else {
+    read_header(file) else fail Damage { problem: "the header is unreadable" }
+  }
+
+  refuse_foreign_header(folder, header)
+
+  // The journal's writer may have been killed before its name was durable.
+  if interrupted is not none { io.sync(folder) }
+  Locked { file, header, interrupted }
+}
+
+fn read_header(file: io.File) -> Header? { Header.decode(try file.read_exact(0, page_size)) }
+
 // Waits until nobody else has the file open, and finishes any commit that was interrupted.
 pub fn open_to_change(folder: Path) -> Pager {
-  claim never uses io.File.write_at except [open_recovered]
-  claim never uses io.File.resize except [open_recovered]
+  claim never uses io.File.write_at except [lock_and_recover]
+  claim never uses io.File.resize except [lock_and_recover]
 
   // A commit cuts the file to the pages that its header counts, so those have to be all of it.
   claim if succeeds {
@@ -33,73 +64,42 @@ pub fn open_to_change(folder: Path) -> Pager {
   }
 
   _turn = wait_for_turn(folder, is_change: true)
-  file = open_recovered(folder)
-  header = own_header(folder, file)
-  view = Pager { folder, file, can_change: true, committed: header, header, changed: Map() }
-  view.refuse_extra_bytes()
-  view
+  (file, header) = lock_and_recover(folder)
+  refuse_extra_bytes(file, header)
+  Pager { folder, file, can_change: true, committed: header, header, changed: Map() }
 }
 
 // Waits until nobody is changing the file. Other readers may have it open too.
-pub fn open_to_read(folder: Path) -> Pager {
+pub fn open_to_read(folder: Path) -> Pager { read_only_view(folder, lock_to_read(folder)) }
+
+// Opens the file to read, but refuses it wherever a change would.
+pub fn open_to_verify(folder: Path) -> Pager {
+  locked = lock_to_read(folder)
+
+  // A commit that couldn't be finished may be about to shrink the file.
+  if locked.interrupted is none { refuse_extra_bytes(locked.file, locked.header) }
+  read_only_view(folder, locked)
+}
+
+fn lock_to_read(folder: Path) -> Locked {
   // It keeps its turn through any recovery, so as not to wait in line again.
   _turn = wait_for_turn(folder, is_change: false)
-  view = open_shared(folder)
-  if view.changed.is_empty() { return view }
-  _ = take view
+  locked = lock_and_check(folder, shared: true)
+  if locked.interrupted is none { return locked }
+  _ = take locked
 
-  // The gate has to keep working on a disk that's full or read-only. If the recovery can't be done,
-  // the journal is still there, and its pages are read in place of the file's.
-  _ = open_recovered(folder) catch io.Error(e) { Log.line("couldn't finish a recovery: {e}") }
-  open_shared(folder)
+  // The gate has to keep working on a disk that's full or read-only, so this may fail.
+  _ = lock_and_recover(folder) catch io.Error(e) { Log.line("couldn't finish a recovery: {e}") }
+  lock_and_check(folder, shared: true)
 }
 
-fn open_recovered(folder: Path) -> io.File {
-  // A recovery changes no page unless the file's own header shows that the journal is its own.
-  claim never uses io.File.write_at except [write_pages, write_header]
-  claim never uses io.File.resize except [write_pages]
-  claim before write_pages(_, transaction) {
-    any read_header(_) returned some(header) {
-      header == transaction.before or header == transaction.after
-    }
+// If a commit is still unfinished, its journal's pages are read in place of the file's.
+fn read_only_view(folder: Path, take locked: Locked) -> Pager {
+  Locked { file, header, interrupted } = take locked
+  changed: Map<PageNumber, Page> = match take interrupted {
+    some(Interrupted { journal, .. }) => take journal.changed
+    none => Map()
   }
 
-  file = open_locked(folder, shared: false)
-  if committed_journal(folder, file) is some((interrupted, unwritten)) {
-    match unwritten {
-      :everything => replay(folder, file, interrupted)
-      :header => write_header(folder, file, interrupted.after)
-    }
-  }
-
-  file
-}
-
-fn open_shared(folder: Path) -> Pager {
-  file = open_locked(folder, shared: true)
-  if committed_journal(folder, file) is some((interrupted, _)) {
-    Journal { after, changed, .. } = take interrupted
-    return Pager { folder, file, can_change: false, committed: after, header: after, changed }
-  }
-
-  header = own_header(folder, file)
-  Pager { folder, file, can_change: false, committed: header, header, changed: Map() }
-}
-
-// The caller holds a `Turn`. So a batch can't take the file back between its commits while a check
-// waits, and a stream of checks can't keep a revocation out.
-fn open_locked(folder: Path, shared: Bool) -> io.File {
-  path = codes_path(folder)
-  file = if shared { io.open(path) } else { io.open_to_write(path, create: false) }
-  file.lock(shared: shared)
-  refuse_hard_links(folder, file)
-  file
-}
-
-fn read_header(file: io.File) -> Header? { Header.decode(try file.read_exact(0, page_size)) }
-
-fn own_header(folder: Path, file: io.File) -> Header {
-  header = read_header(file) else fail Damage { problem: "the header is unreadable" }
-  refuse_foreign_header(folder, header)
-  header
+  Pager { folder, file, can_change: false, committed: header, header, changed }
 }

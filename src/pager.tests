@@ -82,6 +82,16 @@ test "a reader finishes an interrupted commit" {
   expect saved_marks() == [5, 5] and not Fs.files.has("yard/journal")
 }
 
+test "a reader finishes an interrupted commit even if it has no pages to write" {
+  create("yard", key)
+  commit_mark(5)
+  var pager = open_to_change("yard")
+  pager.pop()
+  Disk.resize.answer_next(:failed(:full))
+  expect pager.commit() fails io.Error { reason: :full, .. }
+  expect marks(open_to_verify("yard")) == [5] and not Fs.files.has("yard/journal")
+}
+
 test "a reader that can't finish an interrupted commit still sees it" {
   create("yard", key)
   interrupt_commit(5)
@@ -99,7 +109,7 @@ test "a file isn't too long while its journal has yet to shrink it" {
   expect pager.commit() fails io.Error { reason: :full, .. }
 
   Disk.resize.answer_next(:failed(:full))
-  expect open_to_read("yard").refuse_extra_bytes() succeeds
+  expect open_to_verify("yard") succeeds
   expect Fs.files.get("yard/codes")?.size == 3 * page_size
 }
 

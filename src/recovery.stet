@@ -1,25 +1,46 @@
-// Finds a commit that was interrupted, and works out how much of it is left to do.
+// Finds a commit that was interrupted, and finishes it.
 part of pager
 
 // What's left to do of a commit that was interrupted.
 type Unwritten = everything | header
 
-// Returns the transaction whose commit was interrupted, if there is one.
-fn committed_journal(folder: Path, file: io.File) -> (Journal, Unwritten)? {
+// A commit whose journal is still in the folder.
+type Interrupted { journal: Journal, unwritten: Unwritten }
+
+// Locks the file for a change, and finishes any commit that was interrupted.
+fn lock_and_recover(folder: Path) -> (io.File, Header) {
+  // A recovery changes no page unless the file's own header shows that the journal is its own.
+  claim never uses io.File.write_at except [write_pages, write_header]
+  claim never uses io.File.resize except [write_pages]
+  claim before write_pages(_, transaction) {
+    any read_header(_) returned some(header) {
+      header == transaction.before or header == transaction.after
+    }
+  }
+
+  Locked { file, header, interrupted } = lock_and_check(folder, shared: false)
+  if interrupted is some(Interrupted { journal, unwritten }) {
+    match unwritten {
+      :everything => replay(folder, file, journal)
+      :header => write_header(folder, file, journal.after)
+    }
+  }
+
+  (file, header)
+}
+
+// Returns none if there's no journal, and fails if there's one that isn't this file's.
+fn find_interrupted(folder: Path, file: io.File) -> Interrupted? {
   // A journal that can't be read is never taken for none, since the file may be half changed.
   claim if succeeds and result is none { io.read failed io.Error { reason: :missing, .. } }
 
   saved = io.read(journal_path(folder)) catch io.Error { reason: :missing, .. } { return none }
-  interrupted = Journal.decode(saved)
-  unwritten = left_to_write(file, interrupted) else fail Damage {
+  journal = Journal.decode(saved)
+  unwritten = left_to_write(file, journal) else fail Damage {
     problem: "the journal belongs to another file, or to another version of this one",
   }
 
-  refuse_foreign_header(folder, interrupted.after)
-
-  // Its writer may have been killed before the journal's name was durable.
-  io.sync(folder)
-  (interrupted, unwritten)
+  Interrupted { journal, unwritten }
 }
 
 // Returns none if the journal isn't this file's. One that's left over from an earlier state, as

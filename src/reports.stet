@@ -50,8 +50,7 @@ pub data Summary { records: Int, buckets: Int, overflow_pages: Int }
 
 // Reads the whole file, and fails if any of it is damaged.
 pub fn verify(folder: Path) -> Summary {
-  file = pager.open_to_read(folder)
-  file.refuse_extra_bytes()
+  file = pager.open_to_verify(folder)
   var count = 0
   hash_file.scan(file, (key, _) => {
     if key is :code(_) { count += 1 }

@@ -1,4 +1,5 @@
-// Decides whether a file whose pages are intact can be trusted.
+// Three reasons to refuse a file even though its checksums are right. The top of opening.stet says
+// which commands check for each.
 part of pager
 
 // A command that used the file's other name wouldn't find this folder's journal.
@@ -39,9 +40,9 @@ fn refuse_foreign_header(folder: Path, header: Header) {
 }
 
 // Fails if the file goes on past the pages that its header counts, as after the header has gone
-// back to an older version. With pages still to be written, the file may be about to shrink.
-pub fn Pager.refuse_extra_bytes(self) {
-  if @changed.is_empty() and @file.size() > @committed.pages * page_size {
+// back to an older version.
+fn refuse_extra_bytes(file: io.File, header: Header) {
+  if file.size() > header.pages * page_size {
     fail Damage { problem: "the file is longer than its header says" }
   }
 }
