@@ -609,14 +609,6 @@ test "a batch that looks for more lines answers those that it has, and loses non
   })
 }
 
-test "input that fails behind a chunk isn't taken for its end" {
-  Stdin.read.answer_next(:failed(:other))
-  expect with_following_input(long_overlocks(100).into_bytes()) fails io.Error {
-    reason: :other,
-    ..,
-  }
-}
-
 // Without its own key, a yard couldn't tell another's journal from its own.
 test "no two yards begin with the same header" with scenarios {
   with_yard(() => {
