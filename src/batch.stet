@@ -5,6 +5,22 @@ import ./exit_codes { exit_code_for, exit_ok, exit_usage }
 import ./lines
 import ./yard { Reply, Request }
 
+const max_chunk_bytes = 64 * 1024
+
+// What one wait for input brought. One that ran out of time has taken nothing.
+type Arrival = chunk(List<u8>) | end | out_of_time
+
+// This isn't `io.read_stdin_chunk`, which gives the same error for some failures as for a timeout.
+fn read_chunk() -> Arrival {
+  match Stdin.read(max_chunk_bytes) {
+    :ok(chunk) => :chunk(chunk)
+    :closed => :end
+    :timed_out | :canceled => :out_of_time
+    :failed(reason) => fail io.error("standard input", reason)
+    :malformed => fail io.error("standard input", :other)
+  }
+}
+
 // A smaller chunk means that the batch is keeping up with its input.
 const large_chunk_bytes = 16 * 1024
 
@@ -12,27 +28,30 @@ const large_chunk_bytes = 16 * 1024
 const lines_to_gather = 5000
 const time_to_gather = 100ms
 
-// Each commit that changes a unit reads the whole file, and long names fit only a few hundred lines
-// in a chunk. So this adds the input that's right behind such a chunk, to share its commit.
-fn with_following_input(take chunk: List<u8>) -> List<u8> {
+// Returns the input for the next commit, or none at its end. That's usually one chunk. But each
+// commit that changes a unit reads the whole file, and long names fit only a few hundred lines in a
+// chunk. So the input that's right behind such a chunk is gathered too.
+fn read_input() -> List<u8>? {
+  // Input that can't be read is never taken for its end.
   claim if succeeds {
     every Stdin.read(_) returned answer { answer is not :failed(_) | :malformed }
   }
 
-  if chunk.size < large_chunk_bytes or not lines.may_change_a_unit(chunk) { return chunk }
-  var input = chunk, line_count = input.count(byte => byte == '\n')
+  claim if succeeds and result is none { last Stdin.read(_) returned :closed }
+
+  var input = match read_chunk() {
+    :chunk(first) => first
+    :end => return none
+    :out_of_time => fail io.error("standard input", :canceled)
+  }
+
+  if input.size < large_chunk_bytes or not lines.may_change_a_unit(input) { return input }
+  var line_count = input.count(byte => byte == '\n')
   tasks.limit_waits(
     time_to_gather,
-    () => while line_count < lines_to_gather {
-      match Stdin.read(64 * 1024) {
-        :ok(more) => {
-          line_count += more.count(byte => byte == '\n')
-          input.extend(more)
-        }
-        :closed | :timed_out | :canceled => break  // A read that times out has taken nothing.
-        :failed(reason) => fail io.Error { path: "standard input", reason }
-        :malformed => fail io.Error { path: "standard input", reason: :other }
-      }
+    () => while line_count < lines_to_gather and read_chunk() is :chunk(more) {
+      line_count += more.count(byte => byte == '\n')
+      input.extend(more)
     },
   )
 
@@ -47,21 +66,18 @@ pub fn run(folder: Path) -> u8 {
   }
 
   // Input that can't be read is never taken for its end.
-  claim if succeeds {
-    io.read_stdin_chunk never failed and with_following_input never failed
-  }
+  claim if succeeds { read_input never failed }
 
   var pending = List<u8>(), exit_code = exit_ok
-  while io.read_stdin_chunk() is some(first) {
-    chunk = with_following_input(first)
-    last_newline = chunk.find_last('\n') else {
-      pending.extend(chunk)
+  while read_input() is some(input) {
+    last_newline = input.find_last('\n') else {
+      pending.extend(input)
       continue
     }
 
-    pending.extend(chunk[..=last_newline])
+    pending.extend(input[..=last_newline])
     exit_code = max(exit_code, answer_lines(folder, pending.lines()))
-    pending = copy chunk[last_newline + 1..]
+    pending = copy input[last_newline + 1..]
   }
 
   // The input's writer may have died, and "revoke 1234" may be the start of "revoke 12345".

@@ -1,5 +1,5 @@
 // Requests and answers as lines of text.
-import ./records { Code, Record, Unit }
+import ./records { Code, Record, Unit, UnitChange }
 import ./reports { Summary, UnitSummary }
 import ./yard { Reply, Request }
 
@@ -23,11 +23,8 @@ pub fn parse_request(line: [u8]) -> Request? {
   claim if result is some(request) { line == spelling(request) }
 
   (verb, some(operands)) = (try line.utf8()).cut(' ') else return none
-  match verb {
-    "overlock" => return :change_unit(try Unit.of(operands), :overlock)
-    "release" => return :change_unit(try Unit.of(operands), :release)
-    "vacate" => return :change_unit(try Unit.of(operands), :vacate)
-    else => {}
+  if UnitChange.from_name(verb) is some(change) {
+    return :change_unit(try Unit.of(operands), change)
   }
 
   (word, rest) = operands.cut(' ')
@@ -56,8 +53,11 @@ expect parse_request(concat(["check ", [0xff]])) is none
 
 // Returns true if any of these lines changes a unit, and seldom otherwise. It doesn't parse them.
 pub fn may_change_a_unit(input: [u8]) -> Bool {
-  ["overlock ", "release ", "vacate "].any(verb => input.contains(verb))
+  UnitChange.all.any(change => input.contains("{change.name} "))
 }
+
+expect may_change_a_unit(concat(["check 1\n", each("overlock", "release", "vacate"), " A1\n"]))
+expect not may_change_a_unit("grant 1 A1\nrevoke 1\n")
 
 // The line that stands for a reply, without its newline.
 pub spec fn wording(reply: Reply) -> [u8] {

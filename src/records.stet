@@ -40,6 +40,8 @@ pub fn Key.name(self) -> [u8] {
 }
 
 pub type Change = grant(Unit) | revoke | lock_out | restore
+
+// A batch's lines spell these by their names.
 pub type UnitChange = overlock | release | vacate
 
 // Why a change is refused, or a code is turned away at the gate.
