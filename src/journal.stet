@@ -1,5 +1,6 @@
 // The journal holds one committed transaction, as the new contents of each page that it changes.
 // Writing those pages again does no harm, so a recovery that's killed can simply start over.
+// formats.stet says which yards get which of its two forms.
 must not panic
 
 import bytes { Bytes }
@@ -9,6 +10,9 @@ import ./pages { Damage, Header, Page, PageCount, PageNumber, Sheet, no_sheet }
 
 pub data Journal { before: Header, after: Header, changed: Map<PageNumber, Page> }
 
+// For a while, a journal also had a field `replaced`, with the checksums of the pages that it wrote
+// over. That has nothing to do with the command `replace`. A field that isn't known is refused, so
+// both forms list it as removed, and a journal that such a program left can still be finished.
 Journal is Bytes { removed = ["replaced"] }
 
 // A yard with no id may be shared with an older program, which refuses a field that it doesn't
@@ -26,6 +30,7 @@ data OldHeader {
   has_unit_keys: Bool = false,
 } where buckets < pages
 
+// As in `Header`, the stamp is saved under the name that older programs know.
 OldHeader is Bytes { stamp as "commits" }
 
 fn OldHeader.of(header: Header) -> OldHeader {

@@ -5,7 +5,8 @@
 //   a bucket's page: checksum (4), bucket (8), next page or 0 (8), size of the entries (2), entries
 //   an entry:        size of the key (1), size of the unit (1), status (1), key, unit
 //
-// An entry's key is a code, unless 128 has been added to its status. Then it's a unit.
+// An entry's key is a code, unless 128 has been added to its status. Then it's a unit. formats.stet
+// lists the signatures.
 must not panic
 
 part proofs/pages
@@ -13,19 +14,11 @@ part proofs/pages
 import bytes { Bytes }
 import crc
 import ./addressing { Bucket, BucketCount, max_buckets }
+import ./formats { Version }
 import ./records { Code, Key, Record, Status, Unit }
 
 pub const page_size = 4096
 pub const max_pages = max_buckets
-
-// A program refuses a signature that it doesn't know. So one from before overlocks can't grant a
-// code for a unit that's shut.
-table Version | signature: Str | has_unit_keys: Bool | has_id: Bool {
-  v1          | "gatecodes v1" | false               | false
-  v2          | "gatecodes v2" | true                | false
-  v3          | "gatecodes v3" | false               | true
-  v4          | "gatecodes v4" | true                | true
-}
 
 const checksum_size = 4
 const entries_at = 22
@@ -299,19 +292,12 @@ pub data Header {
   has_id: Bool = false,
 } where buckets < pages
 
+// This is a header's form in a journal. The stamp took the place of a count of commits, and keeps
+// that field's name so that older and newer programs read each other's journals.
 pub Header is Bytes { stamp as "commits" }
 
 pub fn Header.seed(self) -> Seed {
   if @has_id { crc.crc32c(0, @hash_key) } else { 0 }
-}
-
-fn Header.version(self) -> Version {
-  match (@has_unit_keys, @has_id) {
-    (false, false) => :v1
-    (true, false) => :v2
-    (false, true) => :v3
-    (true, true) => :v4
-  }
 }
 
 pub fn hash_key_of(source: [u8]) -> [u8; 16] {
@@ -326,7 +312,7 @@ pub fn Header.encode(self) -> List<u8> {
   claim result.size == page_size
 
   var image = List.filled(page_size, u8(0))
-  image[4..16].copy_from(@version().signature)
+  image[4..16].copy_from(Version.of(@has_unit_keys, @has_id).signature)
   image[16..32].copy_from(@hash_key)
   image.store_le64(32, @stamp)
   image.store_le64(40, u64(@buckets))
