@@ -5,9 +5,13 @@
 // and a command that's killed leaves it. It only sets the order: the file's lock keeps them apart.
 part of pager
 
-// A change also locks the byte that's this far past its place, since checks wait only for changes.
-// Places start from 0 again whenever the line is empty.
-const places = 1 << 48
+// Places start from 0 again whenever the line is empty, so they never run out.
+const place_count = 1 << 48
+
+// The folder's bytes form two rows, each with a byte for every place. Every command holds its byte
+// in the first row. A change also holds its byte in the second, since checks wait only for changes.
+const commands_row = 0
+const changes_row = commands_row + place_count
 
 // While this is held, nobody else asks for the file's lock. Older programs don't join the line, but
 // they take the folder's lock too, and so does `create`.
@@ -22,34 +26,27 @@ fn wait_for_turn(folder: Path, is_change: Bool) -> Turn {
 }
 
 const poll_interval = 2ms
-const probe_interval = 100ms
-const stall_time = 1s
 
 fn wait_in_line(line: io.Folder, is_change: Bool) {
   place = end_of(line)
-  hold(line, place)
-  if is_change { hold(line, places + place) }
+  hold(line, commands_row + place)
+  if is_change { hold(line, changes_row + place) }
 
-  // Whoever is first in line takes the folder's lock. If that stays free, those ahead have been
-  // suspended, and mustn't hold up the gate.
-  first = if is_change { 0 } else { places }
-  var probed_at = Clock.monotonic(), busy_at = probed_at
-  while is_any_held(line, first, first + place) and probed_at - busy_at < stall_time {
+  awaited_row = if is_change { commands_row } else { changes_row }
+  var watch = StallWatch()
+  while is_any_held(line, awaited_row, 0, place) and not watch.has_stalled() {
     if tasks.sleep(poll_interval) != :woke { fail line.error("", :canceled) }
-    if Clock.monotonic() - probed_at >= probe_interval {
-      probed_at = Clock.monotonic()
-      if is_busy(line) { busy_at = probed_at }
-    }
+    watch.probe_if_due(line)
   }
 }
 
 // Returns a place that's behind everyone who was in line throughout the call.
 fn end_of(line: io.Folder) -> Int {
-  if not is_any_held(line, 0, places) { return 0 }
-  var held = 0, free = places - 1
+  if not is_any_held(line, commands_row, 0, place_count) { return 0 }
+  var held = 0, free = place_count - 1
   while free - held > 1 {
     middle = (held + free) / 2
-    if is_any_held(line, middle, places) { held = middle } else { free = middle }
+    if is_any_held(line, commands_row, middle, place_count) { held = middle } else { free = middle }
   }
 
   free
@@ -59,13 +56,33 @@ fn hold(line: io.Folder, byte: Int) {
   if Disk.lock(line.handle, byte, 1, :shared) is :failed(reason) { fail line.error("", reason) }
 }
 
-// Whether another command holds a byte from `start` up to `end`.
-fn is_any_held(line: io.Folder, start: Int, end: Int) -> Bool {
-  start < end and match Disk.is_locked(line.handle, start, end - start) {
+// Whether another command holds the row's byte for a place from `start` up to `end`.
+fn is_any_held(line: io.Folder, row: Int, start: Int, end: Int) -> Bool {
+  start < end and match Disk.is_locked(line.handle, row + start, end - start) {
     :locked => true
     :unlocked => false
     :failed(reason) => fail line.error("", reason)
   }
+}
+
+const probe_interval = 100ms
+const stall_time = 1s
+
+// Whoever is first in line takes the folder's lock. If that stays free, those ahead have been
+// suspended, and mustn't hold up the gate.
+type StallWatch { probed_at: MonotonicTime, busy_at: MonotonicTime }
+
+fn StallWatch.new() -> StallWatch {
+  now = Clock.monotonic()
+  StallWatch { probed_at: now, busy_at: now }
+}
+
+fn StallWatch.has_stalled(self) -> Bool { @probed_at - @busy_at >= stall_time }
+
+fn StallWatch.probe_if_due(edit self, line: io.Folder) {
+  if Clock.monotonic() - @probed_at < probe_interval { return }
+  @probed_at = Clock.monotonic()
+  if is_busy(line) { @busy_at = @probed_at }
 }
 
 fn is_busy(line: io.Folder) -> Bool {
