@@ -1,4 +1,5 @@
 import system { FakeDisk }
+import ./helpers { long_key, long_record }
 import ./pager
 
 with Fs, Disk, FileInfo, FileControl = FakeDisk.new()
@@ -8,21 +9,17 @@ fn new_file() -> Pager {
   pager.open_to_change("yard")
 }
 
-// Seven of these fill a page.
-fn long_code(number: Int) -> Key { :code(number.zero_pad(255)) }
-fn long_record() -> Record { Record { unit: "u".repeat(255), status: :active } }
-
 fn page_numbers(file: Pager, bucket: Bucket) -> List<Int> {
   read(file, bucket).map(link => Int(link.number))
 }
 
 test "overflow pages make way for a new bucket, and fill the gaps that a drained one leaves" {
   var file = new_file()
-  for i in 0..15 { add(edit file, 0, long_code(i), long_record()) }
+  for i in 0..15 { add(edit file, 0, long_key(i), long_record()) }
   expect page_numbers(file, 0) == [1, 2, 3]
 
   add_bucket(edit file)
-  for i in 15..23 { add(edit file, 1, long_code(i), long_record()) }
+  for i in 15..23 { add(edit file, 1, long_key(i), long_record()) }
   expect page_numbers(file, 0) == [1, 4, 3] and page_numbers(file, 1) == [2, 5]
 
   expect drain(edit file, 0).size == 15
@@ -47,8 +44,8 @@ test "chains agree with a list of codes for each bucket" (steps: List<Step>) {
     match step {
       :add_many(n, count) => for _ in 0..count {
         added += 1
-        add(edit file, n % model.size, long_code(added), long_record())
-        model[n % model.size].push(long_code(added))
+        add(edit file, n % model.size, long_key(added), long_record())
+        model[n % model.size].push(long_key(added))
       }
       :remove_oldest(n) => if not model[n % model.size].is_empty() {
         code = model[n % model.size].remove(0)

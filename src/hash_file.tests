@@ -1,12 +1,15 @@
 import system { FakeDisk }
+import ./helpers { long_code, long_key, long_record }
 import ./pager
 import ./records { Status }
 
 with Fs, Disk, FileInfo, FileControl = FakeDisk.new()
 
-// Long codes fill pages quickly, so a few dozen make the file overflow and split.
-fn long_code(number: Int) -> Key { :code(number.zero_pad(255)) }
-fn long_record(status: Status) -> Record { Record { unit: "u".repeat(255), status } }
+// The size of an entry that has a head of 3 bytes, the longest code and the longest unit.
+const long_entry_bytes = 3 + 255 + 255
+
+// What each bucket may hold on average: 75% of what's left of a page after its head of 22 bytes.
+const bytes_per_bucket = (4096 - 22) * 3 / 4
 
 fn contents(file: Pager) -> Map<Key, Record> {
   var found = Map<Key, Record>()
@@ -16,7 +19,7 @@ fn contents(file: Pager) -> Map<Key, Record> {
 
 fn put_and_commit(number: Int, record: Record) {
   var file = pager.open_to_change("yard")
-  put(edit file, long_code(number), record)
+  put(edit file, long_key(number), record)
   file.commit()
 }
 
@@ -32,9 +35,9 @@ test "the file agrees with a Map" (hash_key: [u8; 16], steps: List<Step>) {
     match step {
       :put_many(first, count, unit_size, status) => for number in Int(first)..Int(first) + count {
         record = Record { unit: "u".repeat(unit_size), status }
-        expect get(file, long_code(number)) == model.get(long_code(number))
-        put(edit file, long_code(number), record)
-        model[long_code(number)] = record
+        expect get(file, long_key(number)) == model.get(long_key(number))
+        put(edit file, long_key(number), record)
+        model[long_key(number)] = record
       }
       :commit => {
         file.commit()
@@ -57,8 +60,8 @@ test "the file grows one bucket at a time, and stays about three quarters full" 
   pager.create("yard", [u8(7); 16])
   var file = pager.open_to_change("yard")
   for number in 1..=200 {
-    put(edit file, long_code(number), long_record(:active))
-    expect file.header.buckets == (number * 513).ceil_div(3055)
+    put(edit file, long_key(number), long_record(:active))
+    expect file.header.buckets == (number * long_entry_bytes).ceil_div(bytes_per_bucket)
   }
 
   expect file.header.pages > file.header.buckets + 1  // Some buckets have overflowed.
@@ -69,15 +72,15 @@ test "a code and a unit that are spelled alike keep their own records through sp
   pager.create("yard", [u8(7); 16])
   var file = pager.open_to_change("yard")
   for number in 0..50 {
-    put(edit file, :unit(number.zero_pad(255)), long_record(:active))
-    expect get(file, long_code(number)) is none
-    put(edit file, long_code(number), long_record(:revoked))
+    put(edit file, :unit(long_code(number)), long_record(:active))
+    expect get(file, long_key(number)) is none
+    put(edit file, long_key(number), long_record(:revoked))
   }
 
   expect file.header.buckets > 8 and contents(file).size == 100
   for number in 0..50 {
-    expect get(file, :unit(number.zero_pad(255))) == long_record(:active)
-    expect get(file, long_code(number)) == long_record(:revoked)
+    expect get(file, :unit(long_code(number))) == long_record(:active)
+    expect get(file, long_key(number)) == long_record(:revoked)
   }
 }
 
@@ -88,10 +91,10 @@ test "a lookup reads its bucket's chain and nothing else" {
   file = pager.open_to_read("yard")
   var longest = 0
   for number in 0..120 {
-    chain = chains.read(file, bucket_for(file.header, long_code(number)))
+    chain = chains.read(file, bucket_for(file.header, long_key(number)))
     longest = max(longest, chain.size)
     earlier = Disk.read_at.calls.size
-    expect (get(file, long_code(number)) is not none) == (number < 100)
+    expect (get(file, long_key(number)) is not none) == (number < 100)
     expect Disk.read_at.calls[earlier..].map(call => Int(call.args.at))
       == chain.map(link => link.number * 4096)
   }
@@ -104,8 +107,8 @@ test "a scan notices a second copy of a record, in any bucket" {
   for number in 0..8 { put_and_commit(number, long_record(:revoked)) }
 
   var file = pager.open_to_change("yard")
-  chains.add(edit file, each(0, 1), long_code(3), long_record(:active))
-  file.count_entry_bytes(513)
+  chains.add(edit file, each(0, 1), long_key(3), long_record(:active))
+  file.count_entry_bytes(long_entry_bytes)
   expect contents(file) fails Damage { .. }
 }
 
@@ -114,7 +117,7 @@ test "a scan notices a record that has gone missing" {
   put_and_commit(1, long_record(:active))
 
   var file = pager.open_to_change("yard")
-  _ = chains.remove(edit file, 0, long_code(1))
+  _ = chains.remove(edit file, 0, long_key(1))
   expect contents(file) fails Damage { .. }
 }
 

@@ -8,6 +8,7 @@ import server/scenarios {
 import shlex
 import siphash
 import ./addressing { bucket_of }
+import ./helpers { create_old_yard, long_code, long_unit }
 import ./pages { Header, Page, page_size }
 
 fn with_yard(scene: fn()) {
@@ -366,7 +367,7 @@ test "a damaged file gives no answer" with scenarios {
   with_yard(() => {
     expect run_command("yard grant 1 A1") == says("granted A1")
     expect run_command("yard revoke 1") == says("revoked A1")
-    intact = read_file_bytes("yard/codes") else panic("init made it")
+    intact = file_of("yard")
 
     var changed = copy intact
     changed[4096 + 24] = 0  // The record's status now says that it's active.
@@ -464,11 +465,13 @@ test "another yard's header is damage, even if its pages came with it" with scen
   })
 }
 
-// Makes an empty yard as the program did before yards had ids. It has a fixed key, so that codes
-// always fall in the same buckets.
-fn make_old_yard(folder: Str) {
-  header = Header { hash_key: [u8(1); 16], stamp: 0, buckets: 1, pages: 2, entry_bytes: 0 }
-  write_file("{folder}/codes", header.encode() + Page.empty(0).encode(1, seed: 0))
+// Makes an empty yard with a fixed key, so that codes always fall in the same buckets. An old one
+// is from before yards had ids.
+fn create_with_fixed_key(folder: Path, is_old: Bool) {
+  key = [u8(1); 16]
+  main_host().run_function(() => {
+    if is_old { create_old_yard(folder, key) } else { pager.create(folder, key) }
+  })
 }
 
 type YardSize = Int where 1 <= it <= 20
@@ -481,7 +484,12 @@ test "whichever of another yard's pages are copied in, a command is right or rep
 ) with scenarios {
   set_time_limit(120s)
   with_yard(() => {
-    if is_other_old { make_old_yard("other") } else { _ = run_command("other init") }
+    if is_other_old {
+      create_with_fixed_key("other", is_old: true)
+    } else {
+      _ = run_command("other init")
+    }
+
     grant_many("yard", 0, own_size)
     grant_many("other", 100, other_size)
     (intact, foreign) = (file_of("yard"), file_of("other"))
@@ -582,14 +590,14 @@ test "a batch joins a line that arrives a byte at a time" with scenarios {
   })
 }
 
-fn long_overlocks(count: Int) -> Text { "overlock {"u".repeat(255)}\n".repeat(count) }
+fn long_overlocks(count: Int) -> Text { "overlock {long_unit}\n".repeat(count) }
 
 test "long lines that change units share a commit, however many chunks they fill" with scenarios {
   with_yard(() => {
     expect run_command("yard {long_grant(1)}").exit_code == 0
     earlier = Disk.read_at.calls.count(read => read.args.at == 0)
     expect run_command("yard batch", input: long_overlocks(1000))
-      == CommandResult { stdout: "overlocked {"u".repeat(255)}\n".repeat(1000) }
+      == CommandResult { stdout: "overlocked {long_unit}\n".repeat(1000) }
 
     // Each transaction reads the header once.
     expect Disk.read_at.calls.count(read => read.args.at == 0) == earlier + 1
@@ -613,7 +621,7 @@ test "a batch that looks for more lines answers those that it has, and loses non
 test "no two yards begin with the same header" with scenarios {
   with_yard(() => {
     expect run_command("other init") == CommandResult {}
-    expect read_file_bytes("other/codes") != read_file_bytes("yard/codes")
+    expect file_of("other") != file_of("yard")
   })
 }
 
@@ -759,19 +767,13 @@ test "batches agree with a simple model" (batches: List<List<(Verb, Few, Few)>>)
   })
 }
 
-fn long_code(number: Int) -> Text { number.zero_pad(255) }
-fn long_grant(number: Int) -> Text { "grant {long_code(number)} {"u".repeat(255)}" }
+fn long_grant(number: Int) -> Text { "grant {long_code(number)} {long_unit}" }
 
 // A yard where code 0 is revoked, code 1 is locked out, and the next grant splits a bucket that has
 // an overflow page. The file has a fixed key, so that the codes always fall in the same buckets.
 fn with_full_yard(is_old: Bool = false, scene: fn()) {
   scenarios.run(main, autostart: false, () => {
-    if is_old {
-      make_old_yard("yard")
-    } else {
-      main_host().run_function(() => pager.create("yard", [u8(1); 16]))
-    }
-
+    create_with_fixed_key("yard", is_old)
     grants = List.filled_by(17, number => "{long_grant(number)}\n").join("")
     input = "{grants}revoke {long_code(0)}\nlockout {long_code(1)}\n"
     expect run_command("yard batch", input: input).exit_code == 0
@@ -797,7 +799,7 @@ fn Job.arguments(self) -> Text {
     :replace => "yard replace {long_code(2)} {long_code(17)}"
     :restore => "yard restore {long_code(1)}"
     :revoke | :lockout | :check => "yard {@name} {long_code(2)}"
-    :overlock | :release | :vacate => "yard {@name} {"u".repeat(255)}"
+    :overlock | :release | :vacate => "yard {@name} {long_unit}"
   }
 }
 
@@ -806,7 +808,7 @@ fn Job.arguments(self) -> Text {
 test "the file's format stays the same" with scenarios {
   (is_old, checksum) = each((true, 1798475342), (false, 3090797178))
   with_full_yard(is_old: is_old, () => {
-    file = read_file_bytes("yard/codes") else panic("init made it")
+    file = file_of("yard")
     header = Header.decode(file[..page_size]) else panic("it's intact")
     expect header.encode() == file[..page_size]
 
@@ -825,30 +827,27 @@ test "a split spreads an overflowing bucket over two" with scenarios {
 // The test of the format shows that this is a file from before units had records, byte for byte.
 test "a file from before overlocks has none, and a unit's change reaches all its codes"
     with scenarios {
-  unit = "u".repeat(255)
   with_full_yard(is_old: true, () => {
     before = run_command("yard list")
-    expect run_command("yard units") == says("occupied 16 {unit}")
-    expect run_command(Job.overlock.arguments()) == says("overlocked {unit}")
+    expect run_command("yard units") == says("occupied 16 {long_unit}")
+    expect run_command(Job.overlock.arguments()) == says("overlocked {long_unit}")
     expect run_command("yard list").stdout == before.stdout.replace("active", "overlocked")
 
     // The unit's own record has split a bucket, but isn't counted.
     expect run_command("yard verify") == says("ok: 17 records, 4 buckets, 0 overflow pages")
-    expect run_command(Job.release.arguments()) == says("released {unit}")
+    expect run_command(Job.release.arguments()) == says("released {long_unit}")
     expect run_command("yard list") == before
-    expect run_command(Job.vacate.arguments()) == says("vacated {unit}")
-    expect run_command("yard units") == says("vacant 0 {unit}")
+    expect run_command(Job.vacate.arguments()) == says("vacated {long_unit}")
+    expect run_command("yard units") == says("vacant 0 {long_unit}")
   })
 }
 
-fn signature() -> List<u8> {
-  (read_file_bytes("yard/codes") else panic("init made it"))[4..16]
-}
+fn signature() -> List<u8> { file_of("yard")[4..16] }
 
 test "the first overlock gives the file a signature that older programs refuse" with scenarios {
   (is_old, first, second) = each((true, "v1", "v2"), (false, "v3", "v4"))
   scenarios.run(main, autostart: false, () => {
-    if is_old { make_old_yard("yard") } else { _ = run_command("yard init") }
+    if is_old { create_with_fixed_key("yard", is_old: true) } else { _ = run_command("yard init") }
     expect run_command("yard batch", input: "grant 1 A1\nrelease A1\nvacate A1\n").exit_code == 0
     expect signature() == "gatecodes {first}".bytes
     expect run_command("yard overlock A1") == says("overlocked A1")
@@ -857,7 +856,7 @@ test "the first overlock gives the file a signature that older programs refuse" 
 
     // This pins the layout of a unit's entry, and of an overlocked code's.
     expect run_command("yard overlock B2") == says("overlocked B2")
-    file = read_file_bytes("yard/codes") else panic("init made it")
+    file = file_of("yard")
     expect file.contains(concat([[2, 2, 131], "B2B2"]))
       and file.contains(concat([[1, 2, 3], "2B2"]))
   })
@@ -869,14 +868,14 @@ test "repeating a replacement or a unit's change leaves the file as it is" with 
   with_full_yard(() => {
     if was_overlocked { expect run_command(Job.overlock.arguments()).exit_code == 0 }
     first = run_command(job.arguments())
-    file = read_file_bytes("yard/codes")
-    expect run_command(job.arguments()) == first and read_file_bytes("yard/codes") == file
+    file = file_of("yard")
+    expect run_command(job.arguments()) == first and file_of("yard") == file
   })
 }
 
 // Returns the pages that a check of this code may read: the header, and then its bucket's chain.
 fn pages_for(code: Text) -> List<Int> {
-  file = read_file_bytes("yard/codes") else panic("init made it")
+  file = file_of("yard")
   header = Header.decode(file[..page_size]) else panic("it's intact")
   bucket = bucket_of(siphash.siphash(header.hash_key, code), header.buckets)
   var numbers: List<Int> = [0, 1 + bucket]

@@ -1,6 +1,7 @@
 import codec
 import system { FakeDisk }
 import tasks
+import ./helpers { create_old_yard, interrupt, tear_header }
 import ./records
 
 with Fs, Disk, FileInfo, FileControl = FakeDisk.new()
@@ -25,20 +26,22 @@ fn files_but_the_id() -> List<Text> {
   Fs.files.keys().filter(name => not name.ends_with(id_suffix))
 }
 
-// Changes the first page to `mark`, and adds another.
-fn commit_mark(mark: Int) {
-  var pager = open_to_change("yard")
-  pager.write(1, marked(mark))
-  _ = pager.push(marked(mark))
+fn commit_change(folder: Path, change: fn(edit Pager)) {
+  var pager = open_to_change(folder)
+  change(edit pager)
   pager.commit()
 }
 
-// Leaves a journal whose pages haven't all reached the hash file.
-fn interrupt_commit(mark: Int) {
-  Disk.resize.answer_next(:failed(:full))
-  expect commit_mark(mark) fails io.Error { reason: :full, .. }
-  expect Fs.files.has("yard/journal")
+// Changes the first page to `mark`, and adds another.
+fn commit_mark(mark: Int) {
+  commit_change("yard", (edit pager) => {
+    pager.write(1, marked(mark))
+    _ = pager.push(marked(mark))
+  })
 }
+
+// Leaves a journal whose pages haven't all reached the hash file.
+fn interrupt_commit(mark: Int) { _ = interrupt("yard", () => commit_mark(mark)) }
 
 test "changes are seen only once they're committed" {
   create("yard", key)
@@ -85,10 +88,7 @@ test "a reader finishes an interrupted commit" {
 test "a reader finishes an interrupted commit even if it has no pages to write" {
   create("yard", key)
   commit_mark(5)
-  var pager = open_to_change("yard")
-  pager.pop()
-  Disk.resize.answer_next(:failed(:full))
-  expect pager.commit() fails io.Error { reason: :full, .. }
+  _ = interrupt("yard", () => commit_change("yard", (edit pager) => pager.pop()))
   expect marks(open_to_verify("yard")) == [5] and not Fs.files.has("yard/journal")
 }
 
@@ -135,17 +135,9 @@ test "a journal that's left over from an earlier commit is refused" {
 
 // Returns the journal of a commit that has since been finished.
 fn journal_of(folder: Path, change: fn(edit Pager)) -> List<u8> {
-  var pager = open_to_change(folder)
-  change(edit pager)
-  Disk.resize.answer_next(:failed(:full))
-  expect pager.commit() fails io.Error { reason: :full, .. }
-  saved = io.read(journal_path(folder))
+  saved = interrupt(folder, () => commit_change(folder, change))
   recover(folder)
   saved
-}
-
-fn tear_header() {
-  io.open_to_write("yard/codes").write_at(0, List.filled(512, u8(0xa5)))
 }
 
 // Neither a reader nor a writer accepts the journal, or changes anything.
@@ -280,15 +272,8 @@ test "a torn header doesn't let in a journal that would cut off a later commit's
   expect_refused(journal)
 }
 
-// Makes an empty yard as the program did before yards had ids.
-fn create_old_yard() {
-  header = Header { hash_key: key, stamp: 0, buckets: 1, pages: 2, entry_bytes: 0 }
-  io.make_folders("yard")
-  io.save("yard/codes", header.encode() + Page.empty(0).encode(1, seed: 0))
-}
-
 test "a journal from before there were `replaced` checksums is still replayed" {
-  create_old_yard()
+  create_old_yard("yard", key)
   saved = codec.from_hex(
     "83a766b2ae7bc785c502441e2f3e175d2f960101030050070707070707070707070707070707076401834f7c5e"
       + "d1abed05e04002834f7c5ed1abed05e04085c502441e2f3e175d2f960100020050070707070707070707070707070707070e9d232d"
@@ -298,7 +283,7 @@ test "a journal from before there were `replaced` checksums is still replayed" {
 }
 
 test "a journal from when there were `replaced` checksums is still replayed" {
-  create_old_yard()
+  create_old_yard("yard", key)
   saved = codec.from_hex(
     "84a7661da0b2ae7bc785c502441e2f3e175d2f9601010206500707070707070707070707070707070762011b"
       + "8fa6dac16201834f7c5ed1abed00e04601020031413185c502441e2f3e175d2f960100020050070707070707"
@@ -309,7 +294,7 @@ test "a journal from when there were `replaced` checksums is still replayed" {
 }
 
 test "a journal from before yards had ids is still replayed" {
-  create_old_yard()
+  create_old_yard("yard", key)
   saved = codec.from_hex(
     "83a766b2ae7bc786c502441e2f3e175d01662f96011f398d6e2c8e533365020d015007070707070707070707"
       + "0707070707076201834f7c5ed1abed00e04d0102033141310202834131413186c502441e2f3e175d01662f96"

@@ -2,16 +2,16 @@
 import file_details
 import io
 import system { FakeDisk }
+import ./helpers { interrupt, long_code, tear_header }
 import ./pages { Damage, page_size }
 import ./records { Status }
 import ./reports
 
 with Fs, Disk, FileInfo, FileControl = FakeDisk.new()
 
-// Seven of these fill a page, and about every sixth grant splits a bucket.
-fn long_code(number: Int) -> Code { number.zero_pad(255) }
-fn long_unit(number: Int) -> Unit { "{number}".pad_end(255, 'u') }
-fn grant(number: Int) -> Request { :change(long_code(number), :grant(long_unit(number))) }
+// Each code has a long unit of its own, so about every sixth grant splits a bucket.
+fn unit_of(number: Int) -> Unit { "{number}".pad_end(255, 'u') }
+fn grant(number: Int) -> Request { :change(long_code(number), :grant(unit_of(number))) }
 
 fn copy_of(disk: FakeDisk) -> FakeDisk { disk.at_snapshot() }
 
@@ -20,10 +20,6 @@ fn after_power_cut(start: FakeDisk, seed: Int) -> FakeDisk {
   disk.garbles_torn_writes = true
   disk.restart(seed)
   disk
-}
-
-fn tear_header() {
-  io.open_to_write("yard/codes").write_at(0, List.filled(512, u8(0xa5)))
 }
 
 fn with_torn_header(start: FakeDisk) -> FakeDisk {
@@ -52,7 +48,7 @@ fn statuses(start: FakeDisk) -> List<Status> {
     found = reports.list("yard")
     replies = answer("yard", found.map(((code, _)) => Request.check(code)))
     for number, (code, record) in found {
-      expect code == long_code(number) and record.unit == long_unit(number)
+      expect code == long_code(number) and record.unit == unit_of(number)
       expect (replies[number] is :admitted(_)) == (record.status == :active)
     }
 
@@ -192,9 +188,9 @@ test "a kill anywhere in a replacement, or in its recovery, leaves just one of t
   }
 
   before = records_on(disk)
-  after = [(old_code, Record { unit: long_unit(0), status: :revoked })]
+  after = [(old_code, Record { unit: unit_of(0), status: :revoked })]
     + before[1..]
-    + [(new_code, Record { unit: long_unit(0), status })]
+    + [(new_code, Record { unit: unit_of(0), status })]
   var steps = 0, times_done = 0
   while killed_after(disk, steps, [replacement]) is some(killed) {
     outcome = records_on(killed)
@@ -210,7 +206,7 @@ test "a kill anywhere in a replacement, or in its recovery, leaves just one of t
     // The clerk missed the reply, and sends the command again.
     var retried = copy_of(killed)
     with Fs, Disk, FileInfo, FileControl = edit retried {
-      expect answer("yard", [replacement]) == [:replaced(long_unit(0))]
+      expect answer("yard", [replacement]) == [:replaced(unit_of(0))]
       expect reports.list("yard") == after and reports.verify("yard").buckets == 4
     }
 
@@ -284,10 +280,8 @@ test "wherever an init is killed, the yard works once it's run again, but not th
 }
 
 // Makes the changes, of which one has to have an effect, and returns a copy of their journal.
-fn journal_of(folder: Path, requests: [Request]) -> List<u8> {
-  Disk.resize.answer_next(:failed(:full))
-  expect answer(folder, requests) fails io.Error { reason: :full, .. }
-  saved = io.read("{folder}/journal")
+fn commit_and_keep_journal(folder: Path, requests: [Request]) -> List<u8> {
+  saved = interrupt(folder, () => { _ = answer(folder, requests) })
   _ = reports.verify(folder)
   saved
 }
@@ -303,7 +297,7 @@ test "a journal from a copy of the yard doesn't undo a revocation" {
   copy_yard()
   _ = answer("yard", [:change(long_code(1), :revoke)])
 
-  io.save("yard/journal", journal_of("copy", [:change(long_code(2), :lock_out)]))
+  io.save("yard/journal", commit_and_keep_journal("copy", [:change(long_code(2), :lock_out)]))
   expect answer("yard", [:check(long_code(1))]) fails Damage { .. }
 }
 
@@ -315,7 +309,7 @@ type Edits = List<Edit> where it.size <= 5
 fn journals_of(folder: Path, edits: [Edit]) -> List<List<u8>> {
   edits.map(next => {
     found = reports.list(folder)
-    journal_of(folder, match next {
+    commit_and_keep_journal(folder, match next {
       :grant_six => List.filled_by(6, i => grant(found.size + i))
       :revoke_or_grant(number) => if found[number].1.status == :active {
         [:change(long_code(number), :revoke)]
@@ -367,7 +361,7 @@ test "a torn header doesn't let an old grant's journal undo a revocation" {
   pager.create("yard", [u8(7); 16])
   revoke = Request.change(long_code(1), :revoke)
   _ = answer("yard", [grant(1), revoke])
-  leftover = journal_of("yard", [grant(1)])
+  leftover = commit_and_keep_journal("yard", [grant(1)])
   _ = answer("yard", [revoke])
 
   tear_header()
@@ -435,7 +429,7 @@ test "a grant or a replacement reads a few pages of a large file, and units shar
   expect page_count > 100
   expect reads_for([grant(600)]) < 12
   expect reads_for([:replace(long_code(600), long_code(601))]) < 2 * 12  // It writes two records.
-  expect reads_for(List.filled_by(10, number => Request.change_unit(long_unit(number), :overlock)))
+  expect reads_for(List.filled_by(10, number => Request.change_unit(unit_of(number), :overlock)))
     < 2 * page_count
 }
 
