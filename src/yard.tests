@@ -41,6 +41,46 @@ fn killed_after(start: FakeDisk, steps: Int, requests: [Request]) -> FakeDisk? {
   if disk.has_snapshot() { disk.at_snapshot() } else { none }
 }
 
+// Kills the requests at each of their steps, and then each recovery at each of its steps, with and
+// without a power cut. `state_of` always has to give `before` or `after`. `inspect` gets the disk
+// after each of the first kills. Returns how many kills there were.
+fn expect_all_or_nothing<State: Equal, E>(
+  start: FakeDisk,
+  requests: [Request],
+  before: State,
+  after: State,
+  state_of: fn(FakeDisk) -> State fails E,
+  first_seed: Int = 0,
+  inspect: fn(FakeDisk) fails E,
+) -> Int {
+  // Each comparison has a name, since the compiler crashes on an `expect` of generic values.
+  var steps = 0, kills = 0, times_done = 0
+  while killed_after(start, steps, requests) is some(killed) {
+    outcome = state_of(killed)
+    is_whole = outcome == before or outcome == after
+    expect is_whole
+    if outcome == after { times_done += 1 }
+    inspect(killed)
+
+    var recovery_steps = 0
+    while killed_after(killed, recovery_steps, [:check("0")]) is some(killed_again) {
+      is_unchanged = state_of(killed_again) == outcome
+      expect is_unchanged
+
+      survivor = state_of(after_power_cut(killed_again, first_seed + kills + recovery_steps))
+      is_still_whole = survivor == before or survivor == after
+      expect is_still_whole
+      recovery_steps += 1
+    }
+
+    kills += 1 + recovery_steps
+    steps += 1
+  }
+
+  expect 0 < times_done < steps
+  kills
+}
+
 // Also verifies the file, and that the gate agrees with the list.
 fn statuses(start: FakeDisk) -> List<Status> {
   var disk = copy_of(start)
@@ -74,28 +114,14 @@ test "a kill anywhere in a split, and anywhere in its recovery, loses and revive
     var finished = copy_of(disk)
     with Fs, Disk, FileInfo, FileControl = edit finished { _ = answer("yard", requests) }
 
-    var steps = 0
-    while killed_after(disk, steps, requests) is some(killed) {
-      outcome = statuses(killed)
-      expect outcome == before or outcome == after
-
+    kills += expect_all_or_nothing(disk, requests, before, after, statuses, kills, killed => {
       // The header is written, and so can be torn, only after all the pages.
       if killed.files.has("yard/journal") and pages_on(killed) == pages_on(finished) {
         expect statuses(with_torn_header(killed)) == after
       } else {
         expect statuses(with_torn_header(killed)) fails Damage { .. }
       }
-
-      var recovery_steps = 0
-      while killed_after(killed, recovery_steps, [:check("0")]) is some(killed_again) {
-        expect statuses(killed_again) == outcome
-        expect [before, after].has(statuses(after_power_cut(killed_again, kills + recovery_steps)))
-        recovery_steps += 1
-      }
-
-      kills += 1 + recovery_steps
-      steps += 1
-    }
+    })
 
     with Fs, Disk, FileInfo, FileControl = edit disk {
       if reports.verify("yard").overflow_pages > 0 { splits_past_overflow += 1 }
@@ -151,22 +177,7 @@ test "a kill anywhere in a unit's change, or in its recovery, reaches all its co
   })
 
   after = (records_after, change == :overlock)
-  var steps = 0, times_done = 0
-  while killed_after(disk, steps, [:change_unit("A1", change)]) is some(killed) {
-    outcome = state_of_a1(killed)
-    expect outcome == before or outcome == after
-    if outcome == after { times_done += 1 }
-
-    var recovery_steps = 0
-    while killed_after(killed, recovery_steps, [:check("0")]) is some(killed_again) {
-      expect state_of_a1(killed_again) == outcome
-      recovery_steps += 1
-    }
-
-    steps += 1
-  }
-
-  expect 0 < times_done < steps
+  _ = expect_all_or_nothing(disk, [:change_unit("A1", change)], before, after, state_of_a1, _ => {})
 }
 
 fn records_on(start: FakeDisk) -> List<(Code, Record)> {
@@ -191,29 +202,14 @@ test "a kill anywhere in a replacement, or in its recovery, leaves just one of t
   after = [(old_code, Record { unit: unit_of(0), status: :revoked })]
     + before[1..]
     + [(new_code, Record { unit: unit_of(0), status })]
-  var steps = 0, times_done = 0
-  while killed_after(disk, steps, [replacement]) is some(killed) {
-    outcome = records_on(killed)
-    expect outcome == before or outcome == after
-    if outcome == after { times_done += 1 }
-
-    var recovery_steps = 0
-    while killed_after(killed, recovery_steps, [:check("0")]) is some(killed_again) {
-      expect records_on(killed_again) == outcome
-      recovery_steps += 1
-    }
-
+  _ = expect_all_or_nothing(disk, [replacement], before, after, records_on, killed => {
     // The clerk missed the reply, and sends the command again.
     var retried = copy_of(killed)
     with Fs, Disk, FileInfo, FileControl = edit retried {
       expect answer("yard", [replacement]) == [:replaced(unit_of(0))]
       expect reports.list("yard") == after and reports.verify("yard").buckets == 4
     }
-
-    steps += 1
-  }
-
-  expect 0 < times_done < steps
+  })
 }
 
 // The folder either admits each of the first `count` codes, or fails and changes nothing.
