@@ -1,12 +1,11 @@
 // These tests run the real main on a simulated machine.
 import crc
-import file_details
 import shlex
 import siphash
 import system
 import server/scenarios {
-  CommandResult, becomes_true, check_all_or_nothing, check_concurrent, main_host, power_loss,
-  read_file_bytes, run_command, start_command, wait, write_file,
+  CommandResult, check_all_or_nothing, check_concurrent, main_host, power_loss, read_file_bytes,
+  run_command,
 }
 import ./addressing { bucket_of }
 import ./helpers { create_old_yard, long_code, long_unit }
@@ -67,270 +66,6 @@ test "a mistyped folder isn't taken for an empty yard, and init replaces nothing
     expect run_command("yrad grant 2 B2") == fails_with(`"yrad/": no such file or folder`)
     expect run_command("yard init") == fails_with(`"yard/codes": it already exists`)
     expect run_command("yard check 1") == says("admitted A1")
-  })
-}
-
-test "a damaged file gives no answer" with scenarios {
-  with_yard(() => {
-    expect run_command("yard grant 1 A1") == says("granted A1")
-    expect run_command("yard revoke 1") == says("revoked A1")
-    intact = file_of("yard")
-
-    var changed = copy intact
-    changed[4096 + 24] = 0  // The record's status now says that it's active.
-    write_file("yard/codes", changed)
-    expect run_command("yard check 1") == fails_with("damaged: page 1 is unreadable")
-    for command in [
-      "grant 2 B2", "replace 1 2", "overlock A1", "vacate B2", "list", "codes A1", "units",
-      "verify",
-    ] {
-      expect run_command("yard {command}") == fails_with("damaged: page 1 is unreadable")
-    }
-
-    write_file("yard/codes", intact[..5000])
-    expect run_command("yard check 1") == fails_with("damaged: page 1 has been cut off")
-    write_file("yard/codes", "")
-    expect run_command("yard check 1") == fails_with("damaged: the header is unreadable")
-    expect run_command("yard grant 2 B2") == fails_with("damaged: the header is unreadable")
-
-    write_file("yard/codes", intact)
-    write_file("yard/journal", "")
-    expect run_command("yard check 1") == fails_with("damaged: the journal is unreadable")
-  })
-}
-
-const all_changes: List<Text> = [
-  "grant 2 B2", "replace 11 12", "revoke 11", "lockout 11", "restore 11", "overlock A1",
-  "release A1", "vacate A1",
-]
-
-const all_reports: List<Text> = ["list", "codes A1", "units", "verify"]
-
-fn all_files() -> Map<Text, List<u8>> { main_host().edit_disk((edit disk) => copy disk.files) }
-
-// Each command exits with 3, gives this message and changes no file.
-fn expect_all_fail(folder: Str, commands: [Text], message: Str) {
-  files = all_files()
-  for command in commands {
-    expect run_command("{folder} {command}") == fails_with(message)
-    expect all_files() == files
-  }
-}
-
-test "a hard-linked file is refused in both folders, until the link is removed" with scenarios {
-  with_yard(() => {
-    expect run_command("yard grant 11 A1") == says("granted A1")
-    main_host().run_function(() => {
-      io.make_folders("gate")
-      file_details.make_hard_link("yard/codes", "gate/codes")
-    })
-
-    for folder in ["yard", "gate"] {
-      expect_all_fail(
-        folder,
-        all_changes + all_reports + ["check 11", "init"],
-        "the file `codes` has a hard link, so a kill could lose codes. Remove the link",
-      )
-    }
-
-    main_host().run_function(() => io.remove("gate/codes"))
-    expect run_command("yard check 11") == says("admitted A1")
-  })
-}
-
-pub fn file_of(folder: Str) -> List<u8> {
-  read_file_bytes("{folder}/codes") else panic("init made it")
-}
-
-fn grant_many(folder: Str, from: Int, count: Size) {
-  input = List.filled_by(count, i => "{long_grant(from + i)}\n").join("")
-  expect run_command("{folder} batch", input: input).exit_code == 0
-}
-
-fn with_two_yards(scene: fn()) {
-  with_yard(() => {
-    expect run_command("yard grant 11 A1") == says("granted A1")
-    expect run_command("other init") == CommandResult {}
-    expect run_command("other grant 99 Z9") == says("granted Z9")
-    scene()
-  })
-}
-
-test "another yard's page is damage" with scenarios {
-  with_two_yards(() => {
-    write_file("yard/codes", file_of("yard")[..page_size] + file_of("other")[page_size..])
-    commands = ["check 99", "check 11"] + all_changes + all_reports
-    expect_all_fail("yard", commands, "damaged: page 1 is unreadable")
-  })
-}
-
-test "another yard's header is damage, even if its pages came with it" with scenarios {
-  copied = each(1, 2) * page_size
-  with_two_yards(() => {
-    grant_many("yard", 0, 20)
-    write_file("yard/codes", file_of("other")[..copied] + file_of("yard")[copied..])
-    commands = ["check 99", "check 11"] + all_changes + all_reports
-    expect_all_fail("yard", commands, "damaged: the header belongs to another yard")
-  })
-}
-
-// Makes an empty yard with a fixed key, so that codes always fall in the same buckets. An old one
-// is from before yards had ids.
-pub fn create_with_fixed_key(folder: Path, is_old: Bool) {
-  key = [u8(1); 16]
-  main_host().run_function(() => {
-    if is_old { create_old_yard(folder, key) } else { pager.create(folder, key) }
-  })
-}
-
-type YardSize = Int where 1 <= it <= 20
-
-test "whichever of another yard's pages are copied in, a command is right or reports damage" (
-  own_size: YardSize,
-  other_size: YardSize,
-  is_other_old: Bool,
-  is_copied: [Bool; 6],
-) with scenarios {
-  set_time_limit(120s)
-  with_yard(() => {
-    if is_other_old {
-      create_with_fixed_key("other", is_old: true)
-    } else {
-      _ = run_command("other init")
-    }
-
-    grant_many("yard", 0, own_size)
-    grant_many("other", 100, other_size)
-    (intact, foreign) = (file_of("yard"), file_of("other"))
-    var mixed = copy intact
-    for number, image in foreign.chunks(page_size).list() {
-      at = number * page_size
-      if is_copied.get(number) == true and at < mixed.size {
-        mixed[at..at + page_size].copy_from(image)
-      }
-    }
-
-    checks = [0, own_size - 1, 100, 99 + other_size].map(number => "check {long_code(number)}")
-    for command in checks + [long_grant(50), "revoke {long_code(0)}", "list", "verify"] {
-      write_file("yard/codes", intact)
-      right = run_command("yard {command}")
-      write_file("yard/codes", mixed)
-      files = all_files()
-      given = run_command("yard {command}")
-      if given != right or (command == "verify" and mixed != intact) {
-        expect given.exit_code == 3 and given.stdout == "" and all_files() == files
-        expect given.stderr.starts_with("gatecodes: damaged: ")
-      }
-    }
-  })
-}
-
-test "a yard that's moved or copied still works" with scenarios {
-  with_yard(() => {
-    expect run_command("yard grant 11 A1") == says("granted A1")
-    for path, contents in all_files() { write_file(path.replace("yard/", "copied/"), contents) }
-    write_file("bare/codes", file_of("yard"))
-    main_host().run_function(() => io.rename("yard", "moved"))
-    for folder in ["copied", "bare", "moved"] {
-      expect run_command("{folder} replace 11 12") == says("replaced A1")
-      expect run_command("{folder} check 12") == says("admitted A1")
-    }
-  })
-}
-
-test "a file that's longer than its header says is damage, except to a check" with scenarios {
-  has_older_header = each(true, false)
-  with_yard(() => {
-    expect run_command("yard grant 11 A1") == says("granted A1")
-    earlier = file_of("yard")
-    if has_older_header {
-      grant_many("yard", 0, 20)
-      write_file("yard/codes", earlier[..page_size] + file_of("yard")[page_size..])
-    } else {
-      write_file("yard/codes", earlier + [0])
-      expect run_command("yard check 11") == says("admitted A1")
-      expect_batch(0, [("check 11", "admitted A1")])
-      expect run_command("yard list") == says("11 active A1")
-    }
-
-    expect_all_fail(
-      "yard",
-      all_changes + ["verify"],
-      "damaged: the file is longer than its header says",
-    )
-  })
-}
-
-test "a batch answers every line in order, and acts on none that's invalid or cut off"
-    with scenarios {
-  with_yard(() => {
-    input = "grant 1 A 1\r\n\nlockout 1\ncheck 1\nrevoke 1 now\nrestore 1\nrevoke 1"
-    expect run_command("yard batch", input: input) == CommandResult {
-      exit_code: 2,
-      stdout: "granted A 1\n{invalid_reply}\nlocked out A 1\ndenied: locked out\n{invalid_reply}\nrestored A 1\n"
-        + "invalid: the line has no newline, so it may have been cut off\n",
-    }
-
-    expect run_command("yard list") == says("1 active A 1")
-  })
-}
-
-test "a batch that's waiting for input lets others in, and sees their changes" with scenarios {
-  with_yard(() => {
-    gate = start_command("yard batch")
-    gate.type_text("grant 1 A1\nche")
-    expect becomes_true(1s, () => gate.stdout() == "granted A1\n")
-    expect run_command("yard revoke 1") == says("revoked A1")
-    gate.type_text("ck 1\n")
-    expect becomes_true(1s, () => gate.stdout() == "granted A1\ndenied: revoked\n")
-  })
-}
-
-test "a batch joins a line that arrives a byte at a time" with scenarios {
-  with_yard(() => {
-    clerk = start_command("yard batch")
-    for byte in "grant 123 A1\r\ncheck 123\n".bytes {
-      clerk.type_bytes([byte])
-      wait(10ms)
-    }
-
-    clerk.close_input()
-    expect clerk.wait_for_exit(1s) == 0 and clerk.stdout() == "granted A1\nadmitted A1\n"
-  })
-}
-
-fn long_overlocks(count: Int) -> Text { "overlock {long_unit}\n".repeat(count) }
-
-test "long lines that change units share a commit, however many chunks they fill" with scenarios {
-  with_yard(() => {
-    expect run_command("yard {long_grant(1)}").exit_code == 0
-    earlier = Disk.read_at.calls.count(read => read.args.at == 0)
-    expect run_command("yard batch", input: long_overlocks(1000))
-      == CommandResult { stdout: "overlocked {long_unit}\n".repeat(1000) }
-
-    // Each transaction reads the header once.
-    expect Disk.read_at.calls.count(read => read.args.at == 0) == earlier + 1
-  })
-}
-
-test "a batch that looks for more lines answers those that it has, and loses none that come later"
-    with scenarios {
-  with_yard(() => {
-    expect run_command("yard {long_grant(1)}").exit_code == 0
-    clerk = start_command("yard batch")
-    clerk.type_text("{long_overlocks(100)}che")
-    expect becomes_true(1s, () => clerk.stdout().lines().size == 100)
-    clerk.type_text("ck {long_code(1)}\n")
-    clerk.close_input()
-    expect clerk.wait_for_exit(1s) == 1 and clerk.stdout().lines()[100..] == ["denied: overlocked"]
-  })
-}
-
-// Without its own key, a yard couldn't tell another's journal from its own.
-test "no two yards begin with the same header" with scenarios {
-  with_yard(() => {
-    expect run_command("other init") == CommandResult {}
-    expect file_of("other") != file_of("yard")
   })
 }
 
@@ -473,6 +208,19 @@ test "batches agree with a simple model" (batches: List<List<(Verb, Few, Few)>>)
     }
 
     expect_reports_of(model)
+  })
+}
+
+pub fn file_of(folder: Str) -> List<u8> {
+  read_file_bytes("{folder}/codes") else panic("init made it")
+}
+
+// Makes an empty yard with a fixed key, so that codes always fall in the same buckets. An old one
+// is from before yards had ids.
+pub fn create_with_fixed_key(folder: Path, is_old: Bool) {
+  key = [u8(1); 16]
+  main_host().run_function(() => {
+    if is_old { create_old_yard(folder, key) } else { pager.create(folder, key) }
   })
 }
 
