@@ -1,120 +1,113 @@
 # gatecodes
 
-Keeps a self-storage yard's gate codes, units, lockouts and overlocks in a linear hashing file. A change that has been acknowledged survives a kill or a power cut at any moment.
+This program keeps the gate codes of a self-storage yard. The office uses it to give tenants their codes and to shut them out for unpaid rent, and the gate asks it whether to open. The codes are kept in a folder on disk, and a change that has been acknowledged survives a kill or a power cut at any moment.
+
+## A tenant's stay
+Run these commands from the top of a fresh checkout. The comment beside each shows what it prints.
 
     stet build -o tmp/gatecodes
-
     tmp/gatecodes tmp/yard init
-    tmp/gatecodes tmp/yard grant 0042 A1    # granted A1
-    tmp/gatecodes tmp/yard check 0042       # admitted A1
-    tmp/gatecodes tmp/yard lockout 0042     # locked out A1
-    tmp/gatecodes tmp/yard check 0042       # denied: locked out
-    tmp/gatecodes tmp/yard restore 0042     # restored A1
-    tmp/gatecodes tmp/yard revoke 0042      # revoked A1
-    printf 'grant 7 B2\ncheck 7\n' | tmp/gatecodes tmp/yard batch
-    tmp/gatecodes tmp/yard list             # 0042 revoked A1, and 7 active B2
-    tmp/gatecodes tmp/yard verify           # ok: 2 records, 1 bucket, 0 overflow pages
 
-    tmp/gatecodes tmp/yard replace 7 9      # replaced B2
-    tmp/gatecodes tmp/yard check 7          # denied: revoked
+    # A tenant moves into unit A1, and later picks a new code.
+    tmp/gatecodes tmp/yard grant 0042 A1        # granted A1
+    tmp/gatecodes tmp/yard check 0042           # admitted A1
+    tmp/gatecodes tmp/yard replace 0042 7319    # replaced A1
+    tmp/gatecodes tmp/yard check 0042           # denied: revoked
 
-    tmp/gatecodes tmp/yard overlock B2      # overlocked B2
-    tmp/gatecodes tmp/yard check 9          # denied: overlocked
-    tmp/gatecodes tmp/yard grant 8 B2       # refused: overlocked
-    tmp/gatecodes tmp/yard codes B2         # 7 revoked B2, and 9 overlocked B2
-    tmp/gatecodes tmp/yard units            # vacant 0 A1, and overlocked 1 B2
-    tmp/gatecodes tmp/yard release B2       # released B2
-    tmp/gatecodes tmp/yard vacate B2        # vacated B2
+    # The rent goes unpaid, so the office shuts the unit until it's paid.
+    tmp/gatecodes tmp/yard overlock A1          # overlocked A1
+    tmp/gatecodes tmp/yard check 7319           # denied: overlocked
+    tmp/gatecodes tmp/yard release A1           # released A1
+    tmp/gatecodes tmp/yard check 7319           # admitted A1
 
-A lockout belongs to a code, and an overlock to a unit. A release lifts only the overlock. A vacate lifts it too, and revokes all of the unit's codes. `units` prints each unit's state, and how many of its codes aren't revoked.
+    # The tenant moves out.
+    tmp/gatecodes tmp/yard vacate A1            # vacated A1
+    tmp/gatecodes tmp/yard check 7319           # denied: revoked
+    tmp/gatecodes tmp/yard units                # vacant 0 A1
 
-`replace OLD NEW` revokes OLD and gives its unit to NEW, in one commit. NEW takes over any lockout or overlock. It's refused if NEW is OLD, is in use for another unit, or is another of the unit's codes and just one of the two is locked out. It's safe to send it again.
+## Commands
+Each command follows the name of the yard's folder, and any number of them may run at once.
 
-The printed line is the acknowledgment. `batch` takes the changes and `check`, with a unit as the rest of its line. It prints one line for each that it reads, and lines that arrive together share a commit. Any number of commands may run at once.
+| Command | What it does |
+|-|-|
+| `init` | Makes an empty yard. |
+| `grant CODE UNIT` | Lets a code open the gate for a unit. |
+| `check CODE` | Says whether the gate should open. |
+| `revoke CODE` | Takes a code away. |
+| `replace OLD NEW` | Revokes OLD and gives NEW its unit, along with any lockout or overlock. |
+| `lockout CODE`, `restore CODE` | Suspends one code, or lifts that lockout. |
+| `overlock UNIT`, `release UNIT` | Shuts a unit to all its codes, or lifts just that overlock. |
+| `vacate UNIT` | Revokes all of a unit's codes, and lifts any overlock. |
+| `batch` | Reads checks and changes from standard input, one on each line, and prints a reply for each. A unit is the rest of its line. |
+| `list`, `codes UNIT` | Prints every code, or one unit's, with its status and its unit. |
+| `units` | Prints each unit's state, and how many of its codes aren't revoked. |
+| `verify` | Reads the whole file, and reports any damage. |
+
+The printed reply is the acknowledgment. To change many units, send all the lines to `batch` without waiting for each reply, since lines that arrive together share one commit and one pass over the file. NOTES.md has the finer rules, such as when a change is refused.
 
 | Exit code | Meaning |
 |-|-|
-| 0 | Done, or admitted |
-| 1 | Refused, or denied |
-| 2 | The command isn't valid |
-| 3 | The disk or the output failed, or the file is damaged. A change may have been made, and it's safe to repeat it |
+| 0 | The command was done, or the code was admitted. |
+| 1 | The command was refused, or the code was denied. |
+| 2 | The command isn't valid. |
+| 3 | The disk or the output failed, or the file is damaged. A change may have been made. |
 
-The codes aren't encrypted, so restrict who can read the folder. Back up and restore the whole folder, while no command is changing it, and never delete its `journal`.
+After exit code 3, it's safe to repeat a single change, as long as nobody has changed its codes or its unit since. **It isn't safe to send a whole batch again,** because that can revoke a new code or revive an old one. Some of the lines that got no reply may have been carried out too, so look at `list` before you send those.
+
+## Backing up and restoring
+1. Stop every command that uses the folder. Stop the gate too, since a check can finish a recovery, which changes the files.
+2. Copy the whole folder, including its `.yard-id` file and any `journal`. Never delete a journal, and don't make the copy with hard links, as `cp -al` does.
+3. Run `verify` on each backup.
+
+To restore a backup, stop everything in the same way, and copy all of it into an empty folder. Don't copy it over a new `init`, which is a different yard.
 
 ## Limits
-- A page that has gone back to an older version isn't noticed, since its checksum is still right. A revoked or overlocked code on it may open the gate, and `verify` passes. No kill can cause that, but a disk that loses a synced write can, or a backup that's taken during a change.
-- A yard from before yards had ids has no `.yard-id` file. Its files and journals work as they are, and it never gains an id. So another yard's page or header may go unnoticed in it: a stranger's code may open the gate, a tenant's may be denied, and `verify` may pass. To get that protection, `init` a new yard and enter the codes again. Older programs refuse a new yard.
-- A copy of a yard has the same id, so a copy's page isn't noticed either. If `codes` is copied without its `.yard-id` file, it works, but wouldn't notice another yard's header and pages that came together.
-- `codes` can't have a hard link, as from `ln` or a backup by `cp -al`, since a command that used the other name would miss the journal. Every command refuses such a file with exit code 3, and changes nothing. Remove the link, and not the original, and the yard is whole again. To share a yard, make a symbolic link to its folder.
-- The program leaves the files' permissions to the folder's. A journal is made afresh with the writer's umask, so restricting `codes` alone doesn't hide the codes.
-- Older programs don't wait in line, and nor does any on a disk that can't lock a folder's bytes, or on another machine. They still never use the file during a change, but they take turns in no set order.
-- Files from before overlocks open as they are. After a file's first overlock, older programs refuse it, so upgrade the gate's copy first.
+**Damage**
+- One damaged page stops the reports and every change to a unit, and there's no way to salvage the rest.
+- A page that has gone back to an older version isn't noticed, even by `verify`, so a revoked or overlocked code on it may open the gate. No kill causes that, but a disk that loses a synced write can, and so can a backup that's taken during a change.
+- Another yard's page is refused, except in about one pair of yards in four billion. A page from a copy of the same yard isn't noticed. If `codes` is copied without its `.yard-id` file, it works, but wouldn't notice another yard's header and pages that came together.
+- A yard from before yards had ids has no `.yard-id` file, and never gains one. It may not notice another yard's page or header, so a stranger may be admitted or a tenant denied while `verify` passes. To get that protection, `init` a new yard and enter the codes again.
+
+**The folder**
+- The codes aren't encrypted, so restrict who can read the whole folder. Restricting `codes` alone isn't enough, since each journal is made with the writer's umask.
+- If `codes` has a hard link, every command exits with 3 until you remove the link. To share a yard, make a symbolic link to its folder.
+- A folder whose path ends in `/.` is refused.
+- A check that finds a journal exits with 3 if the folder can't be synced.
+- Older yards open as they are. But a program from before ids refuses a new yard, and one from before overlocks refuses a yard after its first overlock. So upgrade the gate's program first. src/formats.stet has the details.
+
+**Waiting**
+- A suspended command can hold up the gate.
+- Overlocking and releasing a large unit by turns in one batch is slow, and the gate waits.
+- Commands take their turns in no set order if they come from an older program or another machine, or if the disk can't lock a folder's bytes. They still never use the file during a change.
+
+**Batches**
+- A batch with no input exits with 0 even where there's no yard, and one that appends to its own input never ends.
+- A unit may hold a Unicode line break, so split replies only at newlines.
+
+## What's proved and what's only tested
+The proofs are about commands that succeed. They assume that the file starts out undamaged, that nothing else changes it meanwhile, and that the disk returns what was written. Given that, these are proved:
+- Each code has just one record, which is its latest, however the file grows.
+- A check admits a code exactly when that record is active, and looks for it only in the code's own bucket.
+- A paying tenant's code keeps working, unless that very code is revoked, locked out or replaced, or its unit is overlocked or vacated.
+- A revoked code is denied until it's granted again, and a locked-out one until it's restored or granted again. Being picked as a replacement's new code counts as a grant.
+- A replacement changes no third code, takes no code that's in use for another unit, and lifts no lockout.
+- An overlock, a release or a vacate reaches all of its unit's codes and no others. Nobody is admitted to a unit while it's overlocked.
+- A change is saved in a journal before the file is touched, and both are synced before the reply is printed.
+- A check or a change prints its own reply, and exits with 0 exactly when it was admitted or accepted. A batch replies in order to the lines that it takes together.
+
+The proofs stop at the calls to the disk, so **surviving a kill or a power cut is only tested.** The tests kill changes at every step on a simulated disk, and then kill their recoveries at every step. They also try power cuts, full disks, failed syncs, and real kills of the built program.
+
+These are only tested too:
+- Commands that run at once take turns, in the order that they asked.
+- Damage, a hard link, a leftover journal and another yard's pages are refused, and an undamaged file isn't. Each page's checksum is checked whenever it's read.
+- The whole `check` command reads just the header and one bucket's chain, unless it finds a journal.
+- Arguments and a batch's input are read correctly, and a refusal gives the right reason.
+- `init`, `list`, `codes`, `units` and `verify` work, and older formats still open.
+- The file grows when it should, holds half a million codes, and meets the time limits in NOTES.md.
+
+To run the proofs and the tests, use `stet prove --thorough` and `stet test --thorough --scripts`.
 
 ## How it works
-- **Pages** (src/pages.stet, src/chains.stet). The file `codes` is made of 4 KB pages, each with a checksum: a header, a page for each bucket, and then the overflow pages. A check reads the header, which says how many buckets there are, and then one bucket's chain.
-- **Ids** (src/pages.stet, src/pager.stet). Each page's 32-bit checksum starts from the yard's random key, so another yard's page is unreadable, except in about one pair of yards in four billion. `init` also makes an empty file whose name ends in `.yard-id`, and a header has to match that name. So even another yard's whole `codes` is refused. Restore a backup into an empty folder, and not over a new `init`.
-- **Splits** (src/addressing.stet, src/hash_file.stet). When the records would fill more than 75% of the buckets, the next bucket in order is split, in the same commit as the change that caused it.
-- **Units** (src/units.stet). A unit that has ever been overlocked has a record of its own in the same file, which a grant or a restore looks up. A change to a unit also rewrites its codes' records in the same commit, so a check or a replacement needs nothing more. There's no index from units to codes: a commit that changes any units finds their codes in one pass over the file. So to change many units, send them to `batch` together, without waiting for each reply. Within a commit, a repeat of a unit's latest change visits only the codes that have changed since. A different change to it visits them all.
-- **Commits and recovery** (src/pager.stet). The changed pages are first saved as `journal`, which appears whole or not at all. They're then written into `codes` and synced, the header follows, and the journal is removed. Any command that finds a journal finishes that first. If the disk is too full for that, a check reads them from the journal, so the gate keeps working.
-- **Turns** (src/turns.stet). Commands wait in line for the file, and a batch goes to the back after each commit. So a check or a change waits about one commit for each batch that's running. A place in line is a lock on a byte of the folder, so it needs no file, and a kill gives it up.
+The file `codes` is made of 4 KB pages. Each code is hashed to a bucket, which has a page and may have a chain of overflow pages. When the buckets are three quarters full, the next one in order is split in two. A commit first saves its changed pages as `journal`, then writes them into `codes`, and then removes the journal. Any command that finds a journal finishes that work first. If the disk is too full for that, a check reads those pages from the journal.
 
-On the machine that it was built on, a file of a million codes took 23 MB and 13 s to load by `batch`. A grant or a check on it took about 3 ms, including starting the program, and an overlock takes about 0.1 s. On a file of 100,000 codes, a batch overlocks 5,000 units in about 0.3 s, or 0.8 s if every name has 255 bytes.
-
-## What's proved
-**Records.** A *transaction* is one command, or the lines that a batch takes together. A file is *sound* if every page is on its bucket's chain, and each code or unit has at most one record, stored once, in its own bucket. A file with one empty bucket is sound. For any transaction that succeeds on a sound file:
-- The file stays sound, through every overflow, moved page and split, and each code and unit has its latest record.
-- A check admits a code exactly when its latest record is active, and for that record's unit.
-- A paying tenant's code stays, unless that very code is revoked, locked out or replaced, or its unit is overlocked or vacated. So it stays when it's named as a replacement's new code.
-- A revoked code stays revoked and is denied, unless that very code is granted again. A locked-out code is denied, unless that very code is restored or granted. Being picked as a replacement's new code counts as a grant here. So a release lets in neither kind of code.
-- A replacement revokes the old code and gives the new one the unit and status that the old one had, or else changes no record. It changes no third code, gives no tenant's code to another unit, and lifts no lockout. Replacing a locked-out code makes no code active.
-- An overlock, release or vacate reaches every code that the unit has at that moment, and changes no other unit's. It's refused exactly when the unit is unknown.
-- Nobody is admitted to a unit from when it's overlocked until it's released or vacated, whatever is done to its codes. This relies on a unit and its codes agreeing about the overlock. They do in a file that has never had one, and every transaction keeps it so.
-
-These assume that nothing else changes the file during a transaction, and that the disk returns what was written. They say nothing about a transaction that fails. The following are only tested:
-- That commands which run at once take turns, and in what order.
-- That a hard link, or another yard's page or header, is refused.
-- That a sound file isn't reported as damaged.
-- When to split, and the header's total of entry sizes, which decides that.
-- Which reason is given when a code is refused or denied.
-- `init`, `list`, `codes`, `units` and `verify`.
-
-**Rules.** No change gives a tenant's code to another unit, brings back a revoked code unless it's a grant or a replacement, or opens the gate to a locked-out one unless it's a restore. A replacement is refused in just the cases that NOTES.md lists. Buckets are chosen for splitting in order.
-
-Repeating a change gives a code the same record, and a repeated replacement is accepted. That's proved only if nothing else has changed those codes or their unit in between. So it doesn't cover sending a whole batch again, which can revoke a code that a later line gave out.
-
-**Commits.**
-- The journal that a commit saves holds every page that its transaction touched, and its header. A replay writes all of those, each in its place, and writes nothing else.
-- A commit doesn't touch the hash file until its journal has been saved, doesn't write the header until the pages have been synced, and doesn't remove the journal until the header has been synced. A reply is printed only after its commit has returned, and a split that failed halfway is never committed.
-- A recovery changes no page unless it has read the file's header, and that's the one from just before or just after the journal's commit. That a recovery writes the header only when the pages are in place is only tested.
-- No change begins on a file that's longer than its header says, once any journal has been finished.
-- Only a missing journal counts as none, and never one that can't be read.
-- A page, a header and a journal each read back as they were written, and decoding never panics, whatever the bytes.
-
-The proofs stop at the calls to the disk, so surviving a kill or a power cut is only tested. That includes the next command finding the journal, finishing it, and seeing the file as the last one left it.
-
-**Output.**
-- Unless it exits with 3 or crashes, a `grant`, `replace`, `revoke`, `lockout`, `restore`, `check`, `overlock`, `release` or `vacate` prints the engine's reply to that very request, and nothing else. It exits with 0 exactly when the change was accepted or the code was admitted. A command line of two or more words that isn't understood never exits with 0.
-- No reply begins with `admitted` unless it's an admission, and none takes two lines.
-- For the lines that a batch takes together, it prints one line for each, in order, with that line's own reply, and it never acts on a line as anything but what it spells. Its exit code is at least the worst of theirs, and it fails if its input can't be read.
-
-Reading the command line's words, cutting a batch's input into lines, and accepting every valid line are only tested.
-
-**Reads.** The engine looks up one bucket for each check, which is the code's own, and reads no other bucket's pages to answer it. A change to a code, or a replacement, makes at most two lookups before it writes. Only a transaction that changes a unit searches the file, and just once. Nothing is proved about time, or about how many lookups a unit's change makes. That the whole `check` command reads just the header and one chain is only tested, and it reads more if it finds a journal.
-
-## What's tested
-- On a simulated disk, a kill at every step of each split in three rounds, combined with a torn header, or with a second kill or a power cut at every step of its recovery (src/yard.tests). The whole command also runs under power cuts, torn writes, full disks and failed syncs, and beside a second command (src/main.tests).
-- An overlock, a release and a vacate each reach all of the unit's codes or none, with a kill at every step and at every step of the recovery (src/yard.tests), and under power cuts and disk errors. A grant or a restore also races an overlock (src/main.tests).
-- A replacement is made whole or not at all, with a kill at every step and at every step of the recovery, and can then be sent again (src/yard.tests). It also runs under power cuts and disk errors, and races a lockout, an overlock and a grant of its new code (src/main.tests).
-- Recovery after a sync that failed and lost new pages, the refusal of another yard's journal, and that readers and writers wait for each other (src/pager.tests).
-- On generated histories, no leftover journal changes a record, even beside a torn header. Nor does a copy's, once the yard has changed since it was copied (src/yard.tests).
-- Real SIGKILLs of the built program (test/kill.py), and half a million codes from two writers at once, of which a tenth are then replaced (test/large.sh).
-- Changes to 5,000 units in a file of 100,000 codes, with short names and with the longest. With short names, overlocking them has to take two seconds at most (test/units.py).
-- A hard link after a kill at every step of a split or of an `init` (src/yard.tests). Generated mixes of two yards' pages, a file that's too long, and yards that are moved or copied (src/main.tests). Files and journals from before yards had ids keep their formats.
-- A repeat of a unit's change takes a few reads, whatever comes between (src/yard.tests), and 10,000 of them on 10,000 codes take two seconds at most (test/units.py).
-- Beside one to five batches, a check or a change waits one commit for each, and the batches take turns (src/pager.tests). Real processes are served in order, even if one is killed in line (test/turns.py).
-- Pages, chains, the hash file and the command each agree with a simple model on generated steps.
-
-## What's checked as it runs
-Every page that's read has its checksum, its place and its bucket checked, and its yard too if that has an id. Damage is reported, but not repaired. `verify`, `list`, `codes` and `units` also check that each code is stored once, in the right bucket. With no journal, `verify` and every change refuse a file that's longer than its header says.
-
-A journal is replayed only on a file whose header is the one from just before or just after it, and each commit puts a random stamp in the header, so that no two are alike. If the header is unreadable, as after a power cut, the journal can only supply a new one. The file then has to hold all of the journal's pages already, and to add up to its totals.
+AGENTS.md says where each part is in the code.

@@ -2,6 +2,24 @@
 import server/scenarios { CommandResult, run_command }
 import ../main { fails_with, invalid_reply, refuses, says, with_yard }
 
+test "README.md's tenant moves in, falls behind with the rent and moves out" with scenarios {
+  with_yard(() => {
+    expect run_command("yard grant 0042 A1") == says("granted A1")
+    expect run_command("yard check 0042") == says("admitted A1")
+    expect run_command("yard replace 0042 7319") == says("replaced A1")
+    expect run_command("yard check 0042") == refuses("denied: revoked")
+
+    expect run_command("yard overlock A1") == says("overlocked A1")
+    expect run_command("yard check 7319") == refuses("denied: overlocked")
+    expect run_command("yard release A1") == says("released A1")
+    expect run_command("yard check 7319") == says("admitted A1")
+
+    expect run_command("yard vacate A1") == says("vacated A1")
+    expect run_command("yard check 7319") == refuses("denied: revoked")
+    expect run_command("yard units") == says("vacant 0 A1")
+  })
+}
+
 test "odd lines in a batch, a forgotten unit and a mistyped folder" with scenarios {
   with_yard(() => {
     input = "grant -x B10\r\ngrant 2 B2\ngrant 3 a1\ngrant 4 C3\n\noverlock C3\nvacate C3\n"

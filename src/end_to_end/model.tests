@@ -5,7 +5,7 @@ import ../main { refuses, with_yard }
 type Verb = grant | replace | revoke | lockout | restore | check | overlock | release | vacate
 type Few = Int where 0 <= it < 3
 
-// The yard as README.md describes it, with no files or hashing.
+// The yard as README.md and NOTES.md describe it, with no files or hashing.
 type Model {
   units: Map<Int, Text> = Map(),
   locked: Set<Int> = Set(),
