@@ -79,7 +79,7 @@ try_repeats("vacate", "vacated")
 short = try_yard("short", width=6, rounds=3)
 assert short <= 2, f"the overlocks took {short:.2f} s"
 
-# This writes about 170 MB, so its time is mostly the disk's. src/main.tests checks that such lines
+# This writes about 170 MB, so its time is mostly the disk's. src/batch.tests checks that such lines
 # share a commit, which is what keeps it short.
 longest = try_yard("longest", width=255, rounds=1)
 print(f"the overlocks took {short:.2f} s, and {longest:.2f} s with the longest names")
