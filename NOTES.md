@@ -18,24 +18,25 @@
 - Codes and units are compared exactly: `0042` isn't `42`, and `a1` isn't `A1`. A code that's spelled like a unit has nothing to do with it.
 - Only `init` makes a file, so that a mistyped folder is an error and not an empty yard. It never replaces one.
 - A grant is refused if the code is in use for another unit, or is locked out. To move a code, revoke it first. A revoked code may be granted for any unit, and then belongs to that one alone.
-- `replace OLD NEW` revokes OLD, and gives NEW the unit and the status that OLD had. NEW may be a revoked code of any unit, or one that OLD's unit has already.
+- In `replace OLD NEW`, NEW may be a revoked code of any unit, or one that OLD's unit has already.
 - A replacement is refused, for the first of these reasons: OLD is unknown (`unknown code`) or revoked (`revoked`), NEW is OLD (`same code`), NEW is `in use for another unit`, NEW is `locked out` and OLD isn't, or OLD is locked out and NEW is a code of its unit that's neither revoked nor locked out (`in use`), even during an overlock.
 - If OLD is revoked, and NEW is a code of the same unit that isn't, the replacement counts as a repeat, even if NEW is locked out or overlocked.
 - Repeating a change succeeds and does nothing. So does restoring a code that isn't locked out, unless its unit is overlocked, and releasing a unit that isn't overlocked.
 - Revoking, locking out or restoring an unknown code is refused, and so is locking out or restoring a revoked one.
-- A lockout belongs to a code, and an overlock to a unit. An overlock lasts until the unit is released or vacated, even with no codes left. A vacate revokes all of the unit's codes, locked-out ones too.
+- An overlock lasts until the unit is released or vacated, even with no codes left.
 - While a unit is overlocked, a grant for it and a restore of one of its codes are refused, and its codes are denied. Any other reason for that is given first. `lockout`, `revoke` and `replace` still work.
 - A unit is known if a line of `list` names it, or if it has ever been overlocked. `overlock`, `release`, `vacate` and `codes` refuse any other. So a unit that was never overlocked is forgotten once all its codes have been granted or picked as replacements for other units.
-- `units` lists the known units in the order of their bytes, and counts their codes that aren't revoked. `verify` counts only codes as records.
+- `list` and `codes` print codes, and `units` the known units, in the order of their bytes. `verify` counts only codes as records.
 - Neither a grant nor a replacement slows down as the yard grows. On a file of 100,000 codes, a batch that overlocks 5,000 units takes two seconds at most.
 - A batch that repeats an overlock, a release or a vacate 10,000 times, on a unit of 10,000 codes, takes two seconds at most, also with checks or other units' lines between them. A repeat still reaches a code that the unit has gained since.
 - A revoked code keeps its record, and `list` shows it, so the file never loses buckets.
 - Replies name the unit, and never repeat the code.
 - `batch` carries on after a line that's refused or invalid, and exits with the highest of its lines' exit codes. A blank line is invalid, and so is a last line with no newline, which may have been cut off.
 - `--help` exits with 2 unless it's the only argument, so that nothing typed as a code can open a gate.
+- `list`, `codes` and `units` report damage as `verify` does if a code is stored twice or in the wrong bucket.
 - A journal that doesn't match the file is reported as damage, and neither is changed.
 - With no journal, a file that's longer than its header says is damage to `verify` and to every change, and so to checks that share a batch's commit with one. Other checks, `list`, `codes` and `units` don't look at its length.
 - A command finishes the yard's own journal first, even if it then meets a damaged page or another yard's.
 - The hidden draft that a killed `init` can leave beside `codes` doesn't count as a hard link to it.
 - A command waits for as long as another has the file. Commands get it in the order that they asked, and a batch asks again for each commit, so a check or a change waits about one commit for each batch.
-- A suspended command holds up the others if it has the file or is first in line. One that's further back is passed after a second.
+- A suspended command is passed after a second, unless it has the file or is first in line.

@@ -56,7 +56,7 @@ After exit code 3, it's safe to repeat a single change, as long as nobody has ch
 
 ## Backing up and restoring
 1. Stop every command that uses the folder. Stop the gate too, since a check can finish a recovery, which changes the files.
-2. Copy the whole folder, including its `.yard-id` file and any `journal`. Never delete a journal, and don't make the copy with hard links, as `cp -al` does.
+2. Copy the whole folder, including any `journal`, and the empty file whose name ends in `.yard-id`, which identifies the yard. Never delete a journal, and don't make the copy with hard links, as `cp -al` does.
 3. Run `verify` on each backup.
 
 To restore a backup, stop everything in the same way, and copy all of it into an empty folder. Don't copy it over a new `init`, which is a different yard.
@@ -70,7 +70,7 @@ To restore a backup, stop everything in the same way, and copy all of it into an
 
 **The folder**
 - The codes aren't encrypted, so restrict who can read the whole folder. Restricting `codes` alone isn't enough, since each journal is made with the writer's umask.
-- If `codes` has a hard link, every command exits with 3 until you remove the link. To share a yard, make a symbolic link to its folder.
+- If `codes` has a hard link, every command exits with 3 and changes nothing. Remove the link, and not the original. To share a yard, make a symbolic link to its folder.
 - A folder whose path ends in `/.` is refused.
 - A check that finds a journal exits with 3 if the folder can't be synced.
 - Older yards open as they are. But a program from before ids refuses a new yard, and one from before overlocks refuses a yard after its first overlock. So upgrade the gate's program first. src/formats.stet has the details.
