@@ -68,7 +68,6 @@ pub fn find_codes(file: Pager, edit rosters: Rosters) {
   }
 
   for bucket in 0..file.header.buckets {
-    invariant only_grows(old rosters, rosters)
     invariant if is_sound(file) and reads_agree(file.stored) {
       every code: Code, record: Record {
         if holds(file, :code(code), record) and bucket_for(file.header, :code(code)) < bucket {
@@ -88,7 +87,6 @@ fn note_codes(edit rosters: Rosters, found: [(Key, Record)]) {
   }
 
   for done, (key, record) in found {
-    invariant only_grows(old rosters, rosters)
     invariant every earlier in found[..done] {
       earlier.0 is not :code(noted) or is_covered(rosters, noted, earlier.1)
     }

@@ -162,6 +162,8 @@ fn answer_all(edit file: Pager, requests: [Request]) -> List<Reply> {
 
     spec middle = file
     reply = answer_one(edit file, request, edit rosters)
+
+    // Without this step, the claim about the replies takes a long search.
     prove reply.suits(requests[done])
 
     // The history gains this step.
