@@ -48,8 +48,9 @@ pub spec fn only_grows(before: Rosters, after: Rosters) -> Bool {
   }
 }
 
-// Notes a code that the unit has, so that its next change reaches that code.
-pub fn note_code(edit rosters: Rosters, unit: Unit, code: Code) {
+// Notes a code that the unit has, so that its next change reaches that code. It's inline because
+// `find_codes` calls it for every code in the file.
+pub inline fn note_code(edit rosters: Rosters, unit: Unit, code: Code) {
   claim only_grows(old rosters, rosters)
   claim every record: Record {
     if record.unit == unit { is_covered(rosters, code, record) }
